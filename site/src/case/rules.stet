@@ -1,0 +1,34 @@
+// The exercise's printed rules. A ruling can cite nothing else.
+
+pub table Rule | title: Str {
+  handling     | "Marking and showing"
+  leading      | "Leading questions"
+  knowledge    | "Personal knowledge"
+  basis        | "How the witness knows"
+  letters      | "Letters and notes"
+  photographs  | "Photographs"
+  receipts     | "Receipts"
+  memory       | "Testimony from memory"
+  striking     | "Striking an answer"
+  findings     | "Findings"
+}
+
+pub fn Rule.number(self) -> Int { Int(self) + 1 }
+
+pub fn Rule.citation(self) -> Text { "Rule {@number()}" }
+
+pub table wording(rule: Rule) -> Str {
+  :handling    => "An exhibit must be marked before it is shown, asked about or offered. A witness must be shown it before being asked about it, and opposing counsel must be shown it before it is offered."
+  :leading     => "A question may not supply its own answer. It is not leading to ask neutrally, in the words of these rules, whether a requirement is met."
+  :knowledge   => "Witnesses establish only what they saw, heard or did themselves. A question may not ask for a guess or for what someone else has said. An answer of either kind establishes nothing, and is struck."
+  :basis       => "Before giving a fact, a witness must say how they are in a position to know it. Their answer counts only while such an explanation of their own stands on the record."
+  :letters     => "A letter or note is admitted once testimony establishes what it is, who wrote it, how it was delivered, and when. Someone who saw it written, or who knows the handwriting, may say who wrote it."
+  :photographs => "A photograph is admitted once testimony establishes what it shows, who took it, when it was taken, and that it fairly and accurately shows what the witness saw."
+  :receipts    => "A receipt is admitted once testimony establishes what it is, who made it, that it was made at the time of the sale, and that the business makes such receipts as a regular practice."
+  :memory      => "Witnesses testify from memory. An answer read from notes stands until either side moves to strike it, and is then struck. The question may be asked again."
+  :striking    => "You may have any answer of your own witnesses struck. A struck answer supports nothing, but whatever is proved without it stays proved. An admitted exhibit that loses a required fact is set aside until that fact is proved again."
+  :findings    => "A claim is supported only by an exhibit that is in evidence, together with any testimony that the case file lists for it. Every ruling rests on the record as it then stands, and on nothing else."
+}
+
+expect Rule.handling.citation() == "Rule 1"
+expect Rule.findings.citation() == "Rule 10"
