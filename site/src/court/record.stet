@@ -1,0 +1,86 @@
+// The record is a list of entries: everything that was said or done in the room, in order. A line
+// is a position in that list. Nothing is ever erased, so a strike is one more entry.
+import ../case/exhibits { Exhibit }
+import ../case/facts { Fact }
+import ../case/questions { Question }
+import ../case/rules { Rule }
+import ../case/sources { Source }
+import ../case/witnesses { Witness }
+
+pub type Entry =
+  | called(Witness)
+  | marked(Exhibit)
+  | requested(Request)
+  | ruled(Ruling)
+  | shown(Exhibit, Audience)
+  | answered(Answer)
+  | rested
+  | reopened
+
+pub type Party = tenant | landlord
+pub type Audience = witness(Witness) | opponent
+
+// Something that counsel tries to do, which may call for a ruling.
+pub type Request =
+  | show(Exhibit, Audience)
+  | ask(Witness, Question)
+  | offer(Exhibit)
+  | strike(line: Int, party: Party)
+
+pub data Answer { witness: Witness, fact: Fact, source: Source, words: Text }
+
+pub type Ruling =
+  | sustained(Objection)
+  | overruled
+  | admitted(Exhibit)
+  | struck(line: Int, rule: Rule)
+
+pub type Objection =
+  | unmarked(Exhibit)
+  | not_shown(Exhibit, Audience)
+  | leading(Question)
+  | secondhand(Question)
+  | no_basis(Witness, Fact)
+  | no_foundation(Exhibit, List<Fact>)
+
+// The printed rule that a ruling cites.
+pub fn Ruling.rule(self) -> Rule {
+  match self {
+    :sustained(:unmarked(_) | :not_shown(_, _)) => :handling
+    :sustained(:leading(_)) | :overruled => :leading
+    :sustained(:secondhand(_)) => :knowledge
+    :sustained(:no_basis(_, _)) => :basis
+    :sustained(:no_foundation(exhibit, _)) | :admitted(exhibit) => exhibit.rule
+    :struck(_, rule) => rule
+  }
+}
+
+pub fn answer_at(record: [Entry], line: Int) -> read Answer? {
+  if 0 <= line < record.size and record[line] is :answered(answer) { answer } else { none }
+}
+
+pub fn on_stand(record: [Entry]) -> Witness? {
+  some(:called(witness)) = record.last_where(it => it is :called(_)) else return none
+  witness
+}
+
+// In the order of their numbers.
+pub fn marked_exhibits(record: [Entry]) -> List<Exhibit> {
+  record.filter_map(it => if it is :marked(exhibit) { some(exhibit) } else { none })
+}
+
+pub fn is_marked(record: [Entry], exhibit: Exhibit) -> Bool { record.has(:marked(exhibit)) }
+
+pub fn was_shown(record: [Entry], exhibit: Exhibit, audience: Audience) -> Bool {
+  record.has(:shown(exhibit, audience))
+}
+
+pub fn was_admitted(record: [Entry], exhibit: Exhibit) -> Bool {
+  record.has(:ruled(:admitted(exhibit)))
+}
+
+pub fn is_struck(record: [Entry], line: Int) -> Bool {
+  record.any(it => it is :ruled(:struck(struck, _)) and struck == line)
+}
+
+pub fn has_rested(record: [Entry]) -> Bool { record.last() is some(:rested) }

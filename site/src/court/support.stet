@@ -1,0 +1,60 @@
+// What the record proves. It is worked out afresh from the entries, so it can't go stale.
+import ../case/exhibits { Exhibit, required_facts }
+import ../case/facts { Fact, basis_of }
+import ../case/witnesses { Witness }
+import ./record { Entry, answer_at, is_struck, was_admitted }
+
+// Whether a line has this witness giving this fact at first hand, and hasn't been struck.
+pub fn attests(record: [Entry], line: Int, witness: Witness, fact: Fact) -> Bool {
+  answer = answer_at(record, line) else return false
+  answer.witness == witness
+    and answer.fact == fact
+    and answer.source.is_firsthand()
+    and not is_struck(record, line)
+}
+
+pub fn has_attested(record: [Entry], witness: Witness, fact: Fact) -> Bool {
+  claim result == any line in 0..record.size { attests(record, line, witness, fact) }
+
+  for line in 0..record.size {
+    if attests(record, line, witness, fact) { return true }
+  }
+
+  false
+}
+
+// An answer supports a fact if it stands, and so does the same witness's account of how they know.
+pub fn supports(record: [Entry], line: Int, fact: Fact) -> Bool {
+  answer = answer_at(record, line) else return false
+  if not attests(record, line, answer.witness, fact) { return false }
+  basis = basis_of(fact) else return true
+  has_attested(record, answer.witness, basis)
+}
+
+pub fn supporting_lines(record: [Entry], fact: Fact) -> List<Int> {
+  var lines = List<Int>()
+  for line in 0..record.size {
+    if supports(record, line, fact) { lines.push(line) }
+  }
+
+  lines
+}
+
+pub fn is_proved(record: [Entry], fact: Fact) -> Bool {
+  claim result == any line in 0..record.size { supports(record, line, fact) }
+
+  for line in 0..record.size {
+    if supports(record, line, fact) { return true }
+  }
+
+  false
+}
+
+pub fn missing_facts(record: [Entry], exhibit: Exhibit) -> List<Fact> {
+  required_facts(exhibit).filter(fact => not is_proved(record, fact))
+}
+
+// An admitted exhibit is set aside for as long as one of its facts is missing (Rule 9).
+pub fn is_in_evidence(record: [Entry], exhibit: Exhibit) -> Bool {
+  was_admitted(record, exhibit) and required_facts(exhibit).all(fact => is_proved(record, fact))
+}

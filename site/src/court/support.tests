@@ -1,0 +1,33 @@
+import ../case/sources { Source }
+import ./record { Answer }
+
+fn said(witness: Witness, fact: Fact, source: Source = :memory) -> Entry {
+  :answered(Answer { witness, fact, source, words: "" })
+}
+
+test "a fact needs its own witness's account of how they know" {
+  borrowed = [said(:tavares, :knows_room), said(:osei, :photo_subject)]
+  own = [said(:osei, :knows_room), said(:osei, :photo_subject)]
+  expect not is_proved(borrowed, :photo_subject)
+  expect supporting_lines(own, :photo_subject) == [1]
+}
+
+test "hearsay, a guess and “I don't know” prove nothing" {
+  source = each(Source.hearsay, Source.guess, Source.nothing)
+  expect not is_proved(
+    [said(:osei, :knows_room), said(:osei, :photo_date, source: source)],
+    :photo_date,
+  )
+  expect not is_proved(
+    [said(:osei, :knows_room, source: source), said(:osei, :photo_date)],
+    :photo_date,
+  )
+}
+
+test "an answer counts again once its witness has explained afresh how they know" {
+  var record: List<Entry> = [said(:osei, :knows_room), said(:osei, :photo_maker)]
+  record.push(:ruled(:struck(0, :striking)))
+  expect missing_facts(record, :photograph).size == 4
+  record.push(said(:osei, :knows_room))
+  expect missing_facts(record, :photograph) == [:photo_subject, :photo_date, :photo_accuracy]
+}
