@@ -1,4 +1,5 @@
 // The tenant's four exhibits, and what the rules require of each.
+import json { Json }
 import ./facts { Fact, basis_of }
 import ./rules { Rule }
 
@@ -8,6 +9,8 @@ pub table Exhibit | label: Str | title: Str                      | rule: Rule {
   receipt         | "Receipt"  | "The receipt for a new bed"     | :receipts
   note            | "Note"     | "The note in green ink"         | :letters
 }
+
+pub Exhibit is Json
 
 pub table required_facts(exhibit: Exhibit) -> [Fact; 4] {
   :letter     => [:letter_identity, :letter_author, :letter_delivery, :letter_date]

@@ -1,0 +1,128 @@
+// Runs the hearing: each of the lawyer's moves, and all that the others say in response.
+import json { Json }
+import ../case/exhibits { Exhibit, exhibit_for }
+import ../case/questions { Question }
+import ../case/testimony { personally_knows, reply }
+import ../case/witnesses { Witness }
+import ./record {
+  Answer, Audience, Entry, Request, answer_at, has_rested, is_marked, is_struck, on_stand,
+  was_admitted, was_shown,
+}
+import ./rulings { ruling_due }
+
+pub type Move =
+  | call(Witness)
+  | mark(Exhibit)
+  | show_opponent(Exhibit)
+  | show_witness(Exhibit)
+  | ask(Question)
+  | offer(Exhibit)
+  | strike(line: Int)
+  | rest
+  | reopen
+
+pub Move is Json
+
+pub type Hearing { pub readonly record: List<Entry> }
+  // Nobody is on the record at first hand about something that they don't personally know.
+  claim every entry in @record { is_honest(entry) }
+  // Each ruling is the one that the entries before it call for, and none that's due is left out.
+  claim every line in 0..@record.size { as_ruling(@record[line]) == ruling_due(@record[..line]) }
+  claim ruling_due(@record) is none
+
+spec fn is_honest(entry: Entry) -> Bool {
+  if entry is :answered(answer) and answer.source.is_firsthand() {
+    personally_knows(answer.witness, answer.fact)
+  }
+}
+
+spec fn as_ruling(entry: Entry) -> record.Ruling? {
+  if entry is :ruled(ruling) { ruling } else { none }
+}
+
+pub fn Hearing.new() -> Hearing { Hearing { record: [] } }
+
+pub fn replay(moves: [Move]) -> Hearing {
+  var hearing = Hearing()
+  for move in moves { hearing.play(move) }
+  hearing
+}
+
+// Whether a move can be made at all. An improper one can, and draws an objection.
+pub fn is_possible(record: [Entry], move: Move) -> Bool {
+  if has_rested(record) { return move == :reopen }
+  match move {
+    :call(witness) => on_stand(record) != witness
+    :mark(exhibit) => not is_marked(record, exhibit)
+    :show_opponent(exhibit) => not was_shown(record, exhibit, :opponent)
+    :show_witness(exhibit) =>
+      on_stand(record) is some(witness) and not was_shown(record, exhibit, :witness(witness))
+    :ask(_) => on_stand(record) is not none
+    :offer(exhibit) => not was_admitted(record, exhibit)
+    :strike(line) => answer_at(record, line) is not none and not is_struck(record, line)
+    :rest => true
+    :reopen => false
+  }
+}
+
+pub fn Hearing.play(edit self, move: Move) {
+  if not is_possible(@record, move) { return }
+  match move {
+    :call(witness) => @enter(:called(witness))
+    :mark(exhibit) => @enter(:marked(exhibit))
+    :show_opponent(exhibit) => @show(exhibit, :opponent)
+    :show_witness(exhibit) => @show(exhibit, :witness(@witness()))
+    :ask(question) => @ask(@witness(), question)
+    :offer(exhibit) => {
+      @strike_readings(exhibit)
+      _ = @submit(:offer(exhibit))
+    }
+    :strike(line) => _ = @submit(:strike(line, :tenant))
+    :rest => {
+      for exhibit in Exhibit.all { @strike_readings(exhibit) }
+      @enter(:rested)
+    }
+    :reopen => @enter(:reopened)
+  }
+}
+
+fn Hearing.witness(self) -> Witness { on_stand(@record) else panic("nobody is on the stand") }
+
+fn Hearing.show(edit self, exhibit: Exhibit, audience: Audience) {
+  if @submit(:show(exhibit, audience)) { @enter(:shown(exhibit, audience)) }
+}
+
+fn Hearing.ask(edit self, witness: Witness, question: Question) {
+  if not @submit(:ask(witness, question)) { return }
+  fact = question.fact
+  is_repeat =
+    @record.any(it => it is :answered(said) and said.witness == witness and said.fact == fact)
+  given = reply(witness, fact, is_repeat)
+  line = @record.size
+  @enter(:answered(Answer { witness, fact, source: given.source, words: given.words }))
+  if given.source is :hearsay | :guess { _ = @submit(:strike(line, :landlord)) }
+}
+
+// The opponent saves a motion against an answer read from notes until it will hurt the most.
+fn Hearing.strike_readings(edit self, exhibit: Exhibit) {
+  for line in 0..@record.size {
+    answer = answer_at(@record, line) else continue
+    is_reading = answer.source == :notes and exhibit_for(answer.fact) == exhibit
+    if is_reading and not is_struck(@record, line) { _ = @submit(:strike(line, :landlord)) }
+  }
+}
+
+// Puts a request on the record with its ruling, and returns false if an objection stopped it.
+fn Hearing.submit(edit self, request: Request) -> Bool {
+  @record.push(:requested(request))
+  ruling = ruling_due(@record) else return true
+  @record.push(:ruled(ruling))
+  ruling is not :sustained(_)
+}
+
+fn Hearing.enter(edit self, entry: Entry) {
+  proved require entry is not :requested(_) | :ruled(_)
+  proved require is_honest(entry)
+
+  @record.push(entry)
+}

@@ -1,0 +1,22 @@
+// Examinations that several tests share. Each lays a whole foundation, and stops before the offer.
+import ./hearing { Move }
+
+pub const letter_foundation: List<Move> = [
+  :call(:tavares), :mark(:letter), :show_opponent(:letter), :show_witness(:letter),
+  :ask(:letter_how_known), :ask(:letter_what), :ask(:letter_who), :ask(:letter_how_sent),
+  :ask(:letter_when),
+]
+
+// Mr. Osei reads the date from a card.
+pub const photo_foundation: List<Move> = [
+  :call(:osei), :mark(:photograph), :show_opponent(:photograph), :show_witness(:photograph),
+  :ask(:room_how_known), :ask(:photo_what), :ask(:photo_who), :ask(:photo_when),
+  :ask(:photo_compare),
+]
+
+// Ms. Halloran reads from a note when the receipt was made.
+pub const receipt_foundation: List<Move> = [
+  :call(:halloran), :mark(:receipt), :show_opponent(:receipt), :show_witness(:receipt),
+  :ask(:sale_how_known), :ask(:receipt_what), :ask(:receipt_who), :ask(:receipt_when),
+  :ask(:books_how_known), :ask(:routine_what),
+]
