@@ -20,3 +20,9 @@ pub const receipt_foundation: List<Move> = [
   :ask(:sale_how_known), :ask(:receipt_what), :ask(:receipt_who), :ask(:receipt_when),
   :ask(:books_how_known), :ask(:routine_what),
 ]
+
+pub const note_foundation: List<Move> = [
+  :call(:tavares), :mark(:note), :show_opponent(:note), :show_witness(:note),
+  :ask(:note_how_known), :ask(:note_what), :ask(:note_how_sent), :ask(:note_when),
+  :call(:dudek), :show_witness(:note), :ask(:hand_how_known), :ask(:note_who),
+]
