@@ -9,6 +9,7 @@ import ./record {
   was_admitted, was_shown,
 }
 import ./rulings { ruling_due }
+import ./striking { is_strike_of }
 
 pub type Move =
   | call(Witness)
@@ -66,6 +67,12 @@ pub fn is_possible(record: [Entry], move: Move) -> Bool {
 }
 
 pub fn Hearing.play(edit self, move: Move) {
+  // The record only grows.
+  claim @record.size >= old @record.size and @record[..old @record.size] == old @record
+  claim if move is :strike(line) and is_possible(old @record, move) {
+    is_strike_of(old @record, @record, line)
+  }
+
   if not is_possible(@record, move) { return }
   match move {
     :call(witness) => @enter(:called(witness))
@@ -114,6 +121,10 @@ fn Hearing.strike_readings(edit self, exhibit: Exhibit) {
 
 // Puts a request on the record with its ruling, and returns false if an objection stopped it.
 fn Hearing.submit(edit self, request: Request) -> Bool {
+  claim if request is :strike(line, _) and answer_at(old @record, line) is not none {
+    is_strike_of(old @record, @record, line)
+  }
+
   @record.push(:requested(request))
   ruling = ruling_due(@record) else return true
   @record.push(:ruled(ruling))
