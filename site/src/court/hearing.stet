@@ -5,7 +5,7 @@ import ../case/questions { Question }
 import ../case/testimony { personally_knows, reply }
 import ../case/witnesses { Witness }
 import ./record {
-  Answer, Audience, Entry, Request, answer_at, has_rested, is_marked, is_struck, on_stand,
+  Answer, Audience, Entry, Request, Ruling, answer_at, has_rested, is_marked, is_struck, on_stand,
   was_admitted, was_shown,
 }
 import ./rulings { ruling_due }
@@ -30,6 +30,10 @@ pub type Hearing { pub readonly record: List<Entry> }
   // Each ruling is the one that the entries before it call for, and none that's due is left out.
   claim every line in 0..@record.size { as_ruling(@record[line]) == ruling_due(@record[..line]) }
   claim ruling_due(@record) is none
+  // A witness speaks only to answer a question that has just been allowed.
+  claim every line in 0..@record.size {
+    if @record[line] is :answered(answer) { is_invited(@record[..line], answer) }
+  }
 
 spec fn is_honest(entry: Entry) -> Bool {
   if entry is :answered(answer) and answer.source.is_firsthand() {
@@ -37,7 +41,15 @@ spec fn is_honest(entry: Entry) -> Bool {
   }
 }
 
-spec fn as_ruling(entry: Entry) -> record.Ruling? {
+spec fn is_invited(before: [Entry], answer: Answer) -> Bool {
+  line = if before.last() == Entry.ruled(:overruled) { before.size - 2 } else { before.size - 1 }
+  line >= 0
+    and before[line] is :requested(:ask(witness, question))
+    and witness == answer.witness
+    and question.fact == answer.fact
+}
+
+spec fn as_ruling(entry: Entry) -> Ruling? {
   if entry is :ruled(ruling) { ruling } else { none }
 }
 
@@ -134,6 +146,7 @@ fn Hearing.submit(edit self, request: Request) -> Bool {
 fn Hearing.enter(edit self, entry: Entry) {
   proved require entry is not :requested(_) | :ruled(_)
   proved require is_honest(entry)
+  proved require if entry is :answered(answer) { is_invited(@record, answer) }
 
   @record.push(entry)
 }
