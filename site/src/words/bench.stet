@@ -1,0 +1,80 @@
+// The reasons that the judge gives for a ruling.
+import ../case/exhibits { Exhibit, required_facts }
+import ../case/facts { Fact, basis_of }
+import ../case/questions { Question }
+import ../case/rules { Rule }
+import ../court/record { Audience, Entry, Objection, Ruling, marked_exhibits, on_stand }
+import ../court/striking { fallout }
+import ../court/support { supporting_lines }
+import ./phrasing { Setting, name_of }
+import ./prose { line_number, listed }
+
+pub fn reasons(before: [Entry], ruling: Ruling) -> Text {
+  match ruling {
+    :sustained(objection) => why_sustained(before, objection)
+    :overruled => "The question follows the words of the rules, and the witness is free to say no."
+    :admitted(exhibit) => why_admitted(before, exhibit)
+    :struck(line, rule) => "Line {line_number(line)} {defect(rule)}. {consequences(before, line)}"
+  }
+}
+
+pub fn audience_name(audience: Audience) -> Text {
+  if audience is :witness(witness) { witness.title } else { "Mr. Pruitt" }
+}
+
+fn why_sustained(before: [Entry], objection: Objection) -> Text {
+  marked = marked_exhibits(before)
+  match objection {
+    :unmarked(exhibit) => "The {exhibit.name} has to be marked first."
+    :not_shown(exhibit, to) =>
+      "{name_of(marked, exhibit)} has not been shown to {audience_name(to)}."
+    :leading(question) => "The words “{quoted(before, question)}” supply the answer. Rephrase."
+    :secondhand(question) => "The words “{quoted(before, question)}” invite a guess or hearsay."
+    :no_basis(witness, basis) => "Nothing from {witness.title} shows {basis.clause}."
+    :no_foundation(_, missing) => "Nothing on the record shows {clauses(missing, "or")}."
+  }
+}
+
+fn quoted(before: [Entry], question: Question) -> Text {
+  witness = on_stand(before) else panic("a question needs a witness")
+  Setting { witness, marked: marked_exhibits(before) }.offending_words(question)
+}
+
+fn why_admitted(before: [Entry], exhibit: Exhibit) -> Text {
+  lines = required_facts(exhibit).flat_map(fact => supporting_lines(before, fact)).sorted()
+  numbers = listed(lines.map(line => "{line_number(line)}"), "and")
+  "The foundation for {name_of(marked_exhibits(before), exhibit)} is at lines {numbers}."
+}
+
+table defect(rule: Rule) -> Str {
+  :knowledge => "is not the witness’s own knowledge"
+  :memory    => "was read from notes"
+  else       => "is withdrawn"
+}
+
+// What striking a line costs, and what survives it.
+pub fn consequences(before: [Entry], line: Int) -> Text {
+  effect = fallout(before, line)
+
+  // How a witness knows matters only through the facts that rest on it, so just those are named.
+  lost = effect.facts.filter(it => basis_of(it) is not none)
+  kept = effect.kept.filter(it => basis_of(it) is not none)
+  var sentences = List<Text>()
+  if not lost.is_empty() {
+    sentences.push("Without it, nothing shows {clauses(lost, "or")}.")
+  }
+
+  if not kept.is_empty() {
+    sentences.push("Other testimony still shows {clauses(kept, "and")}.")
+  }
+
+  for exhibit in effect.exhibits {
+    sentences.push("{name_of(marked_exhibits(before), exhibit)} is set aside.")
+  }
+
+  if sentences.is_empty() { "No required fact depends on it." } else { sentences.join(" ") }
+}
+
+pub fn clauses(facts: [Fact], conjunction: Str) -> Text {
+  listed(facts.map(fact => "{fact.clause}"), conjunction)
+}

@@ -1,0 +1,45 @@
+import ../court/hearing { Move, replay }
+import ../court/scripts { letter_foundation, photo_foundation }
+
+// All that is said in response to `move`, once `earlier` has been played.
+fn heard(earlier: [Move], move: Move) -> List<Text> {
+  record = replay(earlier + [move]).record
+  var said = List<Text>()
+  for line in replay(earlier).record.size..record.size {
+    for speech in speeches(record, line) { said.push("{speech.speaker.title()}: {speech.words}") }
+  }
+
+  said
+}
+
+test "the judge quotes the words that lead" {
+  expect heard(letter_foundation, :ask(:letter_by_hand)) == [
+    "You: How did Exhibit 1 get to the office, by hand?",
+    "Mr. Pruitt: Objection. Leading.",
+    "Judge Amari: Sustained under Rule 2. The words “by hand” supply the answer. Rephrase.",
+  ]
+}
+
+test "an early offer is told everything that it lacks" {
+  expect heard(letter_foundation[..6], :offer(:letter))[2]
+    == "Judge Amari: Sustained under Rule 5. Nothing on the record shows who wrote the letter, how the letter was delivered or when the letter was delivered."
+}
+
+test "an admission cites the lines of its foundation" {
+  expect heard(letter_foundation, :offer(:letter))[2]
+    == "Judge Amari: Admitted under Rule 5. The foundation for Exhibit 1 is at lines 10, 12, 14 and 16."
+}
+
+test "a strike says what it takes with it" {
+  expect heard(letter_foundation + [:offer(:letter)], :strike(11)) == [
+    "You: Your Honor, I move to strike the answer at line 12.",
+    "Judge Amari: Struck under Rule 9. Line 12 is withdrawn. Without it, nothing shows who wrote the letter. Exhibit 1 is set aside.",
+  ]
+}
+
+test "the opponent says why he moves to strike" {
+  expect heard(photo_foundation, :rest)[..2] == [
+    "Mr. Pruitt: Move to strike line 14. The witness read that answer from notes.",
+    "Judge Amari: Struck under Rule 8. Line 14 was read from notes. Without it, nothing shows when the photograph was taken.",
+  ]
+}
