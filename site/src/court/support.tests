@@ -1,5 +1,6 @@
 import ../case/sources { Source }
 import ./record { Answer }
+import ./wandering { Whim, wander }
 
 fn said(witness: Witness, fact: Fact, source: Source = :memory) -> Entry {
   :answered(Answer { witness, fact, source, words: "" })
@@ -30,4 +31,27 @@ test "an answer counts again once its witness has explained afresh how they know
   expect missing_facts(record, :photograph).size == 4
   record.push(said(:osei, :knows_room))
   expect missing_facts(record, :photograph) == [:photo_subject, :photo_date, :photo_accuracy]
+}
+
+test "support matches a notebook from which struck answers are torn out" (whims: List<Whim>) {
+  record = wander(whims).record
+  var notebook = Map<Int, (Witness, Fact)>()
+  for line, entry in record {
+    match entry {
+      :answered(it) if it.source is :memory | :notes => notebook[line] = (it.witness, it.fact)
+      :ruled(:struck(struck, _)) => _ = notebook.swap_remove(struck)
+      else => {}
+    }
+  }
+
+  for fact in Fact.all {
+    var lines = List<Int>()
+    for line, (witness, given) in notebook {
+      if given == fact and notebook.values().has((witness, basis_of(fact) else fact)) {
+        lines.push(line)
+      }
+    }
+
+    expect supporting_lines(record, fact) == lines.sorted()
+  }
 }

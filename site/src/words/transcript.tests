@@ -1,5 +1,6 @@
 import ../court/hearing { Move, replay }
 import ../court/scripts { letter_foundation, photo_foundation }
+import ../court/wandering { Whim, wander }
 
 // All that is said in response to `move`, once `earlier` has been played.
 fn heard(earlier: [Move], move: Move) -> List<Text> {
@@ -42,4 +43,11 @@ test "the opponent says why he moves to strike" {
     "Mr. Pruitt: Move to strike line 14. The witness read that answer from notes.",
     "Judge Amari: Struck under Rule 8. Line 14 was read from notes. Without it, nothing shows when the photograph was taken.",
   ]
+}
+
+test "a line reads the same at the end of a hearing as when it was said" (whims: List<Whim>) {
+  record = wander(whims).record
+  for line in 0..record.size {
+    expect speeches(record, line) == speeches(record[..line + 1], line)
+  }
 }

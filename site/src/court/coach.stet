@@ -1,0 +1,50 @@
+// The supervising attorney, who has interviewed everyone and so knows whom to call.
+import ../case/exhibits { Exhibit, exhibit_for }
+import ../case/facts { Fact, basis_of }
+import ../case/questions { Subject, open_question, subjects }
+import ../case/testimony { personally_knows }
+import ../case/witnesses { Witness }
+import ./hearing { Move }
+import ./record { Entry, is_marked, on_stand, was_admitted, was_shown }
+import ./support { has_attested, is_proved }
+
+// A good next move, on the `preferred` subject if that still needs work. None means all is done.
+pub fn advise(record: [Entry], preferred: Subject) -> (Subject, Move)? {
+  for subject in [preferred] + subjects {
+    if next_move(record, subject) is some(move) { return (subject, move) }
+  }
+
+  none
+}
+
+fn next_move(record: [Entry], subject: Subject) -> Move? {
+  :exhibit(exhibit) = subject else return move_to_prove(record, subject)
+  if not is_marked(record, exhibit) { return :mark(exhibit) }
+  if not was_shown(record, exhibit, :opponent) { return :show_opponent(exhibit) }
+  if move_to_prove(record, subject) is some(move) { return move }
+  if was_admitted(record, exhibit) { none } else { :offer(exhibit) }
+}
+
+// Gets all that the witness on the stand can give before calling anyone else.
+fn move_to_prove(record: [Entry], subject: Subject) -> Move? {
+  missing = subject.facts().filter(fact => not is_proved(record, fact))
+  if missing.is_empty() { return none }
+  if on_stand(record) is some(witness) {
+    known = missing.first_where(fact => personally_knows(witness, fact))
+    if known is some(fact) { return move_to_draw_out(record, witness, fact) }
+  }
+
+  :call(try Witness.all.max_by(who => missing.count(fact => personally_knows(who, fact))))
+}
+
+fn move_to_draw_out(record: [Entry], witness: Witness, fact: Fact) -> Move {
+  if exhibit_for(fact) is some(exhibit) and not was_shown(record, exhibit, :witness(witness)) {
+    return :show_witness(exhibit)
+  }
+
+  if basis_of(fact) is some(basis) and not has_attested(record, witness, basis) {
+    return :ask(open_question(basis))
+  }
+
+  :ask(open_question(fact))
+}
