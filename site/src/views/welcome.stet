@@ -1,0 +1,47 @@
+// The first screen.
+import icons { Icon }
+import ../case/exhibits { Exhibit }
+import ./case_file { CaseFile, RuleBook }
+import ./pictures { ExhibitPicture }
+
+pub view Welcome(on.begin) {
+  <main>
+    <div class="hero">
+      <div class="pitch">
+        <p class="eyebrow">"Tavares v. Crane · A practice hearing"</p>
+        <h1>"Getting the Exhibit Admitted"</h1>
+        <p class="lead">
+          "You have the letter, the photograph, the receipt and a very rude note. None of it is "
+          "evidence until you ask the right person the right questions."
+        </p>
+        <button class="brass" on.click={on.begin()}>
+          "Begin the hearing"<Icon name={icons.arrow_right}/>
+        </button>
+      </div>
+      <div class="pile" aria-hidden="true">
+        for exhibit in Exhibit.all { <div><ExhibitPicture exhibit={exhibit}/></div> }
+      </div>
+    </div>
+    <div class="reading">
+      <ol class="method">
+        <li><h2>"Mark it"</h2>"Give the exhibit a number, so that the record can name it."</li>
+        <li><h2>"Show it"</h2>"Your opponent gets a look, and so does the witness."</li>
+        <li>
+          <h2>"Ask about it"</h2>
+          "First how the witness knows. Then what it is, who made it and when."
+        </li>
+        <li><h2>"Offer it"</h2>"If an objection is sustained, rephrase or call someone else."</li>
+      </ol>
+      <CaseFile/>
+      <section>
+        <h2 class="title">"The rules of this hearing"</h2>
+        <p class="muted">
+          "The people and the rules are made up for practice. A real tribunal’s rules will differ, "
+          "so read them before you appear."
+        </p>
+        <RuleBook/>
+      </section>
+      <button class="primary" on.click={on.begin()}>"Go to the hearing room"</button>
+    </div>
+  </main>
+}
