@@ -1,5 +1,13 @@
+import ./session
+import ./views/room { Room }
+import ./views/top_bar { TopBar }
 import ./views/welcome { Welcome }
 
 view Page() {
-  <Welcome/>
+  if session.has_begun {
+    <TopBar/>
+    <Room/>
+  } else {
+    <Welcome on.begin={session.begin()}/>
+  }
 }

@@ -2,7 +2,6 @@
 import ../case/questions { Question, Subject }
 import ./coach { advise }
 import ./hearing { Hearing, Move }
-import ./record { answer_at }
 
 pub type Whim = play(Move) | ask(Question) | listen(Subject, u8) | strike_answer(u8)
 

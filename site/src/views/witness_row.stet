@@ -1,0 +1,24 @@
+import ../case/witnesses { Witness }
+import ../session
+import ./pictures { Portrait }
+
+pub view WitnessRow() {
+  <div class="witnesses" role="group" aria-label="Witnesses">
+    for witness in Witness.all {
+      is_on_stand = session.witness == witness
+      <button
+        aria-label="Call {witness.title}"
+        aria-pressed={is_on_stand}
+        on.click={session.play(:call(witness))}
+      >
+        <Portrait witness={witness}/>
+        <span>
+          {witness.title}
+          <small>
+            if is_on_stand { "On the stand" } else { {witness.role} }
+          </small>
+        </span>
+      </button>
+    }
+  </div>
+}
