@@ -2,6 +2,7 @@
 // so nothing that's in storage can put a forged answer or ruling on it.
 import json { Json }
 import storage
+import ./case/questions { Subject }
 import ./court/hearing { Move, is_possible, replay }
 import ./court/record { marked_exhibits, on_stand }
 
@@ -9,9 +10,11 @@ data Progress { has_begun: Bool = false, moves: List<Move> = [] }
 Progress is Json
 
 live progress = storage.slot("hearing", Progress {})
+live chosen = storage.slot("subject", Subject.exhibit(:letter))
 live moves = @progress.value.moves
 
 pub live has_begun = @progress.value.has_begun
+pub live subject = @chosen.value
 pub live entries = replay(@moves).record
 pub live witness = on_stand(@entries)
 pub live marked = marked_exhibits(@entries)
@@ -21,6 +24,12 @@ pub live latest_start = replay(@moves[..max(@moves.size - 1, 0)]).record.size
 
 pub fn begin() { @progress.change(it => it.has_begun = true) }
 
+pub fn turn_to(next: Subject) { @chosen.set(next) }
+
 pub fn play(move: Move) {
-  if is_possible(@entries, move) { @progress.change(it => it.moves.push(move)) }
+  if not is_possible(@entries, move) { return }
+  @progress.change(it => it.moves.push(move))
+
+  // On a small screen, the response may be out of sight.
+  Window.scroll_into_view("exchange")
 }

@@ -94,6 +94,7 @@ pub Question is Json
 
 // What a line of questions is about: one exhibit, or the story that no exhibit tells.
 pub type Subject = exhibit(Exhibit) | story
+pub Subject is Json
 
 pub const subjects: List<Subject> = Exhibit.all.map(it => Subject.exhibit(it)) + [Subject.story]
 

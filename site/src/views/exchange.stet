@@ -8,7 +8,7 @@ const greeting = Speech {
 }
 
 pub view Exchange() {
-  <div class="exchange" aria-live="polite">
+  <div id="exchange" class="exchange" aria-live="polite">
     <div key={session.entries.size}>
       if session.entries.is_empty() { <Spoken speech={greeting}/> }
       for line in session.latest_start..session.entries.size {

@@ -1,6 +1,9 @@
 // The drawings of people and exhibits that several screens share.
 import ../case/exhibits { Exhibit }
 import ../case/witnesses { Witness }
+import ../court/record { Entry, marked_exhibits }
+import ../court/standing { standing_of }
+import ../words/phrasing { number_of }
 
 pub view Portrait(witness: Witness) {
   <span class="portrait"><img src="/people/{witness.name}.svg" alt=""/></span>
@@ -8,6 +11,21 @@ pub view Portrait(witness: Witness) {
 
 pub view ExhibitPicture(exhibit: Exhibit) {
   <img class="exhibit" src="/exhibits/{exhibit.name}.svg" alt={description(exhibit)}/>
+}
+
+// An exhibit with the sticker and the stamp that it has earned on this record.
+pub view StampedExhibit(record: [Entry], exhibit: Exhibit) {
+  live standing = standing_of(record, exhibit)
+
+  <div class="stamped {exhibit.name}">
+    <ExhibitPicture exhibit={exhibit}/>
+    if number_of(marked_exhibits(record), exhibit) is some(number) {
+      <span class="sticker">"Exhibit " <b>"{number}"</b></span>
+    }
+    if @standing is :admitted | :set_aside {
+      <span key={@standing} class="stamp {@standing.name}">{@standing.label}</span>
+    }
+  </div>
 }
 
 table description(exhibit: Exhibit) -> Str {

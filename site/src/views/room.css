@@ -1,24 +1,25 @@
 main {
   display: grid;
-  grid-template: "stage" "table" "lectern" "record" / minmax(0, 1fr);
+  grid-template: "table" "stage" "lectern" "notes" "record" / minmax(0, 1fr);
   gap: 0.75rem;
   max-width: 104rem;
   margin-inline: auto;
   padding: 0.75rem;
 }
 
+.table { grid-area: table; display: flex; flex-direction: column; overflow: clip }
 .stage { grid-area: stage; display: flex; flex-direction: column; overflow: clip }
 .lectern { grid-area: lectern; display: flex; flex-direction: column; gap: 0.7rem; padding: 0.75rem }
 
 @media (min-width: 52rem) {
-  main { grid-template: "table stage" auto "table lectern" 1fr "record record" / 19.5rem minmax(0, 1fr) }
+  main { grid-template: "table stage" auto "notes lectern" 1fr "record record" / 19.5rem minmax(0, 1fr) }
 }
 
 @media (min-width: 74rem) {
   main {
     grid-template:
       "table stage record" auto
-      "table lectern record" 1fr
+      "notes lectern record" 1fr
       / minmax(20rem, 1fr) minmax(0, 2fr) minmax(19rem, 1.05fr);
     min-height: calc(100dvh - 3.25rem);
   }

@@ -1,0 +1,46 @@
+import test_tabs { css }
+import ../driving { heard, open_hearing }
+
+with test_tabs
+
+test "exhibits are numbered in the order in which they're marked, and only once" {
+  tab = open_hearing()
+  tab.click("Receipt")
+  tab.double_click("Mark it")
+  expect heard(tab) == ["The receipt is marked as Exhibit 1."]
+  tab.click("Letter")
+  expect tab.count(css(".sticker")) == 0
+  tab.click("Mark it")
+  expect tab.texts(css(".sticker b")) == ["2"]
+}
+
+test "showing an unmarked exhibit draws an objection, and doesn't count" {
+  tab = open_hearing()
+  tab.click("Show Mr. Pruitt")
+  expect heard(tab)[2] == "Sustained under Rule 1. The letter has to be marked first."
+  expect tab.texts(css(".placard")) == ["Objection!", "Sustained"]
+  tab.click("Mark it")
+  expect tab.count(css(".placard")) == 0
+  tab.click("Offer it")
+  expect heard(tab)[2] == "Sustained under Rule 1. Exhibit 1 has not been shown to Mr. Pruitt."
+}
+
+test "each witness has to be shown the exhibit" {
+  tab = open_hearing()
+  tab.click("Mark it")
+  expect tab.is_disabled("Show the witness")
+  tab.click("Call Ms. Tavares")
+  tab.click("Show the witness")
+  expect tab.texts(css(".steps .done")) == ["Mark it", "Show the witness"]
+  tab.click("Call Mr. Osei")
+  expect tab.texts(css(".steps .done")) == ["Mark it"]
+}
+
+test "an exhibit can be looked at closely" {
+  tab = open_hearing()
+  tab.click("Note")
+  tab.click("Look closer")
+  expect tab.attribute(css("dialog img"), "src") == "/exhibits/note.svg"
+  tab.press("escape")
+  expect tab.count(css("dialog")) == 0
+}
