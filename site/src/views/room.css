@@ -11,6 +11,8 @@ main {
 .stage { grid-area: stage; display: flex; flex-direction: column; overflow: clip }
 .lectern { grid-area: lectern; display: flex; flex-direction: column; gap: 0.7rem; padding: 0.75rem }
 
+.invitation { margin: 2rem auto; max-width: 22rem; color: var(--muted-foreground); font: italic 1.2rem/1.4 var(--font-heading); text-align: center }
+
 @media (min-width: 52rem) {
   main { grid-template: "table stage" auto "notes lectern" 1fr "record record" / 19.5rem minmax(0, 1fr) }
 }

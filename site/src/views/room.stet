@@ -1,4 +1,6 @@
 // The hearing room: the exhibits on one side, the record on the other, and the witness between.
+import ../session
+import ./question_builder { QuestionBuilder }
 import ./counsel_table { CounselTable }
 import ./exchange { Exchange }
 import ./scene { Scene }
@@ -8,6 +10,16 @@ pub view Room() {
   <main>
     <section class="panel table" aria-label="Your exhibits"><CounselTable/></section>
     <section class="panel stage" aria-label="The hearing"><Scene/><Exchange/></section>
-    <section class="panel lectern" aria-label="Examination"><WitnessRow/></section>
+    <section class="panel lectern" aria-label="Examination">
+      <WitnessRow/>
+      if session.witness is some(witness) {
+        // The key drops a half-built question when the subject changes.
+        <QuestionBuilder key={session.subject} subject={session.subject} witness={witness}/>
+      } else {
+        <p class="invitation">
+          "Choose someone to call to the stand. Your client is a good place to start."
+        </p>
+      }
+    </section>
   </main>
 }

@@ -1,0 +1,56 @@
+// Puts a question together from an opening and an ending.
+import ../case/questions { Opening, Question, Subject }
+import ../case/witnesses { Witness }
+import ../session
+import ../words/phrasing { Setting }
+
+pub view QuestionBuilder(subject: Subject, witness: Witness) {
+  var opening: Opening? = none
+  var draft: Question? = none
+  live setting = Setting { witness, marked: session.marked }
+  live questions = subject.questions()
+
+  fn open_with(choice: Opening) {
+    if @opening != choice { (@opening, @draft) = (choice, none) }
+  }
+
+  fn ask() {
+    question = @draft else return
+    (@opening, @draft) = (none, none)
+    Window.focus("openings")
+    session.play(:ask(question))
+  }
+
+  <div class="builder">
+    <div class="sentence">
+      <p>
+        if @opening is some(opening) {
+          <b>"{opening.words} "</b>
+        } else {
+          <span class="blank">"Pick an opening"</span>
+          " "
+        }
+        if @draft is some(draft) {
+          {@setting.ending(draft)}
+        } else {
+          <span class="blank">"and then an ending"</span>
+        }
+      </p>
+      <button class="primary" disabled={@draft is none} on.click={ask()}>"Ask"</button>
+    </div>
+    <div id="openings" class="tiles openings" role="group" aria-label="Openings" tabindex="-1">
+      for choice in Opening.all if @questions.any(it => it.opening == choice) {
+        <button aria-pressed={@opening == choice} on.click={open_with(choice)}>
+          {choice.words}
+        </button>
+      }
+    </div>
+    <div class="tiles endings" role="group" aria-label="Endings">
+      for question in @questions if @opening == question.opening {
+        <button aria-pressed={@draft == question} on.click={@draft = question}>
+          {@setting.ending(question)}
+        </button>
+      }
+    </div>
+  </div>
+}
