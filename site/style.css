@@ -16,6 +16,7 @@
   --baize: #1d3a31;
   --brass: #f0cb62;
   --cream: #f8f1df;
+  --tile: light-dark(#f8f2e3, #31342f);
 }
 
 body { background: var(--desk) }

@@ -1,3 +1,4 @@
+import widgets/tooltips
 import ./session
 import ./views/room { Room }
 import ./views/top_bar { TopBar }
@@ -10,4 +11,5 @@ view Page() {
   } else {
     <Welcome on.begin={session.begin()}/>
   }
+  <tooltips.Tooltips/>
 }

@@ -105,9 +105,13 @@ pub fn Subject.facts(self) -> List<Fact> {
   }
 }
 
+pub fn Subject.bases(self) -> List<Fact> {
+  Fact.all.filter(basis => @facts().any(fact => basis_of(fact) == basis))
+}
+
 pub fn Subject.questions(self) -> List<Question> {
-  facts = @facts()
-  Question.all.filter(it => facts.any(fact => it.fact == fact or it.fact == basis_of(fact)))
+  asked_for = @bases() + @facts()
+  Question.all.filter(it => asked_for.has(it.fact))
 }
 
 // The first question that asks for a fact and draws no objection to its form.

@@ -24,6 +24,7 @@
 
 .steps { display: grid; grid-template-columns: 1fr 1fr; gap: 0.35rem; padding: 0.5rem }
 .steps button { gap: 0.25rem; padding-inline: 0.25rem; white-space: nowrap }
+.steps :where(button:not(.brass)) { border: 1px solid var(--edge); background: var(--tile) }
 .steps .done { background: none; border-color: transparent; box-shadow: none; color: var(--green); opacity: 1 }
 
 .closer { width: min(46rem, 94vw, 100dvh); max-width: none }

@@ -35,8 +35,8 @@
 .sticker b { display: block; font-size: 8cqw }
 
 .stamp {
-  bottom: 14%;
-  left: var(--margin);
+  top: 7%;
+  left: 2%;
   padding: 0.3cqw 3cqw;
   border: 1.4cqw double;
   border-radius: 2cqw;

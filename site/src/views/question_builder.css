@@ -23,12 +23,14 @@
   padding: 0.25rem 0.6rem;
   border: 1px solid var(--edge);
   border-radius: 4px;
+  background: var(--tile);
   box-shadow: 0 2px 0 var(--edge);
   font: 1.05rem/1.2 var(--font-heading);
   text-align: left;
   white-space: normal;
 }
 
+.tiles button:hover { background: var(--highlight) }
 .openings button { flex: auto; font-weight: 700 }
 
 .endings { min-height: 5.5rem; padding-top: 0.65rem; border-top: 1px dashed var(--edge) }

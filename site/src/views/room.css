@@ -10,6 +10,8 @@ main {
 .table { grid-area: table; display: flex; flex-direction: column; overflow: clip }
 .stage { grid-area: stage; display: flex; flex-direction: column; overflow: clip }
 .lectern { grid-area: lectern; display: flex; flex-direction: column; gap: 0.7rem; padding: 0.75rem }
+.notes { grid-area: notes; display: flex; flex-direction: column; gap: 0.3rem; padding: 0.75rem }
+.record { grid-area: record; display: flex; flex-direction: column; min-height: 24rem; overflow: clip }
 
 .invitation { margin: 2rem auto; max-width: 22rem; color: var(--muted-foreground); font: italic 1.2rem/1.4 var(--font-heading); text-align: center }
 

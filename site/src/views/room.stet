@@ -1,6 +1,8 @@
 // The hearing room: the exhibits on one side, the record on the other, and the witness between.
 import ../session
 import ./question_builder { QuestionBuilder }
+import ./checklist { Checklist }
+import ./record_panel { RecordPanel }
 import ./counsel_table { CounselTable }
 import ./exchange { Exchange }
 import ./scene { Scene }
@@ -21,5 +23,9 @@ pub view Room() {
         </p>
       }
     </section>
+    <section class="panel notes" aria-label="Your notes">
+      <Checklist subject={session.subject}/>
+    </section>
+    <section class="panel record" aria-label="The record"><RecordPanel/></section>
   </main>
 }

@@ -5,6 +5,8 @@ button {
   gap: 0.4rem;
   height: auto;
   padding: 0.3rem;
+  border: 1px solid var(--edge);
+  background: var(--tile);
   font-size: 0.8rem;
   font-weight: 700;
   line-height: 1.2;
@@ -14,6 +16,7 @@ button {
 
 small { display: block; color: inherit; font-size: 0.72rem; font-weight: 400; opacity: 0.8 }
 
+button:hover { background: var(--highlight) }
 button[aria-pressed="true"] { background: #24614d; border-color: #24614d; color: var(--cream) }
 
 @media (max-width: 36rem), (52rem <= width <= 58rem) {

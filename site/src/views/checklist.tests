@@ -1,0 +1,36 @@
+import test_tabs { css }
+import ../driving { ask, introduce_exhibit, open_hearing }
+
+with test_tabs
+
+test "the checklist cites what was proved, and leaves out hearsay" {
+  tab = open_hearing()
+  tab.click("Photo")
+  introduce_exhibit(tab, "Ms. Tavares")
+  ask(tab, "How", "do you know the bedroom in 3B?")
+  ask(tab, "What", "does Exhibit 1 show?")
+  ask(tab, "Who", "took Exhibit 1?")
+  expect tab.texts(css(".basis")) == ["How Ms. Tavares knows the room line 8"]
+  expect tab.texts(css("del"))
+    == ["I was at work. Walter, from across the hall, told me that he took it."]
+
+  tab.click("Call Mr. Osei")
+  expect tab.texts(css(".basis")) == ["How Mr. Osei knows the room is missing"]
+  expect tab.texts(css(".fact")) == [
+    "What it shows line 10",
+    "Who took it is missing",
+    "When it was taken is missing",
+    "That it is fair and accurate is missing",
+  ]
+}
+
+test "a citation leads to its line of the record" {
+  tab = open_hearing()
+  introduce_exhibit(tab, "Ms. Tavares")
+  ask(tab, "How", "do you recognize Exhibit 1?")
+  tab.click("Go to line 8")
+  expect tab.texts(css(".followed .gutter")) == ["8"]
+  expect tab.has_text(css(".followed"), "It was written at my kitchen table")
+  tab.click("Call Mr. Osei")
+  expect tab.count(css(".followed")) == 0
+}

@@ -1,0 +1,73 @@
+// The transcript, with a number on every line.
+import ../court/record { is_struck }
+import ../session
+import ../words/prose { line_number }
+import ../words/transcript { speeches }
+
+// The line that a citation was last followed to, and how long the record was then. The highlight
+// goes when the record moves on.
+var followed: (Int, Int)? = none
+
+fn follow_citation(line: Int) {
+  @followed = (line, session.entries.size)
+  Window.focus("line-{line}")
+}
+
+pub view RecordPanel() {
+  <header><h2>"The record"</h2></header>
+  <div
+    class="lines"
+    tabindex="0"
+    role="group"
+    aria-label="Transcript"
+    follow={session.entries.size}
+  >
+    if session.entries.is_empty() {
+      <p class="nothing">
+        "Everything that is said will be taken down here. The judge rules on this alone."
+      </p>
+    }
+    for line in 0..session.entries.size { <Line line={line}/> }
+  </div>
+}
+
+view Line(line: Int) {
+  <div
+    id="line-{line}"
+    class="line"
+    class.followed={@followed == (line, session.entries.size)}
+    tabindex="-1"
+  >
+    <span class="gutter">"{line_number(line)}"</span>
+    <div>
+      for i, speech in speeches(session.entries, line) key i {
+        <p class.opponent={speech.speaker == :opponent}>
+          if speech.speaker == :reporter {
+            <i>"({speech.words})"</i>
+          } else {
+            <b>"{speech.speaker.title()}: "</b>
+            if is_struck(session.entries, line) {
+              <del>{speech.words}</del>
+            } else {
+              {speech.words}
+            }
+          }
+        </p>
+      }
+    </div>
+  </div>
+}
+
+// A line's number, which quotes the line on hover and goes to it on a click.
+pub view Citation(line: Int) {
+  speech = speeches(session.entries, line).last() else return
+
+  <button
+    class="plain citation"
+    aria-label="Go to line {line_number(line)}"
+    data-tip="{speech.speaker.title()}: “{speech.words}”"
+    on.click={follow_citation(line)}
+  >
+    "line {line_number(line)}"
+  </button>
+}
