@@ -1,5 +1,6 @@
 import widgets/tooltips
 import ./session
+import ./views/reference { ReferenceSheet }
 import ./views/room { Room }
 import ./views/top_bar { TopBar }
 import ./views/welcome { Welcome }
@@ -11,5 +12,6 @@ view Page() {
   } else {
     <Welcome on.begin={session.begin()}/>
   }
+  <ReferenceSheet/>
   <tooltips.Tooltips/>
 }

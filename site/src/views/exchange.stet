@@ -1,6 +1,7 @@
 // What was said in response to the latest move.
 import ../session
 import ../words/transcript { Speech, speeches }
+import ./reference { LinkedWords }
 
 const greeting = Speech {
   speaker: :judge,
@@ -25,6 +26,6 @@ view Spoken(speech: Speech) {
     class.testimony={speech.speaker is :witness(_)}
   >
     <span class="eyebrow">"{speech.speaker.title()} "</span>
-    <span class="words">{speech.words}</span>
+    <span class="words"><LinkedWords speech={speech}/></span>
   </p>
 }

@@ -3,6 +3,7 @@ import ../court/record { is_struck }
 import ../session
 import ../words/prose { line_number }
 import ../words/transcript { speeches }
+import ./reference { LinkedWords }
 
 // The line that a citation was last followed to, and how long the record was then. The highlight
 // goes when the record moves on.
@@ -49,7 +50,7 @@ view Line(line: Int) {
             if is_struck(session.entries, line) {
               <del>{speech.words}</del>
             } else {
-              {speech.words}
+              <LinkedWords speech={speech}/>
             }
           }
         </p>
