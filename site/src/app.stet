@@ -1,3 +1,5 @@
+import widgets/dialog
+import widgets/toasts
 import widgets/tooltips
 import ./session
 import ./views/reference { ReferenceSheet }
@@ -13,5 +15,7 @@ view Page() {
     <Welcome on.begin={session.begin()}/>
   }
   <ReferenceSheet/>
+  <dialog.ConfirmDialog/>
+  <toasts.ToastList/>
   <tooltips.Tooltips/>
 }

@@ -24,6 +24,7 @@ h2 { margin: 0; font-size: 1.1rem }
 .gutter { color: var(--muted-foreground); text-align: right }
 .followed { background: var(--highlight) }
 .opponent { color: var(--red) }
+.unfounded { display: block; color: var(--red); font: italic 0.75rem/1.4 var(--font-sans) }
 .nothing { margin: 0.5rem 1rem 0 3rem }
 
 .nothing, i, del { color: var(--muted-foreground) }

@@ -1,9 +1,11 @@
 // The transcript, with a number on every line.
-import ../court/record { is_struck }
+import ../court/record { answer_at, is_struck }
+import ../court/support { supports }
 import ../session
 import ../words/prose { line_number }
 import ../words/transcript { speeches }
 import ./reference { LinkedWords }
+import ./strike_button { StrikeButton }
 
 // The line that a citation was last followed to, and how long the record was then. The highlight
 // goes when the record moves on.
@@ -43,20 +45,32 @@ view Line(line: Int) {
     <div>
       for i, speech in speeches(session.entries, line) key i {
         <p class.opponent={speech.speaker == :opponent}>
-          if speech.speaker == :reporter {
-            <i>"({speech.words})"</i>
-          } else {
-            <b>"{speech.speaker.title()}: "</b>
-            if is_struck(session.entries, line) {
-              <del>{speech.words}</del>
-            } else {
-              <LinkedWords speech={speech}/>
-            }
+          if speech.speaker != :reporter { <b>"{speech.speaker.title()}: "</b> }
+          match speech.speaker {
+            :reporter => <i>"({speech.words})"</i>
+            :witness(_) => <Testimony line={line}/>
+            else => <LinkedWords speech={speech}/>
           }
         </p>
       }
     </div>
   </div>
+}
+
+view Testimony(line: Int) {
+  answer = answer_at(session.entries, line) else return
+
+  if is_struck(session.entries, line) {
+    <del>{answer.words}</del>
+  } else {
+    {answer.words}
+    <StrikeButton line={line}/>
+    if answer.source.is_firsthand() and not supports(session.entries, line, answer.fact) {
+      <small class="unfounded">
+        "This won’t count until the witness says again how they know."
+      </small>
+    }
+  }
 }
 
 // A line's number, which quotes the line on hover and goes to it on a click.

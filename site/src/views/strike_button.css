@@ -1,0 +1,15 @@
+button {
+  display: inline-flex;
+  gap: 0.15rem;
+  align-items: center;
+  margin-left: 0.4rem;
+  padding: 0 0.3rem;
+  border: 1px solid var(--edge);
+  border-radius: 4px;
+  color: var(--muted-foreground);
+  font: 0.72rem/1.15rem var(--font-sans);
+  vertical-align: middle;
+}
+
+button:hover { border-color: currentColor; color: var(--red) }
+button :global(svg) { width: 0.7rem; height: 0.7rem }

@@ -1,0 +1,59 @@
+import test_tabs { css, open_tab }
+import ../driving { admit_letter, ask, heard, open_hearing }
+
+with test_tabs
+
+test "striking the only proof of a fact sets the exhibit aside until it's proved again" {
+  tab = open_hearing()
+  admit_letter(tab)
+  tab.click("Strike line 12")
+  expect tab.is_visible("Without it, nothing shows who wrote the letter. Exhibit 1 is set aside.")
+  tab.click("Move to strike")
+  expect tab.texts(css(".stamp")) == ["Set aside"]
+  expect tab.texts(css(".checklist li:not(.proved)")) == ["Who wrote it is missing"]
+  expect not tab.is_visible("Strike line 12")
+  ask(tab, "Who", "wrote Exhibit 1?")
+  expect tab.texts(css(".stamp")) == ["Admitted"]
+}
+
+test "an exhibit survives when a second witness has proved the same fact" {
+  tab = open_hearing()
+  admit_letter(tab)
+  tab.click("Call Mr. Osei")
+  tab.click("Show the witness")
+  ask(tab, "How", "do you recognize Exhibit 1?")
+  ask(tab, "Who", "wrote Exhibit 1?")
+  tab.click("Strike line 12")
+  tab.click("Move to strike")
+  expect heard(tab)[1].ends_with("withdrawn. Other testimony still shows who wrote the letter.")
+  expect tab.texts(css(".stamp")) == ["Admitted"]
+  expect tab.texts(css(".fact .citation")) == ["line 10", "line 25", "line 14", "line 16"]
+}
+
+test "striking how a witness knows flags the answers that rested on it" {
+  tab = open_hearing()
+  admit_letter(tab)
+  tab.click("Strike line 8")
+  tab.click("Move to strike")
+  expect tab.count(css(".unfounded")) == 4
+  ask(tab, "How", "do you recognize Exhibit 1?")
+  expect tab.count(css(".unfounded")) == 0
+}
+
+test "backing out strikes nothing" {
+  tab = open_hearing()
+  admit_letter(tab)
+  tab.click("Strike line 12")
+  tab.press("escape")
+  expect tab.count(css(".line")) == 18
+}
+
+test "nothing is struck if another tab has changed the record meanwhile" {
+  tab = open_hearing()
+  admit_letter(tab)
+  tab.click("Strike line 12")
+  open_tab("/").click("Call Mr. Osei")
+  tab.click("Move to strike")
+  expect tab.is_visible("The record changed in another tab, so nothing was struck.")
+  expect tab.count(css(".line")) == 19
+}
