@@ -1,5 +1,6 @@
 // The hearing room: the exhibits on one side, the record on the other, and the witness between.
 import ../session
+import ./hint { Hint }
 import ./question_builder { QuestionBuilder }
 import ./checklist { Checklist }
 import ./record_panel { RecordPanel }
@@ -25,6 +26,7 @@ pub view Room() {
     </section>
     <section class="panel notes" aria-label="Your notes">
       <Checklist subject={session.subject}/>
+      <Hint/>
     </section>
     <section class="panel record" aria-label="The record"><RecordPanel/></section>
   </main>

@@ -1,0 +1,69 @@
+// Notes passed by the supervising attorney.
+import json { Json }
+import storage
+import ../case/exhibits { Exhibit }
+import ../court/record { was_admitted }
+import ../court/coach { advise }
+import ../session
+import ../words/advice
+
+// Unless they say otherwise, a lawyer is walked through one exhibit and then left to try alone.
+type Choice = until_first_exhibit | on | off
+Choice is Json
+
+pub view Hint() {
+  live choice = storage.slot("hints", Choice.until_first_exhibit)
+  live is_wanted = match @choice.value {
+    :until_first_exhibit => admitted_exhibits().is_empty()
+    :on => true
+    :off => false
+  }
+
+  <div class="help">
+    <div aria-live="polite">
+      if @is_wanted {
+        <Note/>
+      } else if @choice.value == :until_first_exhibit and is_holding_first_exhibit() {
+        <p class="hint">
+          "That’s how it’s done. Pick another exhibit above, and try it without me."
+        </p>
+      }
+    </div>
+    <label>
+      <input
+        type="checkbox"
+        role="switch"
+        checked={@is_wanted}
+        on.change={@choice.set(if checked { :on } else { :off })}
+      />
+      "Hints from your supervisor"
+    </label>
+  </div>
+}
+
+fn is_holding_first_exhibit() -> Bool {
+  session.subject is :exhibit(exhibit) and admitted_exhibits() == [exhibit]
+}
+
+fn admitted_exhibits() -> List<Exhibit> {
+  Exhibit.all.filter(it => was_admitted(session.entries, it))
+}
+
+view Note() {
+  (subject, move) = advise(session.entries, session.subject) else (session.subject, :rest)
+
+  <p class="hint">
+    if subject == session.subject {
+      {advice.hint(move)}
+    } else {
+      "That one’s done. "
+      <button class="link" on.click={session.turn_to(subject)}>
+        if subject is :exhibit(exhibit) {
+          "Turn to the {exhibit.name}."
+        } else {
+          "Turn to the story."
+        }
+      </button>
+    }
+  </p>
+}

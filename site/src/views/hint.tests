@@ -1,0 +1,29 @@
+import test_tabs { css }
+import ../driving { admit_letter, introduce_exhibit, open_hearing }
+
+with test_tabs
+
+test "hints follow the record, and stay off once they're turned off" {
+  tab = open_hearing()
+  expect tab.texts(css(".hint")) == ["Mark the letter, so that the record has a name for it."]
+  introduce_exhibit(tab, "Mr. Dudek")
+  expect tab.has_text(css(".hint"), "Call Ms. Tavares")
+  tab.click("Call Ms. Tavares")
+  tab.click("Show the witness")
+  expect tab.has_text(css(".hint"), "Establish how the witness knows the letter. Open with “How”")
+  tab.click("Hints from your supervisor")
+  tab.reload()
+  expect tab.count(css(".hint")) == 0
+}
+
+test "hints stop after the first exhibit, and can be asked for again" {
+  tab = open_hearing()
+  admit_letter(tab)
+  expect tab.has_text(css(".hint"), "try it without me")
+  tab.click("Note")
+  expect tab.count(css(".hint")) == 0
+  tab.click(css(`[role="tab"]:first-child`))
+  tab.click("Hints from your supervisor")
+  tab.click("Turn to the photograph.")
+  expect tab.has_text(css(".hint"), "Mark the photograph")
+}
