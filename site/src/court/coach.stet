@@ -5,8 +5,8 @@ import ../case/questions { Subject, open_question, subjects }
 import ../case/testimony { personally_knows }
 import ../case/witnesses { Witness }
 import ./hearing { Move }
-import ./record { Entry, is_marked, on_stand, was_admitted, was_shown }
-import ./support { has_attested, is_proved }
+import ./record { Entry, answer_at, is_marked, on_stand, was_admitted, was_shown }
+import ./support { has_attested, is_proved, supporting_lines }
 
 // A good next move, on the `preferred` subject if that still needs work. None means all is done.
 pub fn advise(record: [Entry], preferred: Subject) -> (Subject, Move)? {
@@ -27,7 +27,7 @@ fn next_move(record: [Entry], subject: Subject) -> Move? {
 
 // Gets all that the witness on the stand can give before calling anyone else.
 fn move_to_prove(record: [Entry], subject: Subject) -> Move? {
-  missing = subject.facts().filter(fact => not is_proved(record, fact))
+  missing = subject.facts().filter(fact => needs_work(record, fact))
   if missing.is_empty() { return none }
   if on_stand(record) is some(witness) {
     known = missing.first_where(fact => personally_knows(witness, fact))
@@ -35,6 +35,16 @@ fn move_to_prove(record: [Entry], subject: Subject) -> Move? {
   }
 
   :call(try Witness.all.max_by(who => missing.count(fact => personally_knows(who, fact))))
+}
+
+// An answer read from notes is left for the opponent to attack at the offer, which is a lesson. But
+// after an admission he would attack it as the lawyer rests, when it's too late to ask again.
+fn needs_work(record: [Entry], fact: Fact) -> Bool {
+  if exhibit_for(fact) is some(exhibit) and was_admitted(record, exhibit) {
+    return supporting_lines(record, fact).all(line => answer_at(record, line)?.source == :notes)
+  }
+
+  not is_proved(record, fact)
 }
 
 fn move_to_draw_out(record: [Entry], witness: Witness, fact: Fact) -> Move {

@@ -1,18 +1,13 @@
 import ../case/claims { Claim }
 import ./findings { supported_claims }
-import ./hearing { Hearing }
+import ./hearing { Hearing, Move, replay }
+import ./scripts { receipt_foundation }
 import ./wandering { Whim, follow_advice, wander }
 
 test "the advice wins every claim, whatever mess it starts from" (whims: List<Whim>) {
   var hearing = wander(whims)
-
-  // Resting may cost an answer that was read from notes, so the case is rested twice.
-  for _ in 0..2 {
-    hearing.play(:reopen)
-    follow_advice(edit hearing, :story, 80)
-    hearing.play(:rest)
-  }
-
+  follow_advice(edit hearing, :story, 80)
+  hearing.play(:rest)
   expect supported_claims(hearing.record) == Claim.all
   expect advise(hearing.record, :story) is none
 }
@@ -22,4 +17,15 @@ test "the advice stays with the chosen exhibit, and calls whoever knows the most
   photograph = Subject.exhibit(:photograph)
   follow_advice(edit hearing, photograph, 2)
   expect advise(hearing.record, photograph) == (photograph, Move.call(:osei))
+}
+
+test "the coach won't let an admitted exhibit rest on an answer read from notes" {
+  tavares: List<Move> = [
+    :call(:tavares), :mark(:receipt), :show_witness(:receipt), :ask(:sale_how_known),
+    :ask(:receipt_when),
+  ]
+  halloran = receipt_foundation.filter(it => it != :ask(:receipt_when))
+  hearing = replay(tavares + halloran + [:offer(:receipt), :ask(:receipt_when), :strike(7)])
+  receipt = Subject.exhibit(:receipt)
+  expect advise(hearing.record, receipt) == (receipt, Move.ask(:receipt_when))
 }
