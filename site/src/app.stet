@@ -2,6 +2,7 @@ import widgets/dialog
 import widgets/toasts
 import widgets/tooltips
 import ./session
+import ./views/debrief { Debrief }
 import ./views/reference { ReferenceSheet }
 import ./views/room { Room }
 import ./views/top_bar { TopBar }
@@ -10,7 +11,7 @@ import ./views/welcome { Welcome }
 view Page() {
   if session.has_begun {
     <TopBar/>
-    <Room/>
+    if session.is_over { <Debrief/> } else { <Room/> }
   } else {
     <Welcome on.begin={session.begin()}/>
   }

@@ -4,18 +4,21 @@ import json { Json }
 import storage
 import ./case/questions { Subject }
 import ./court/hearing { Move, is_possible, replay }
-import ./court/record { marked_exhibits, on_stand }
+import ./court/record { has_rested, marked_exhibits, on_stand }
+
+const first_subject = Subject.exhibit(:letter)
 
 data Progress { has_begun: Bool = false, moves: List<Move> = [] }
 Progress is Json
 
 live progress = storage.slot("hearing", Progress {})
-live chosen = storage.slot("subject", Subject.exhibit(:letter))
+live chosen = storage.slot("subject", first_subject)
 live moves = @progress.value.moves
 
 pub live has_begun = @progress.value.has_begun
 pub live subject = @chosen.value
 pub live entries = replay(@moves).record
+pub live is_over = has_rested(@entries)
 pub live witness = on_stand(@entries)
 pub live marked = marked_exhibits(@entries)
 
@@ -23,6 +26,11 @@ pub live marked = marked_exhibits(@entries)
 pub live latest_start = replay(@moves[..max(@moves.size - 1, 0)]).record.size
 
 pub fn begin() { @progress.change(it => it.has_begun = true) }
+
+pub fn start_over() {
+  @progress.set(Progress {})
+  turn_to(first_subject)
+}
 
 pub fn turn_to(next: Subject) { @chosen.set(next) }
 

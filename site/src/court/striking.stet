@@ -7,10 +7,16 @@ import ./record { Entry, Party, answer_at }
 import ./support { attests, is_in_evidence, is_proved, supports, supporting_lines }
 
 // The record as it would be with one more answer struck.
-pub fn without(record: [Entry], line: Int) -> List<Entry> {
+fn without(record: [Entry], line: Int) -> List<Entry> {
   claim is_strike_of(record, result, line)
 
   record + [Entry.requested(:strike(line, :tenant)), Entry.ruled(:struck(line, :striking))]
+}
+
+pub fn without_all(record: [Entry], lines: [Int]) -> List<Entry> {
+  var remaining = record.list()
+  for line in lines { remaining = without(remaining, line) }
+  remaining
 }
 
 // `kept` has the facts that lose some of their support, and are proved all the same.

@@ -7,7 +7,7 @@ import ../court/record { Audience, Entry, Objection, Ruling, marked_exhibits, on
 import ../court/striking { fallout }
 import ../court/support { supporting_lines }
 import ./phrasing { Setting, name_of }
-import ./prose { line_number, listed }
+import ./prose { line_number, line_numbers, listed }
 
 pub fn reasons(before: [Entry], ruling: Ruling) -> Text {
   match ruling {
@@ -41,9 +41,8 @@ fn quoted(before: [Entry], question: Question) -> Text {
 }
 
 fn why_admitted(before: [Entry], exhibit: Exhibit) -> Text {
-  lines = required_facts(exhibit).flat_map(fact => supporting_lines(before, fact)).sorted()
-  numbers = listed(lines.map(line => "{line_number(line)}"), "and")
-  "The foundation for {name_of(marked_exhibits(before), exhibit)} is at lines {numbers}."
+  lines = required_facts(exhibit).flat_map(fact => supporting_lines(before, fact))
+  "The foundation for {name_of(marked_exhibits(before), exhibit)} is at {line_numbers(lines)}."
 }
 
 table defect(rule: Rule) -> Str {

@@ -9,6 +9,13 @@ pub fn listed(items: [Text], conjunction: Str) -> Text {
 // The record counts its lines from 0, and people from 1.
 pub fn line_number(line: Int) -> Int { line + 1 }
 
+pub fn line_numbers(lines: [Int]) -> Text {
+  numbers = listed(lines.sorted().map(line => "{line_number(line)}"), "and")
+  if lines.size == 1 { "line {numbers}" } else { "lines {numbers}" }
+}
+
+expect line_numbers([0]) == "line 1"
+expect line_numbers([11, 7]) == "lines 8 and 12"
 expect listed([], "or") == ""
 expect listed(["a"], "or") == "a"
 expect listed(["a", "b", "c"], "or") == "a, b or c"

@@ -1,0 +1,76 @@
+import test_tabs { css }
+import ../driving { admit_letter, ask, open_hearing }
+
+with test_tabs
+
+test "resting at once supports nothing" {
+  tab = open_hearing()
+  tab.click("Rest your case")
+  expect tab.texts(css(".score")) == ["Admitted evidence supports 0 of 5 claims"]
+  expect tab.count(css(".claim.supported")) == 0 and tab.count(css(".answer")) == 0
+}
+
+test "the debrief says why each claim is or isn't supported" {
+  tab = open_hearing()
+  admit_letter(tab)
+  tab.click("Story")
+  ask(tab, "How", "do you know the bedroom in 3B?")
+  ask(tab, "What", "happened to the bed?")
+  for step in ["Receipt", "Mark it", "Offer it", "Note", "Mark it", "Rest your case"] {
+    tab.click(step)
+  }
+
+  expect tab.texts(css(".score")) == ["Admitted evidence supports 2 of 5 claims"]
+  expect tab.texts(css(".outcome"))
+    == ["Not supported", "Supported", "Supported", "Not supported", "Not supported"]
+  expect tab.texts(css(".claim li")) == [
+    "The photograph: not marked",
+    "The letter: admitted",
+    "The letter: admitted",
+    "Or the note: not yet offered",
+    "The note: not yet offered",
+    "And testimony to show that no repair was made: none",
+    "The receipt: offer refused",
+    "And testimony to show what the leak ruined: line 22",
+  ]
+  expect tab.count(css(".claim .met")) == 3
+}
+
+test "supposing an answer struck shows what would fall, and leaves the record alone" {
+  tab = open_hearing()
+  admit_letter(tab)
+  tab.click("Call Mr. Osei")
+  tab.click("Show the witness")
+  ask(tab, "How", "do you recognize Exhibit 1?")
+  ask(tab, "Who", "wrote Exhibit 1?")
+  tab.click("Rest your case")
+
+  tab.click("Suppose line 12 were struck")
+  expect tab.is_visible("With line 12 struck, 2 of 5 claims would be supported.")
+  tab.click("Suppose line 23 were struck")
+  expect tab.is_visible("With lines 12 and 23 struck, 0 of 5 claims would be supported.")
+  expect tab.texts(css(".fallen")) == ["line 23", "line 12", "line 25"]
+  expect tab.texts(css(".stamp")) == ["Set aside"] and tab.count(css(".claim.supported")) == 0
+  expect tab.texts(css(".score")) == ["Admitted evidence supports 2 of 5 claims"]
+  tab.click("Suppose line 12 were struck")
+  expect tab.count(css(".claim.supported")) == 2
+  tab.click("Back to the real record")
+  expect tab.count(css(".fallen")) == 0
+
+  tab.click("Suppose line 8 were struck")
+  tab.click("Reopen the hearing")
+  expect tab.texts(css(".stamp")) == ["Admitted"] and tab.count(css("del")) == 0
+}
+
+test "starting over asks first, and then leaves a clean record" {
+  tab = open_hearing()
+  for step in ["Note", "Mark it", "Start over"] { tab.click(step) }
+  tab.press("escape")
+  expect tab.count(css(".line")) == 1
+  for step in ["Rest your case", "Start over", "Erase the record", "Begin the hearing"] {
+    tab.click(step)
+  }
+
+  expect tab.count(css(".line")) == 0
+  expect tab.texts(css(`[aria-selected="true"]`)) == ["Letter"]
+}

@@ -1,0 +1,59 @@
+// One subject in the debrief: its facts, and the answers that support each of them.
+import ../case/facts { Fact, basis_of }
+import ../case/questions { Subject }
+import ../court/record { Entry, answer_at }
+import ../court/support { is_proved, supporting_lines, supports }
+import ../session
+import ../words/prose { line_number }
+import ./pictures { Portrait, StampedExhibit }
+
+// `imagined` is the record with the `supposed` lines struck.
+pub view FoundationCard(subject: Subject, imagined: [Entry], edit supposed: List<Int>) {
+  <article class="panel foundation">
+    <div class="picture">
+      match subject {
+        :exhibit(exhibit) => <StampedExhibit record={imagined} exhibit={exhibit}/>
+        :story => <p>"What the paper can’t say"</p>
+      }
+    </div>
+    <div class="facts">
+      <h3>
+        if subject is :exhibit(exhibit) { {exhibit.title} } else { "The rest of the story" }
+      </h3>
+      <ul>
+        for basis in subject.bases() {
+          for fact in [basis] + subject.facts().filter(it => basis_of(it) == basis) {
+            lines = supporting_lines(session.entries, fact)
+            <li class.dependent={fact != basis} class.unproved={not is_proved(imagined, fact)}>
+              <span class="label">"{fact.label} "</span>
+              if lines.is_empty() { <i>"not established"</i> }
+              for line in lines {
+                <AnswerChip line={line} imagined={imagined} supposed={edit @supposed}/>
+              }
+            </li>
+          }
+        }
+      </ul>
+    </div>
+  </article>
+}
+
+view AnswerChip(line: Int, imagined: [Entry], edit supposed: List<Int>) {
+  fn toggle() {
+    if @supposed.has(line) { @supposed.retain(it => it != line) } else { @supposed.push(line) }
+  }
+
+  answer = answer_at(session.entries, line) else return
+
+  <button
+    class="plain answer"
+    class.fallen={not supports(imagined, line, answer.fact)}
+    aria-label="Suppose line {line_number(line)} were struck"
+    aria-pressed={@supposed.has(line)}
+    data-tip="{answer.witness.title}: “{answer.words}”"
+    on.click={toggle()}
+  >
+    <Portrait witness={answer.witness}/>
+    "line {line_number(line)}"
+  </button>
+}
