@@ -1,13 +1,16 @@
 // The last screen: which claims the admitted evidence supports, and what each of them rests on.
+import browser
 import ../case/claims { Claim }
 import ../case/questions { subjects }
 import ../court/findings { supported_claims }
 import ../court/striking { without_all }
 import ../session
 import ../words/prose { line_numbers }
+import ../words/review { printed_transcript }
 import ./claim_card { ClaimCard }
 import ./foundation_card { FoundationCard }
 import ./reference { RuleLink }
+import ./setback_table { SetbackTable }
 
 pub view Debrief() {
   // The lines that the lawyer is imagining struck. The real record is never changed from here.
@@ -33,6 +36,7 @@ pub view Debrief() {
         </div>
       </section>
     </div>
+    <section><h2>"Where Mr. Pruitt stopped you"</h2><SetbackTable/></section>
     <div class="supposition" role="status">
       if not @supposed.is_empty() {
         <p>
@@ -60,8 +64,13 @@ view Finding() {
     </div>
     <div class="actions">
       <button class="primary" on.click={session.play(:reopen)}>"Reopen the hearing"</button>
+      <button on.click={download_transcript()}>"Download the transcript"</button>
     </div>
   </header>
+}
+
+fn download_transcript() {
+  Files.download(File([printed_transcript(session.entries)], "tavares-v-crane.txt"))
 }
 
 table closing_remark(supported: Int) -> Str {
