@@ -14,9 +14,14 @@
   --green: light-dark(#1d6b46, #7fd0a3);
   --highlight: light-dark(#fbeeb5, #4a4220);
   --baize: #1d3a31;
+  --blotter: radial-gradient(circle, #356452, var(--baize));
   --brass: #f0cb62;
   --cream: #f8f1df;
   --tile: light-dark(#f8f2e3, #31342f);
+}
+
+@media (min-width: 100rem) and (min-height: 54rem) {
+  :root { font-size: 118% }
 }
 
 body { background: var(--desk) }
@@ -50,4 +55,9 @@ button.brass:hover { background: #f8dc8a }
 
 @media (prefers-reduced-motion: reduce) {
   * { animation: none !important; transition: none !important }
+}
+
+@media (width < 52rem) {
+  :root:has(.hint) { scroll-padding-bottom: 5rem }
+  body:has(.hint) { padding-bottom: 4rem }
 }

@@ -1,5 +1,7 @@
 import test_tabs { css, open_tab }
-import ./driving { heard, open_hearing }
+import ./driving {
+  admit_letter, admit_note, admit_photograph, admit_receipt, ask, heard, open_hearing,
+}
 
 with test_tabs
 
@@ -31,4 +33,25 @@ test "the hearing goes on when the browser can't save it" {
   tab.set_storage_full(true)
   tab.click("Call Mr. Osei")
   expect heard(tab) == ["The tenant calls Walter Osei."]
+}
+
+test "a whole hearing can be won on a phone, and nothing runs off its screen" {
+  set_time_limit(120s)
+  tab = open_hearing()
+  tab.resize(360, 740)
+  admit_letter(tab)
+  admit_photograph(tab)
+  admit_receipt(tab)
+  tab.click("Does")
+  expect not tab.overflows_horizontally(css("html"))
+  admit_note(tab)
+  tab.click("Story")
+  ask(tab, "How", "do you know the bedroom in 3B?")
+  ask(tab, "What", "repairs, if any, have been made to the ceiling?")
+  ask(tab, "What", "happened to the bed?")
+  tab.click("Rest your case")
+  expect tab.texts(css(".score")) == ["Admitted evidence supports 5 of 5 claims"]
+  expect tab.has_text(css(".remark"), "call a roofer")
+  expect tab.texts(css(".setbacks .rule")) == ["Rule 8", "Rule 6", "Rule 8"]
+  expect not tab.overflows_horizontally(css("html"))
 }

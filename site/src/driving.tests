@@ -32,3 +32,45 @@ pub fn admit_letter(tab: BrowserTab) {
   ask(tab, "When", "was Exhibit 1 delivered?")
   tab.click("Offer it")
 }
+
+// The three below go on from `admit_letter`, in this order.
+pub fn admit_photograph(tab: BrowserTab) {
+  tab.click("Photo")
+  introduce_exhibit(tab, "Mr. Osei")
+  ask(tab, "How", "do you know the bedroom in 3B?")
+  ask(tab, "What", "does Exhibit 2 show?")
+  ask(tab, "Who", "took Exhibit 2?")
+  ask(tab, "How", "does Exhibit 2 compare with what you saw?")
+
+  // His first answer is read from a card, and is struck at the first offer.
+  for _ in 0..2 {
+    ask(tab, "When", "was Exhibit 2 taken?")
+    tab.click("Offer it")
+  }
+}
+
+pub fn admit_receipt(tab: BrowserTab) {
+  tab.click("Receipt")
+  introduce_exhibit(tab, "Ms. Halloran")
+  ask(tab, "How", "do you know about the sale of the bed?")
+  ask(tab, "What", "is Exhibit 3?")
+  ask(tab, "Who", "made Exhibit 3?")
+  for _ in 0..2 { ask(tab, "When", "was Exhibit 3 made?") }
+  ask(tab, "How", "do you know the store’s records?")
+  ask(tab, "What", "records does the store make of its sales?")
+  tab.click("Offer it")
+}
+
+pub fn admit_note(tab: BrowserTab) {
+  tab.click("Note")
+  introduce_exhibit(tab, "Mr. Dudek")
+  ask(tab, "How", "do you know the handwriting on Exhibit 4, if you do?")
+  ask(tab, "Who", "wrote Exhibit 4?")
+  tab.click("Call Ms. Tavares")
+  tab.click("Show the witness")
+  ask(tab, "How", "do you recognize Exhibit 4?")
+  ask(tab, "What", "is Exhibit 4?")
+  ask(tab, "How", "was Exhibit 4 delivered?")
+  ask(tab, "When", "was Exhibit 4 delivered?")
+  tab.click("Offer it")
+}

@@ -1,4 +1,4 @@
-<svg xmlns="http://www.w3.org/2000/svg" viewBox="0 0 400 300" width="400" height="300">
+<svg xmlns="http://www.w3.org/2000/svg" viewBox="0 0 400 300" width="800" height="600">
   <filter id="shadow"><feDropShadow dy="3" dx="0" stdDeviation="3" flood-opacity=".35"/></filter>
   <rect x="62" y="10" width="276" height="278" fill="#fffefa" filter="url(#shadow)"/>
   <path d="M62 103h276M62 196h276" stroke="#000" stroke-opacity=".06" stroke-width="1.5"/>

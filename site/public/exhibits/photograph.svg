@@ -1,4 +1,4 @@
-<svg xmlns="http://www.w3.org/2000/svg" viewBox="0 0 400 300" width="400" height="300">
+<svg xmlns="http://www.w3.org/2000/svg" viewBox="0 0 400 300" width="800" height="600">
   <filter id="shadow"><feDropShadow dy="3" dx="0" stdDeviation="3" flood-opacity=".35"/></filter>
   <filter id="seep" x="-30%" y="-40%" width="160%" height="180%">
     <feTurbulence type="fractalNoise" baseFrequency=".028" numOctaves="4" seed="7"/>

@@ -1,4 +1,4 @@
-<svg xmlns="http://www.w3.org/2000/svg" viewBox="0 0 400 300" width="400" height="300">
+<svg xmlns="http://www.w3.org/2000/svg" viewBox="0 0 400 300" width="800" height="600">
   <filter id="shadow"><feDropShadow dy="3" dx="0" stdDeviation="3" flood-opacity=".35"/></filter>
   <path d="M100 10h200v272l-5 5-5-5l-5 5-5-5l-5 5-5-5l-5 5-5-5l-5 5-5-5l-5 5-5-5l-5 5-5-5l-5 5-5-5l-5 5-5-5l-5 5-5-5l-5 5-5-5l-5 5-5-5l-5 5-5-5l-5 5-5-5l-5 5-5-5l-5 5-5-5l-5 5-5-5l-5 5-5-5l-5 5-5-5l-5 5-5-5z" fill="#fbfaf6" filter="url(#shadow)"/>
   <g font-family="'Courier New', 'Liberation Mono', monospace" font-size="12" fill="#2b2b33">

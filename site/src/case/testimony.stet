@@ -71,7 +71,7 @@ table osei_says(fact: Fact, is_repeat: Bool) -> (Source, Str) {
   :knows_room      | _     => (:memory, "I keep her spare key and feed the cat, who lives in that bedroom. I’m in there every week.")
   :photo_subject   | _     => (:memory, "The bedroom ceiling in 3B, with a water stain the size of a bus tire.")
   :photo_maker     | _     => (:memory, "I did, with my own camera, standing on a chair.")
-  :photo_date      | false => (:notes, "One moment, I have it on a card. Here we are: “October 9.”")
+  :photo_date      | false => (:notes, "One moment, I have it on a card. Here we are: ‘October 9.’")
   :photo_date      | true  => (:memory, "I don’t need the card. It was October 9, my granddaughter’s birthday. That’s why I had the camera out.")
   :photo_accuracy  | _     => (:memory, "It is just what I saw. I wouldn’t know how to touch one up.")
   :saw_sale        | _     => (:hearsay, "I didn’t go along, but Noemi told me all about it.")
@@ -91,8 +91,8 @@ table halloran_says(fact: Fact, is_repeat: Bool) -> (Source, Str) {
   :knows_room              | _     => (:hearsay, "I’ve never been there, but she told me at the register that it’s like sleeping in a cave.")
   :saw_sale                | _     => (:memory, "I was on the register that day, and I served Ms. Tavares myself.")
   :receipt_identity        | _     => (:memory, "That’s one of ours: a mattress and bedding, $486.00 with tax.")
-  :receipt_maker           | _     => (:memory, "I did. Those are my initials, next to “Clerk.”")
-  :receipt_timing          | false => (:notes, "I put that on a sticky note. Let me see: “Printed at time of sale.”")
+  :receipt_maker           | _     => (:memory, "I did. Those are my initials, next to ‘Clerk.’")
+  :receipt_timing          | false => (:notes, "I put that on a sticky note. Let me see: ‘Printed at time of sale.’")
   :receipt_timing          | true  => (:memory, "I remember it well enough. It printed as her card went through, and I tore it off for her.")
   :knows_books             | _     => (:memory, "I own the store, and I’ve kept its records myself for nineteen years.")
   :receipt_routine         | _     => (:memory, "We make one for every sale, and keep a copy for seven years. No exceptions.")

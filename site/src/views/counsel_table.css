@@ -12,7 +12,7 @@
   flex: 1;
   place-items: center;
   padding: 0.3rem;
-  background: radial-gradient(circle, #356452, var(--baize));
+  background: var(--blotter);
 }
 
 .paper { width: 100%; max-width: max(16rem, 34dvh) }
@@ -28,4 +28,5 @@
 .steps .done { background: none; border-color: transparent; box-shadow: none; color: var(--green); opacity: 1 }
 
 .closer { width: min(46rem, 94vw, 100dvh); max-width: none }
-.closer h2 { margin: 0 }
+.closer h2 { margin: 0; font-size: 1.3rem }
+.baize { border-radius: var(--radius); background: var(--blotter) }

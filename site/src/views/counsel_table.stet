@@ -67,7 +67,7 @@ view Blotter(exhibit: Exhibit) {
         <h2>{exhibit.title}</h2>
         <button class="end" on.click={@is_enlarged = false}>"Close"</button>
       </header>
-      <Zoomable label={exhibit.title}><ExhibitPicture exhibit={exhibit}/></Zoomable>
+      <Zoomable class="baize" label={exhibit.title}><ExhibitPicture exhibit={exhibit}/></Zoomable>
     </dialog.Dialog>
   }
 }

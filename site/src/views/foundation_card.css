@@ -6,7 +6,7 @@
   grid-template-columns: minmax(0, 14rem);
   place-content: center;
   padding: 0.4rem;
-  background: radial-gradient(circle, #356452, var(--baize));
+  background: var(--blotter);
 }
 
 .picture p { margin: 1rem; color: var(--brass); font: italic 1.25rem/1.2 var(--font-heading); text-align: center }

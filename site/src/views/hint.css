@@ -13,3 +13,8 @@ label { font-size: 0.85rem }
 }
 
 .hint button { color: inherit; font: inherit; font-weight: 700; text-decoration: underline }
+
+/* On a phone the notes are far down the page, so the hint floats where it will be seen. */
+@media (width < 52rem) {
+  .hint { position: fixed; inset: auto 0 0; z-index: 2; rotate: none }
+}

@@ -27,4 +27,6 @@ main {
       / minmax(20rem, 1fr) minmax(0, 2fr) minmax(19rem, 1.05fr);
     min-height: calc(100dvh - 3.25rem);
   }
+
+  .record { position: sticky; top: 0.75rem; max-height: calc(100dvh - 4.75rem) }
 }

@@ -9,7 +9,7 @@ pub view Scene() {
   live shout = @latest.filter_map(outcry).last()
   live ruling = @latest.filter_map(it => if it is :ruled(made) { some(made) } else { none }).last()
 
-  <svg class="scene" viewBox="0 0 1200 220" preserveAspectRatio="xMidYMax slice" aria-hidden="true">
+  <svg class="scene" viewBox="0 0 1200 218" preserveAspectRatio="xMidYMax slice" aria-hidden="true">
     <image href="/room/wall.svg" width="1200" height="220"/>
     <image href="/people/judge.svg" x="549" y="14" width="102" height="161"/>
     if session.witness is some(witness) {

@@ -16,7 +16,7 @@ test "the table has the opponent's wins, and not his losses or your own strikes"
     "Nothing from Mr. Osei shows how the witness knows the bedroom.",
     "Rule 4",
     "12",
-    "One moment, I have it on a card. Here we are: “October 9.”",
+    "One moment, I have it on a card. Here we are: ‘October 9.’",
     "Line 12 was read from notes. Without it, nothing shows when the photograph was taken.",
     "Rule 8",
   ]

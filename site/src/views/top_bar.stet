@@ -18,7 +18,7 @@ action start_over() {
 
 pub view TopBar() {
   <header>
-    <h1 tabindex="-1" autofocus>
+    <h1 tabindex="-1" autofocus={not session.is_over}>
       "Getting the Exhibit Admitted" <small>"Tavares v. Crane"</small>
     </h1>
     <nav aria-label="Hearing">
