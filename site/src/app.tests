@@ -55,3 +55,10 @@ test "a whole hearing can be won on a phone, and nothing runs off its screen" {
   expect tab.texts(css(".setbacks .rule")) == ["Rule 8", "Rule 6", "Rule 8"]
   expect not tab.overflows_horizontally(css("html"))
 }
+
+test "the top bar counts the claims that are supported so far" {
+  tab = open_hearing()
+  expect tab.texts(css(".tally")) == ["0 of 5 claims"]
+  admit_letter(tab)
+  expect tab.texts(css(".tally")) == ["2 of 5 claims"] and tab.count(css(".pip.won")) == 2
+}

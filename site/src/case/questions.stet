@@ -109,6 +109,10 @@ pub fn Subject.bases(self) -> List<Fact> {
   Fact.all.filter(basis => @facts().any(fact => basis_of(fact) == basis))
 }
 
+pub fn Subject.facts_on(self, basis: Fact) -> List<Fact> {
+  @facts().filter(fact => basis_of(fact) == basis)
+}
+
 pub fn Subject.questions(self) -> List<Question> {
   asked_for = @bases() + @facts()
   Question.all.filter(it => asked_for.has(it.fact))

@@ -19,6 +19,7 @@ pub fn advise(record: [Entry], preferred: Subject) -> (Subject, Move)? {
 
 fn next_move(record: [Entry], subject: Subject) -> Move? {
   :exhibit(exhibit) = subject else return move_to_prove(record, subject)
+  if on_stand(record) is none { return move_to_prove(record, subject) }
   if not is_marked(record, exhibit) { return :mark(exhibit) }
   if not was_shown(record, exhibit, :opponent) { return :show_opponent(exhibit) }
   if move_to_prove(record, subject) is some(move) { return move }

@@ -15,6 +15,8 @@ test "the advice wins every claim, whatever mess it starts from" (whims: List<Wh
 test "the advice stays with the chosen exhibit, and calls whoever knows the most" {
   var hearing = Hearing()
   photograph = Subject.exhibit(:photograph)
+  expect advise(hearing.record, photograph) == (photograph, Move.call(:osei))
+  hearing.play(:call(:halloran))
   follow_advice(edit hearing, photograph, 2)
   expect advise(hearing.record, photograph) == (photograph, Move.call(:osei))
 }

@@ -1,5 +1,5 @@
 import test_tabs { css }
-import ../driving { ask, introduce_exhibit, open_hearing }
+import ../driving { admit_letter, ask, introduce_exhibit, open_hearing }
 
 with test_tabs
 
@@ -33,4 +33,11 @@ test "a citation leads to its line of the record" {
   expect tab.has_text(css(".followed"), "It was written at my kitchen table")
   tab.click("Call Mr. Osei")
   expect tab.count(css(".followed")) == 0
+}
+
+test "a finished foundation asks nothing of the next witness" {
+  tab = open_hearing()
+  admit_letter(tab)
+  tab.click("Call Mr. Dudek")
+  expect tab.texts(css(".basis")) == ["How the witness knows it line 8"]
 }

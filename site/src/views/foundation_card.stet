@@ -1,5 +1,5 @@
 // One subject in the debrief: its facts, and the answers that support each of them.
-import ../case/facts { Fact, basis_of }
+import ../case/facts { Fact }
 import ../case/questions { Subject }
 import ../court/record { Entry, answer_at }
 import ../court/support { is_proved, supporting_lines, supports }
@@ -22,7 +22,7 @@ pub view FoundationCard(subject: Subject, imagined: [Entry], edit supposed: List
       </h3>
       <ul>
         for basis in subject.bases() {
-          for fact in [basis] + subject.facts().filter(it => basis_of(it) == basis) {
+          for fact in [basis] + subject.facts_on(basis) {
             lines = supporting_lines(session.entries, fact)
             <li class.dependent={fact != basis} class.unproved={not is_proved(imagined, fact)}>
               <span class="label">"{fact.label} "</span>

@@ -5,6 +5,7 @@ with test_tabs
 
 test "hints follow the record, and stay off once they're turned off" {
   tab = open_hearing()
+  tab.click("Call Mr. Dudek")
   expect tab.texts(css(".hint")) == ["Mark the letter, so that the record has a name for it."]
   introduce_exhibit(tab, "Mr. Dudek")
   expect tab.has_text(css(".hint"), "Call Ms. Tavares")

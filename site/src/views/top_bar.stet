@@ -1,4 +1,6 @@
 import widgets/dialog
+import ../case/claims { Claim }
+import ../court/findings { supported_claims }
 import ../session
 import ./reference { look_up }
 
@@ -17,17 +19,34 @@ action start_over() {
 }
 
 pub view TopBar() {
+  live supported = supported_claims(session.entries)
+
   <header>
     <h1 tabindex="-1" autofocus={not session.is_over}>
       "Getting the Exhibit Admitted" <small>"Tavares v. Crane"</small>
     </h1>
+    <Tally supported={@supported}/>
     <nav aria-label="Hearing">
       <button class="ghost" on.click={look_up(:case_file)}>"Case file"</button>
       <button class="ghost" on.click={look_up(:rules(none))}>"Rules"</button>
       <button class="ghost" on.click={start_over()}>"Start over"</button>
       if not session.is_over {
-        <button class="brass" on.click={session.play(:rest)}>"Rest your case"</button>
+        <button
+          class={if @supported == Claim.all { "brass" } else { "ghost outlined" }}
+          on.click={session.play(:rest)}
+        >
+          "Rest your case"
+        </button>
       }
     </nav>
   </header>
+}
+
+view Tally(supported: [Claim]) {
+  <p class="tally">
+    for pleaded in Claim.all {
+      <span class="pip" class.won={supported.has(pleaded)} data-tip={pleaded.statement}></span>
+    }
+    <span class="count">"{supported.size} of {Claim.all.size} claims"</span>
+  </p>
 }
