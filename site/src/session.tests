@@ -1,0 +1,49 @@
+import test_tabs { css, open_tab }
+import ./court/scripts { letter_foundation }
+import ./driving { ask, heard, open_hearing }
+
+with test_tabs
+
+test "two tabs share one hearing, and a move that both make is made once" {
+  first = open_hearing()
+  second = open_tab("/")
+  first.click("Call Mr. Osei")
+  second.click("Call Mr. Osei")
+  second.click("Mark it")
+  expect heard(first) == ["The letter is marked as Exhibit 1."]
+  expect first.count(css(".line")) == 2 and second.count(css(".line")) == 2
+}
+
+test "saved moves that couldn't have been made are passed over" {
+  tab = open_tab("/")
+  saved: List<Move> = [:ask(:letter_who), :strike(-3), :show_witness(:note), :call(:dudek)]
+  tab.store(:local, "hearing", json.encode(Progress { has_begun: true, moves: saved }))
+  expect tab.texts(css(".line p")) == ["You: The tenant calls Ray Dudek."]
+}
+
+test "a save that can't be read gives a fresh start" {
+  tab = open_hearing()
+  tab.store(:local, "hearing", "not a hearing")
+  tab.reload()
+  tab.click("Begin the hearing")
+  expect tab.is_visible("Call Ms. Tavares")
+}
+
+test "a very long hearing still answers" {
+  set_time_limit(120s)
+  tab = open_tab("/")
+  round: List<Move> = [:ask(:letter_who), :ask(:letter_by_hand), :ask(:books_how_known)]
+  var saved = copy letter_foundation
+  for _ in 0..100 { saved += round }
+  tab.store(:local, "hearing", json.encode(Progress { has_begun: true, moves: saved }))
+  ask(tab, "When", "was Exhibit 1 delivered?")
+  expect heard(tab)[1] == "October 12, on my lunch break."
+  expect tab.count(css(".line")) == 818
+}
+
+test "pressing things at random never breaks the page" {
+  set_time_limit(120s)
+  tab = open_tab("/")
+  tab.store(:local, "hearing", json.encode(Progress { has_begun: true, moves: letter_foundation }))
+  expect tab.run_random_steps(120) succeeds
+}
