@@ -5,11 +5,37 @@ import ../case/questions { Question }
 import ../case/rules { Rule }
 import ../case/sources { Source }
 import ../case/witnesses { Witness }
-import ./record { Entry, Objection, Ruling, answer_at, is_marked, was_shown }
+import ./record { Entry, Objection, Request, Ruling, answer_at, is_marked, was_shown }
 import ./support { has_attested, is_proved, missing_facts }
+
+// What the printed rules allow, said without regard to which objection comes first.
+spec fn is_proper(record: [Entry], request: Request) -> Bool {
+  match request {
+    :show(exhibit, _) => is_marked(record, exhibit)
+    :ask(witness, question) => {
+      has_exhibit = if exhibit_for(question.fact) is some(exhibit) {
+        is_marked(record, exhibit) and was_shown(record, exhibit, :witness(witness))
+      }
+
+      has_basis = if basis_of(question.fact) is some(basis) { has_attested(record, witness, basis) }
+      has_exhibit and has_basis and question.form is :open | :neutral
+    }
+    :offer(exhibit) => is_marked(record, exhibit)
+      and was_shown(record, exhibit, :opponent)
+      and required_facts(exhibit).all(fact => is_proved(record, fact))
+    :strike(_, _) => true
+  }
+}
 
 // The ruling that the record's last entry calls for, if any.
 pub fn ruling_due(record: [Entry]) -> Ruling? {
+  claim (result is some(:sustained(_)))
+    == (record.last() is some(:requested(made)) and not is_proper(record, made))
+  claim every exhibit: Exhibit {
+    (result == Ruling.admitted(exhibit))
+      == (record.last() == Entry.requested(:offer(exhibit)) and is_proper(record, :offer(exhibit)))
+  }
+
   some(:requested(request)) = record.last() else return none
   match request {
     :show(exhibit, _) if is_marked(record, exhibit) => none
@@ -21,17 +47,6 @@ pub fn ruling_due(record: [Entry]) -> Ruling? {
 }
 
 fn rule_on_question(record: [Entry], witness: Witness, question: Question) -> Ruling? {
-  spec has_exhibit = if exhibit_for(question.fact) is some(exhibit) {
-    is_marked(record, exhibit) and was_shown(record, exhibit, :witness(witness))
-  }
-
-  spec has_basis = if basis_of(question.fact) is some(basis) {
-    has_attested(record, witness, basis)
-  }
-
-  spec is_proper = question.form is :open | :neutral
-  claim (result is some(:sustained(_))) == not (has_exhibit and has_basis and is_proper)
-
   if objection_to(record, witness, question) is some(objection) { return :sustained(objection) }
   if question.form == :neutral { :overruled } else { none }
 }
@@ -51,11 +66,6 @@ fn objection_to(record: [Entry], witness: Witness, question: Question) -> Object
 }
 
 fn rule_on_offer(record: [Entry], exhibit: Exhibit) -> Ruling {
-  spec is_ready = is_marked(record, exhibit)
-    and was_shown(record, exhibit, :opponent)
-    and required_facts(exhibit).all(fact => is_proved(record, fact))
-  claim if is_ready { result == :admitted(exhibit) } else { result is :sustained(_) }
-
   if not is_marked(record, exhibit) { return :sustained(:unmarked(exhibit)) }
   if not was_shown(record, exhibit, :opponent) { return :sustained(:not_shown(exhibit, :opponent)) }
   missing = missing_facts(record, exhibit)

@@ -59,6 +59,7 @@ fn request_speech(before: [Entry], request: Request) -> Speech {
 fn ruling_speeches(before: [Entry], ruling: Ruling) -> List<Speech> {
   // Every ruling ends with the judge, who cites its rule.
   claim result.last() is some(last) and last.speaker == :judge and last.rule == ruling.rule()
+  claim result.last() is some(last) and last.words.contains(ruling.rule().citation())
 
   words = "{verdict(ruling)} under {ruling.rule().citation()}. {reasons(before, ruling)}"
   judge = Speech { speaker: :judge, words, rule: ruling.rule() }
