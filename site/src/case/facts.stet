@@ -8,7 +8,7 @@ pub table Fact     | label: Str                          | clause: Str {
   letter_delivery  | "How it was delivered"              | "how the letter was delivered"
   letter_date      | "When it was delivered"             | "when the letter was delivered"
   knows_room       | "How the witness knows the room"    | "how the witness knows the bedroom"
-  photo_subject    | "What it shows"                     | "what the photograph shows"
+  photo_subject    | "What it shows"                     | "what is in the photograph"
   photo_maker      | "Who took it"                       | "who took the photograph"
   photo_date       | "When it was taken"                 | "when the photograph was taken"
   photo_accuracy   | "That it is fair and accurate"      | "that the photograph is fair and accurate"

@@ -1,5 +1,5 @@
 import test_tabs { css }
-import ../driving { admit_letter, ask, introduce_exhibit, open_hearing }
+import ../driving { admit_letter, ask, heard, introduce_exhibit, open_hearing }
 
 with test_tabs
 
@@ -10,6 +10,8 @@ test "the checklist cites what was proved, and leaves out hearsay" {
   ask(tab, "How", "do you know the bedroom in 3B?")
   ask(tab, "What", "does Exhibit 1 show?")
   ask(tab, "Who", "took Exhibit 1?")
+  expect heard(tab)[3]
+    == "Struck under Rule 3. Line 12 is not first-hand, so it can’t show who took the photograph."
   expect tab.texts(css(".basis")) == ["How Ms. Tavares knows the room line 8"]
   expect tab.texts(css("del"))
     == ["I was at work. Walter, from across the hall, told me that he took it."]

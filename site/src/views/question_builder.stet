@@ -12,6 +12,7 @@ pub view QuestionBuilder(subject: Subject, witness: Witness) {
 
   fn open_with(choice: Opening) {
     if @opening != choice { (@opening, @draft) = (choice, none) }
+    Window.scroll_into_view("endings")
   }
 
   fn ask() {
@@ -45,7 +46,7 @@ pub view QuestionBuilder(subject: Subject, witness: Witness) {
         </button>
       }
     </div>
-    <div class="tiles endings" role="group" aria-label="Endings">
+    <div id="endings" class="tiles endings" role="group" aria-label="Endings">
       for question in @questions if @opening == question.opening {
         <button aria-pressed={@draft == question} on.click={@draft = question}>
           {@setting.ending(question)}

@@ -13,7 +13,7 @@ test "the table has the opponent's wins, and not his losses or your own strikes"
   expect tab.texts(css(".setbacks tbody td")) == [
     "7",
     "Who took Exhibit 1?",
-    "Nothing from Mr. Osei shows how the witness knows the bedroom.",
+    "Nothing on the record shows how Mr. Osei knows the bedroom.",
     "Rule 4",
     "12",
     "One moment, I have it on a card. Here we are: ‘October 9.’",

@@ -9,7 +9,7 @@ header {
   color: var(--cream);
 }
 
-h1 { margin: 0 auto 0 0; font-size: 1.3rem; outline: none }
+h1 { margin: 0 auto 0 0; font-size: 1.3rem; outline: none; scroll-margin-top: 2rem }
 h1 small { margin-left: 0.75rem; color: var(--brass); font: italic 1rem var(--font-heading); letter-spacing: 0 }
 
 .tally { display: flex; gap: 0.25rem; align-items: center; margin: 0 }

@@ -3,7 +3,7 @@ import ../case/exhibits { Exhibit, required_facts }
 import ../case/facts { Fact, basis_of }
 import ../case/questions { Question }
 import ../case/rules { Rule }
-import ../court/record { Audience, Entry, Objection, Ruling, marked_exhibits, on_stand }
+import ../court/record { Audience, Entry, Objection, Ruling, answer_at, marked_exhibits, on_stand }
 import ../court/striking { fallout }
 import ../court/support { supporting_lines }
 import ./phrasing { Setting, name_of }
@@ -14,7 +14,7 @@ pub fn reasons(before: [Entry], ruling: Ruling) -> Text {
     :sustained(objection) => why_sustained(before, objection)
     :overruled => "The question follows the words of the rules, and the witness is free to say no."
     :admitted(exhibit) => why_admitted(before, exhibit)
-    :struck(line, rule) => "Line {line_number(line)} {defect(rule)}. {consequences(before, line)}"
+    :struck(line, rule) => "Line {line_number(line)} {why_struck(before, line, rule)}"
   }
 }
 
@@ -30,7 +30,8 @@ fn why_sustained(before: [Entry], objection: Objection) -> Text {
       "{name_of(marked, exhibit)} has not been shown to {audience_name(to)}."
     :leading(question) => "The words “{quoted(before, question)}” supply the answer. Rephrase."
     :secondhand(question) => "The words “{quoted(before, question)}” invite a guess or hearsay."
-    :no_basis(witness, basis) => "Nothing from {witness.title} shows {basis.clause}."
+    :no_basis(witness, basis) =>
+      "Nothing on the record shows {basis.clause.replace("the witness", witness.title)}."
     :no_foundation(_, missing) => "Nothing on the record shows {clauses(missing, "or")}."
   }
 }
@@ -45,10 +46,13 @@ fn why_admitted(before: [Entry], exhibit: Exhibit) -> Text {
   "The foundation for {name_of(marked_exhibits(before), exhibit)} is at {line_numbers(lines)}."
 }
 
-table defect(rule: Rule) -> Str {
-  :knowledge => "is not the witness’s own knowledge"
-  :memory    => "was read from notes"
-  else       => "is withdrawn"
+fn why_struck(before: [Entry], line: Int, rule: Rule) -> Text {
+  answer = answer_at(before, line) else panic("only an answer can be struck")
+  match rule {
+    :knowledge => "is not first-hand, so it can’t show {answer.fact.clause}."
+    :memory => "was read from notes. {consequences(before, line)}"
+    else => "is withdrawn. {consequences(before, line)}"
+  }
 }
 
 // What striking a line costs, and what survives it.
