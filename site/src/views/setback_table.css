@@ -1,7 +1,7 @@
 .setbacks { --row-background: var(--paper); margin: 0; border-radius: 10px; background: var(--paper) }
 
 /* On a phone each row is a card, where a sentence needs the whole width. */
-.setbacks :global(tr) { grid-template-columns: 1fr }
+.setbacks :global(td) { flex-basis: 100% }
 
 p { margin: 0 }
 q, span { white-space: normal }
