@@ -42,6 +42,7 @@ test "a whole hearing can be won on a phone, and nothing runs off its screen" {
   admit_letter(tab)
   admit_photograph(tab)
   admit_receipt(tab)
+  expect tab.texts(css(".placard")) == ["Move to strike!", "Admitted"]
   tab.click("Does")
   expect not tab.overflows_horizontally(css("html"))
   admit_note(tab)

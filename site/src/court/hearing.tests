@@ -78,3 +78,8 @@ test "a move that can't be made changes nothing" {
   expect replay(letter_foundation + [move]).record == replay(letter_foundation).record
   expect replay([:ask(:room_how_known), :rest, :call(:osei)]).record == [:rested]
 }
+
+test "offering one exhibit draws no motion about another" {
+  moves = photo_foundation + letter_foundation + [:offer(:letter)]
+  expect rulings_on(moves) == [:admitted(:letter)]
+}

@@ -1,5 +1,5 @@
 import test_tabs { css }
-import ../driving { heard, open_hearing }
+import ../driving { admit_letter, ask, heard, open_hearing }
 
 with test_tabs
 
@@ -43,4 +43,16 @@ test "an exhibit can be looked at closely" {
   expect tab.attribute(css("dialog img"), "src") == "/exhibits/note.svg"
   tab.press("escape")
   expect tab.count(css("dialog")) == 0
+}
+
+test "a tab is ticked once its exhibit is in, or the whole story has been told" {
+  tab = open_hearing()
+  ticked = css(`[role="tab"]:has(.tick)`)
+  admit_letter(tab)
+  tab.click("Story")
+  ask(tab, "How", "do you know the bedroom in 3B?")
+  ask(tab, "What", "happened to the bed?")
+  expect tab.texts(ticked) == ["Letter"]
+  ask(tab, "What", "repairs, if any, have been made to the ceiling?")
+  expect tab.texts(ticked) == ["Letter", "Story"]
 }

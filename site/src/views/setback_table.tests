@@ -21,5 +21,5 @@ test "the table has the opponent's wins, and not his losses or your own strikes"
     "Rule 8",
   ]
   tab.click("Download the transcript")
-  expect tab.downloads().size == 1
+  expect tab.downloads()[0].text().contains("   7  You: Who took Exhibit 1?")
 }

@@ -51,3 +51,17 @@ test "a line reads the same at the end of a hearing as when it was said" (whims:
     expect speeches(record, line) == speeches(record[..line + 1], line)
   }
 }
+
+test "asking for hearsay is stopped under Rule 3, and a guess is struck under it" {
+  expect heard(letter_foundation, :ask(:letter_told))[2]
+    == "Judge Amari: Sustained under Rule 3. The words “were you told” invite a guess or hearsay."
+  expect heard(letter_foundation, :ask(:books_how_known))[2..] == [
+    "Mr. Pruitt: Move to strike line 18. The witness is guessing.",
+    "Judge Amari: Struck under Rule 3. Line 18 is not first-hand, so it can’t show how the witness knows the store’s records.",
+  ]
+}
+
+test "an objection to a neutral question is overruled under Rule 2" {
+  expect heard(photo_foundation, :ask(:photo_fair))[2]
+    .starts_with("Judge Amari: Overruled under Rule 2.")
+}
