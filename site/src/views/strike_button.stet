@@ -2,6 +2,8 @@
 import icons { Icon }
 import widgets/dialog
 import widgets/toasts
+import ../court/record { Entry }
+import ../court/striking { fallout }
 import ../session
 import ../words/bench { consequences }
 import ../words/prose { line_number }
@@ -11,7 +13,7 @@ action move_to_strike(line: Int) {
 
   seen = copy session.entries
   question = "Strike the answer at line {line_number(line)}?"
-  cost = consequences(seen, line)
+  cost = cost_of_striking(seen, line)
   if not await dialog.confirm(
     question,
     detail: cost,
@@ -25,6 +27,16 @@ action move_to_strike(line: Int) {
     session.play(:strike(line))
   } else {
     toasts.show("The record changed in another tab, so nothing was struck.", kind: :warning)
+  }
+}
+
+fn cost_of_striking(record: [Entry], line: Int) -> Text {
+  effect = consequences(record, line)
+  lost = fallout(record, line).claims.size
+  if lost == 0 {
+    effect
+  } else {
+    "{effect} That would cost you {lost.with_noun("claim", "claims")}."
   }
 }
 

@@ -7,7 +7,9 @@ test "striking the only proof of a fact sets the exhibit aside until it's proved
   tab = open_hearing()
   admit_letter(tab)
   tab.click("Strike line 12")
-  expect tab.is_visible("Without it, nothing shows who wrote the letter. Exhibit 1 is set aside.")
+  expect tab.is_visible(
+    "Without it, nothing shows who wrote the letter. Exhibit 1 is set aside. That would cost you 2 claims."
+  )
   tab.click("Move to strike")
   expect tab.texts(css(".stamp")) == ["Set aside"]
   expect tab.texts(css(".checklist li:not(.proved)")) == ["Who wrote it is missing"]
