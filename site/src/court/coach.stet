@@ -1,5 +1,5 @@
 // The supervising attorney, who has interviewed everyone and so knows whom to call.
-import ../case/exhibits { Exhibit, exhibit_for }
+import ../case/exhibits { exhibit_for }
 import ../case/facts { Fact, basis_of }
 import ../case/questions { Subject, open_question, subjects }
 import ../case/testimony { personally_knows }

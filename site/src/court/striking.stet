@@ -3,7 +3,7 @@ import ../case/claims { Claim }
 import ../case/exhibits { Exhibit, required_facts }
 import ../case/facts { Fact, basis_of }
 import ./findings { is_supported }
-import ./record { Entry, Party, answer_at }
+import ./record { Entry, answer_at }
 import ./support { attests, is_in_evidence, is_proved, supports, supporting_lines }
 
 // The record as it would be with one more answer struck.

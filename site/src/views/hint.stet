@@ -2,8 +2,8 @@
 import json { Json }
 import storage
 import ../case/exhibits { Exhibit }
-import ../court/record { was_admitted }
 import ../court/coach { advise }
+import ../court/record { was_admitted }
 import ../session
 import ../words/advice
 

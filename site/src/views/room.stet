@@ -1,11 +1,11 @@
 // The hearing room: the exhibits on one side, the record on the other, and the witness between.
 import ../session
-import ./hint { Hint }
-import ./question_builder { QuestionBuilder }
 import ./checklist { Checklist }
-import ./record_panel { RecordPanel }
 import ./counsel_table { CounselTable }
 import ./exchange { Exchange }
+import ./hint { Hint }
+import ./question_builder { QuestionBuilder }
+import ./record_panel { RecordPanel }
 import ./scene { Scene }
 import ./witness_row { WitnessRow }
 
