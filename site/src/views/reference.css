@@ -6,4 +6,5 @@ h2 { margin: 0; font-size: 1.3rem }
 
 .contents { margin: 0; padding: 1rem 1.5rem 2rem }
 
+.unbroken { white-space: nowrap }
 .rule { font: inherit; font-weight: 700; text-decoration: underline; white-space: nowrap }

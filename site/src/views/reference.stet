@@ -36,9 +36,10 @@ pub view RuleLink(rule: Rule) {
 
 // A speech's words, with a link where it cites a rule.
 pub view LinkedWords(speech: Speech) {
-  if speech.rule is some(rule) and speech.words.cut_text(rule.citation()) is (before, some(after)) {
+  if speech.rule is some(rule)
+      and speech.words.cut_text("{rule.citation()}.") is (before, some(after)) {
     {before}
-    <RuleLink rule={rule}/>
+    <span class="unbroken"><RuleLink rule={rule}/>"."</span>
     {after}
   } else {
     {speech.words}
