@@ -4,11 +4,19 @@ import ../case/facts { Fact }
 import ../case/testimony { personally_knows }
 import ./hearing { Hearing }
 import ./record { answer_at, is_marked, was_shown }
+import ./rulings { governs }
 import ./support { has_attested, is_in_evidence, is_proved, supports }
 
 pub proof fn support_is_personal_knowledge(hearing: Hearing, line: Int, fact: Fact) {
   claim if supports(hearing.record, line, fact) {
     answer_at(hearing.record, line) is some(answer) and personally_knows(answer.witness, fact)
+  }
+}
+
+pub proof fn every_ruling_cites_its_rule(hearing: Hearing, line: Int) {
+  require 0 <= line < hearing.record.size
+  claim if hearing.record[line] is :ruled(ruling) {
+    governs(ruling.rule(), hearing.record[..line], ruling)
   }
 }
 

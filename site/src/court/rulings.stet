@@ -1,11 +1,11 @@
 // The judge. This file sees the record and the printed rules, and not what any witness knows.
 import ../case/exhibits { Exhibit, exhibit_for, required_facts }
-import ../case/facts { basis_of }
+import ../case/facts { Fact, basis_of }
 import ../case/questions { Question }
 import ../case/rules { Rule }
 import ../case/sources { Source }
 import ../case/witnesses { Witness }
-import ./record { Entry, Objection, Request, Ruling, answer_at, is_marked, was_shown }
+import ./record { Audience, Entry, Objection, Request, Ruling, answer_at, is_marked, was_shown }
 import ./support { has_attested, is_proved, missing_facts }
 
 // What the printed rules allow, said without regard to which objection comes first.
@@ -27,6 +27,70 @@ spec fn is_proper(record: [Entry], request: Request) -> Bool {
   }
 }
 
+// The exhibit that a request shows, asks about or offers.
+spec fn exhibit_in(request: Request) -> Exhibit? {
+  match request {
+    :show(exhibit, _) | :offer(exhibit) => exhibit
+    :ask(_, question) => exhibit_for(question.fact)
+    :strike(_, _) => none
+  }
+}
+
+// Who has to have seen that exhibit first.
+spec fn audience_of(request: Request) -> Audience? {
+  match request {
+    :ask(witness, _) => :witness(witness)
+    :offer(_) => :opponent
+    :show(_, _) | :strike(_, _) => none
+  }
+}
+
+// Whether a request really has the fault that an objection names.
+spec fn has_fault(record: [Entry], request: Request, objection: Objection) -> Bool {
+  match objection {
+    :unmarked(exhibit) => exhibit_in(request) == exhibit and not is_marked(record, exhibit)
+    :not_shown(exhibit, audience) => exhibit_in(request) == exhibit
+      and audience_of(request) == audience
+      and not was_shown(record, exhibit, audience)
+    :leading(question) =>
+      request is :ask(_, asked) and asked == question and question.form is :leading(_)
+    :secondhand(question) =>
+      request is :ask(_, asked) and asked == question and question.form is :secondhand(_)
+    :no_basis(witness, basis) => request is :ask(asked, question)
+      and asked == witness
+      and basis_of(question.fact) == basis
+      and not has_attested(record, witness, basis)
+    :no_foundation(exhibit, missing) => request == :offer(exhibit)
+      and not missing.is_empty()
+      and every fact: Fact {
+        missing.has(fact) == (required_facts(exhibit).has(fact) and not is_proved(record, fact))
+      }
+  }
+}
+
+// Whether a printed rule deals with a ruling. This is taken from the rules' wording, and on purpose
+// uses neither `Ruling.rule` nor the exhibits' table, which it checks.
+pub spec fn governs(rule: Rule, record: [Entry], ruling: Ruling) -> Bool {
+  offered: Exhibit? = match ruling {
+    :admitted(exhibit) | :sustained(:no_foundation(exhibit, _)) => exhibit
+    else => none
+  }
+
+  struck = if ruling is :struck(line, _) { answer_at(record, line)?.source } else { none }
+  match rule {
+    :handling => ruling is :sustained(:unmarked(_) | :not_shown(_, _))
+    :leading => ruling is :sustained(:leading(_)) | :overruled
+    :knowledge => ruling is :sustained(:secondhand(_)) or struck is some(:hearsay | :guess)
+    :basis => ruling is :sustained(:no_basis(_, _))
+    :letters => offered is some(:letter | :note)
+    :photographs => offered is some(:photograph)
+    :receipts => offered is some(:receipt)
+    :memory => struck is some(:notes)
+    :striking => struck is some(:memory | :nothing)
+    :findings => false
+  }
+}
+
 // The ruling that the record's last entry calls for, if any.
 pub fn ruling_due(record: [Entry]) -> Ruling? {
   claim (result is some(:sustained(_)))
@@ -35,6 +99,25 @@ pub fn ruling_due(record: [Entry]) -> Ruling? {
     (result == Ruling.admitted(exhibit))
       == (record.last() == Entry.requested(:offer(exhibit)) and is_proper(record, :offer(exhibit)))
   }
+
+  claim (result == Ruling.overruled)
+    == (record.last() is some(:requested(:ask(witness, question)))
+      and question.form == :neutral
+      and is_proper(record, :ask(witness, question)))
+  // A motion to strike an answer is always granted, and nothing is struck without one.
+  claim every line: Int {
+    (result is some(:struck(struck, _)) and struck == line)
+      == (record.last() is some(:requested(:strike(moved, _)))
+        and moved == line
+        and answer_at(record, line) is not none)
+  }
+
+  // The lawyer is never sent to mend the wrong thing, or to read the wrong rule.
+  claim if result is some(:sustained(objection)) {
+    record.last() is some(:requested(made)) and has_fault(record, made, objection)
+  }
+
+  claim if result is some(ruling) { governs(ruling.rule(), record, ruling) }
 
   some(:requested(request)) = record.last() else return none
   match request {

@@ -24,6 +24,14 @@ pub fn Speaker.title(self) -> Text {
 pub data Speech { speaker: Speaker, words: Text, rule: Rule? = none }
 
 pub fn speeches(record: [Entry], line: Int) -> List<Speech> {
+  // The full stop keeps "Rule 10" from passing for "Rule 1".
+  claim if record[line] is :ruled(ruling) {
+    result.last() is some(last)
+      and last.speaker == :judge
+      and last.rule == ruling.rule()
+      and last.words.starts_with("{verdict(ruling)} under {ruling.rule().citation()}.")
+  }
+
   before = record[..line]
   marked = marked_exhibits(before)
   (speaker, words): (Speaker, Text) = match record[line] {

@@ -1,5 +1,5 @@
 import ../court/hearing { Move, replay }
-import ../court/scripts { letter_foundation, photo_foundation }
+import ../court/scripts { letter_foundation, note_foundation, photo_foundation, receipt_foundation }
 import ../court/wandering { Whim, wander }
 
 // All that is said in response to `move`, once `earlier` has been played.
@@ -64,4 +64,17 @@ test "asking for hearsay is stopped under Rule 3, and a guess is struck under it
 test "an objection to a neutral question is overruled under Rule 2" {
   expect heard(photo_foundation, :ask(:photo_fair))[2]
     .starts_with("Judge Amari: Overruled under Rule 2.")
+}
+
+test "each exhibit is refused and admitted under the rule for its kind" {
+  (exhibit, foundation, rule) = each(
+    (Exhibit.letter, letter_foundation, "Rule 5"),
+    (Exhibit.photograph, photo_foundation + [:ask(:photo_when)], "Rule 6"),
+    (Exhibit.receipt, receipt_foundation + [:ask(:receipt_when)], "Rule 7"),
+    (Exhibit.note, note_foundation, "Rule 5"),
+  )
+  refusal = heard(foundation[..4], :offer(exhibit)).last() else ""
+  admission = heard(foundation, :offer(exhibit)).last() else ""
+  expect refusal.starts_with("Judge Amari: Sustained under {rule}.")
+  expect admission.starts_with("Judge Amari: Admitted under {rule}.")
 }
