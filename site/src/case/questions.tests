@@ -1,3 +1,7 @@
+import ./rules { Rule, wording }
+
+fn words_of(question: Question) -> Text { "{question.opening.words} {question.ending}" }
+
 test "every fact can be asked for properly, and by leading" {
   fact = each(Fact.all)
   expect open_question(fact).fact == fact
@@ -10,12 +14,67 @@ test "every question belongs to a subject" {
 
 test "no two questions on a subject read alike" {
   questions = each(subjects).questions()
-  expect Set.of(questions.map(it => "{it.opening.words} {it.ending}")).size == questions.size
+  expect Set.of(questions.map(words_of)).size == questions.size
 }
 
 test "no question that passes as proper names a person, a date or a sum" {
   for question in Question.all.filter(it => it.form is :open | :neutral) {
     expect not ["Mr.", "Ms.", "October", "$"].any(word => question.ending.contains(word))
     expect question.opening != :isnt_it
+  }
+}
+
+// No proof can read English. So a question gets an answer only once someone has listed it here,
+// having seen that it asks for this fact, and that its words give none of the answer away.
+table fair_questions(fact: Fact) -> List<Text> {
+  :saw_letter or :saw_note            => ["How do you recognize #"]
+  :letter_identity                    => ["What is #", "Do you know what # is"]
+  :letter_author                      => ["Who wrote #"]
+  :letter_delivery or :note_delivery  => ["How was # delivered"]
+  :letter_date or :note_date          => ["When was # delivered"]
+  :knows_room                         => ["How do you know the bedroom in 3B"]
+  :photo_subject                      => ["What does # show"]
+  :photo_maker                        => ["Who took #"]
+  :photo_date                         => ["When was # taken", "Do you recall when # was taken"]
+  :photo_accuracy                     => ["How does # compare with what you saw", "Does # fairly and accurately show what you saw"]
+  :saw_sale                           => ["How do you know about the sale of the bed"]
+  :receipt_identity or :note_identity => ["What is #"]
+  :receipt_maker                      => ["Who made #", "Do you know who made #"]
+  :receipt_timing                     => ["When was # made"]
+  :knows_books                        => ["How do you know the store’s records"]
+  :receipt_routine                    => ["What records does the store make of its sales", "Does the store make receipts like # as a regular practice"]
+  :knows_hand                         => ["How do you know the handwriting on #, if you do"]
+  :note_author                        => ["Who wrote #", "Do you know whose writing is on #"]
+  :unrepaired                         => ["What repairs, if any, have been made to the ceiling"]
+  :ruined_bed                         => ["What happened to the bed"]
+}
+
+test "the questions that pass as proper are just those that were read and found fair" {
+  fact = each(Fact.all)
+  proper = Question.all.filter(it => it.fact == fact and it.form is :open | :neutral)
+  expect proper.map(words_of).sorted() == fair_questions(fact).sorted()
+}
+
+test "a question is secondhand just when it asks for a guess or for what was said" {
+  cues = ["told", "heard", "suppose", "guess", "likely"]
+  for question in Question.all {
+    expect (question.form is :secondhand(_)) == cues.any(cue => question.ending.contains(cue))
+    if question.form is :secondhand(quoted) { expect cues.any(cue => quoted.contains(cue)) }
+  }
+}
+
+test "the words that are said to lead are in no fair question about the same fact" {
+  for question in Question.all {
+    :leading(quoted) = question.form else continue
+    expect not fair_questions(question.fact).any(it => it.contains(quoted))
+  }
+}
+
+test "a question that takes a yes or a no is allowed only in the words of a rule" {
+  phrases = ["fairly and accurately", "as a regular practice"]
+  expect phrases.all(phrase => Rule.all.any(rule => wording(rule).contains(phrase)))
+  for question in Question.all {
+    expect (question.form == :neutral) == phrases.any(phrase => question.ending.contains(phrase))
+    if question.opening is :does | :did | :isnt_it { expect question.form != :open }
   }
 }
