@@ -15,5 +15,10 @@ pub fn is_supported(record: [Entry], pleaded: Claim) -> Bool {
 }
 
 pub fn supported_claims(record: [Entry]) -> List<Claim> {
+  claim every pleaded: Claim { result.has(pleaded) == is_supported(record, pleaded) }
+
+  // The score is this list's size.
+  claim result.size == Claim.all.count(it => is_supported(record, it))
+
   Claim.all.filter(it => is_supported(record, it))
 }

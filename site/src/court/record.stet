@@ -56,16 +56,30 @@ pub fn Ruling.rule(self) -> Rule {
 }
 
 pub fn answer_at(record: [Entry], line: Int) -> read Answer? {
+  claim (result is none) == (record.get(line) is not some(:answered(_)))
+  claim if result is some(found) { record.get(line) == Entry.answered(found) }
+
   if 0 <= line < record.size and record[line] is :answered(answer) { answer } else { none }
 }
 
 pub fn on_stand(record: [Entry]) -> Witness? {
+  // It's whoever was called last.
+  claim (result is none) == every entry in record { entry is not :called(_) }
+  claim if result is some(found) {
+    any line in 0..record.size {
+      record[line] == :called(found)
+        and every later in line + 1..record.size { record[later] is not :called(_) }
+    }
+  }
+
   some(:called(witness)) = record.last_where(it => it is :called(_)) else return none
   witness
 }
 
 // In the order of their numbers.
 pub fn marked_exhibits(record: [Entry]) -> List<Exhibit> {
+  claim every exhibit: Exhibit { result.has(exhibit) == is_marked(record, exhibit) }
+
   record.filter_map(it => if it is :marked(exhibit) { some(exhibit) } else { none })
 }
 

@@ -104,6 +104,7 @@ pub fn ruling_due(record: [Entry]) -> Ruling? {
     == (record.last() is some(:requested(:ask(witness, question)))
       and question.form == :neutral
       and is_proper(record, :ask(witness, question)))
+
   // A motion to strike an answer is always granted, and nothing is struck without one.
   claim every line: Int {
     (result is some(:struck(struck, _)) and struck == line)

@@ -13,6 +13,14 @@ pub table Standing | label: Str {
 
 pub fn standing_of(record: [Entry], exhibit: Exhibit) -> Standing {
   claim (result == :admitted) == is_in_evidence(record, exhibit)
+  claim (result is :admitted | :set_aside) == record.has(:ruled(:admitted(exhibit)))
+  claim if result is :unmarked | :marked | :refused {
+    (result == :unmarked) == not record.has(:marked(exhibit))
+  }
+
+  claim if result is :marked | :refused {
+    (result == :refused) == record.has(:requested(:offer(exhibit)))
+  }
 
   if is_in_evidence(record, exhibit) { return :admitted }
   if was_admitted(record, exhibit) { return :set_aside }

@@ -32,8 +32,15 @@ pub fn supports(record: [Entry], line: Int, fact: Fact) -> Bool {
 }
 
 pub fn supporting_lines(record: [Entry], fact: Fact) -> List<Int> {
+  claim every line: Int { result.has(line) == supports(record, line, fact) }
+  claim every at in 1..result.size { result[at - 1] < result[at] }
+
   var lines = List<Int>()
   for line in 0..record.size {
+    invariant every other: Int {
+      lines.has(other) == (other < line and supports(record, other, fact))
+    }
+
     if supports(record, line, fact) { lines.push(line) }
   }
 
@@ -56,5 +63,35 @@ pub fn missing_facts(record: [Entry], exhibit: Exhibit) -> List<Fact> {
 
 // An admitted exhibit is set aside for as long as one of its facts is missing (Rule 9).
 pub fn is_in_evidence(record: [Entry], exhibit: Exhibit) -> Bool {
+  claim result
+    == (record.has(:ruled(:admitted(exhibit)))
+      and every fact in required_facts(exhibit) { is_proved(record, fact) })
+
   was_admitted(record, exhibit) and required_facts(exhibit).all(fact => is_proved(record, fact))
+}
+
+// Rules 3, 4 and 9, read straight off the entries. They share no helper with the code, on purpose.
+spec fn stands(record: [Entry], line: Int, witness: Witness, fact: Fact) -> Bool {
+  0 <= line < record.size
+    and record[line] is :answered(answer)
+    and answer.witness == witness
+    and answer.fact == fact
+    and answer.source is :memory | :notes
+    and every entry in record {
+      if entry is :ruled(:struck(struck, _)) { struck != line }
+    }
+}
+
+spec fn counts_for(record: [Entry], line: Int, fact: Fact) -> Bool {
+  any witness: Witness {
+    stands(record, line, witness, fact)
+      and if basis_of(fact) is some(basis) {
+        any other in 0..record.size { stands(record, other, witness, basis) }
+      }
+  }
+}
+
+pub proof fn support_follows_the_rules(record: [Entry], line: Int, witness: Witness, fact: Fact) {
+  claim attests(record, line, witness, fact) == stands(record, line, witness, fact)
+  claim supports(record, line, fact) == counts_for(record, line, fact)
 }
