@@ -1,9 +1,11 @@
 // Runs the hearing: each of the lawyer's moves, and all that the others say in response.
 import json { Json }
 import ../case/exhibits { Exhibit, exhibit_for }
+import ../case/facts { basis_of }
 import ../case/questions { Question }
 import ../case/testimony { personally_knows, reply }
 import ../case/witnesses { Witness }
+import ./motions { extends, is_target, strikes_as_due }
 import ./record {
   Answer, Audience, Entry, Request, Ruling, answer_at, has_rested, is_marked, is_struck, on_stand,
   was_admitted, was_shown,
@@ -34,10 +36,23 @@ pub type Hearing { pub readonly record: List<Entry> }
   claim every line in 0..@record.size {
     if @record[line] is :answered(answer) { is_invited(@record[..line], answer) }
   }
+  claim every entry in @record { is_open_to_attack(entry) }
+  // Nothing but an answer is ever struck.
+  claim every line: Int {
+    if is_struck(@record, line) { answer_at(@record, line) is not none }
+  }
 
 spec fn is_honest(entry: Entry) -> Bool {
   if entry is :answered(answer) and answer.source.is_firsthand() {
     personally_knows(answer.witness, answer.fact)
+  }
+}
+
+// Notes are read only for an exhibit's own facts, and never for how a witness knows. So the
+// opponent finds every reading by going through the exhibits, and no other answer falls with one.
+spec fn is_open_to_attack(entry: Entry) -> Bool {
+  if entry is :answered(answer) and answer.source == :notes {
+    exhibit_for(answer.fact) is not none and basis_of(answer.fact) is not none
   }
 }
 
@@ -80,7 +95,15 @@ pub fn is_possible(record: [Entry], move: Move) -> Bool {
 
 pub fn Hearing.play(edit self, move: Move) {
   // The record only grows.
-  claim @record.size >= old @record.size and @record[..old @record.size] == old @record
+  claim extends(old @record, @record)
+
+  // Whichever side moves, exactly the answers that the rules call for are struck.
+  claim if is_possible(old @record, move) {
+    strikes_as_due(old @record, move, @record)
+  } else {
+    @record == old @record
+  }
+
   claim if move is :strike(line) and is_possible(old @record, move) {
     is_strike_of(old @record, @record, line)
   }
@@ -124,7 +147,20 @@ fn Hearing.ask(edit self, witness: Witness, question: Question) {
 
 // The opponent saves a motion against an answer read from notes until it will hurt the most.
 fn Hearing.strike_readings(edit self, exhibit: Exhibit) {
+  claim extends(old @record, @record)
+  claim every line: Int { answer_at(@record, line) == answer_at(old @record, line) }
+  claim every line: Int {
+    is_struck(@record, line)
+      == (is_struck(old @record, line) or is_target(old @record, :offer(exhibit), line))
+  }
+
   for line in 0..@record.size {
+    invariant every other: Int {
+      is_struck(@record, other)
+        == (is_struck(old @record, other)
+          or (other < line and is_target(old @record, :offer(exhibit), other)))
+    }
+
     answer = answer_at(@record, line) else continue
     is_reading = answer.source == :notes and exhibit_for(answer.fact) == exhibit
     if is_reading and not is_struck(@record, line) { _ = @submit(:strike(line, :landlord)) }
@@ -137,6 +173,16 @@ fn Hearing.submit(edit self, request: Request) -> Bool {
     is_strike_of(old @record, @record, line)
   }
 
+  claim extends(old @record, @record)
+  claim every line: Int { answer_at(@record, line) == answer_at(old @record, line) }
+  claim every line: Int {
+    is_struck(@record, line)
+      == (is_struck(old @record, line)
+        or (request is :strike(moved, _)
+          and moved == line
+          and answer_at(old @record, line) is not none))
+  }
+
   @record.push(:requested(request))
   ruling = ruling_due(@record) else return true
   @record.push(:ruled(ruling))
@@ -145,7 +191,7 @@ fn Hearing.submit(edit self, request: Request) -> Bool {
 
 fn Hearing.enter(edit self, entry: Entry) {
   proved require entry is not :requested(_) | :ruled(_)
-  proved require is_honest(entry)
+  proved require is_honest(entry) and is_open_to_attack(entry)
   proved require if entry is :answered(answer) { is_invited(@record, answer) }
 
   @record.push(entry)

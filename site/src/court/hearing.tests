@@ -64,6 +64,21 @@ test "a second witness saves the receipt from the same motion" {
 
 test "resting doesn't get an answer read from notes past the opponent" {
   expect rulings_on(photo_foundation + [:rest]) == [:struck(13, :memory)]
+  expect rulings_on(receipt_foundation + [:rest]) == [:struck(13, :memory)]
+  expect rulings_on(photo_foundation + receipt_foundation + [:rest, :reopen, :rest])
+    == [:struck(13, :memory), :struck(29, :memory)]
+}
+
+test "a receipt that has come to lean on the sticky note is set aside before the findings" {
+  // At line 7, Ms. Tavares says from memory when the receipt was made.
+  tavares: List<Move> = [
+    :call(:tavares), :mark(:receipt), :show_witness(:receipt), :ask(:sale_how_known),
+    :ask(:receipt_when),
+  ]
+  halloran = receipt_foundation.filter(it => it != :ask(:receipt_when))
+  moves = tavares + halloran + [:offer(:receipt), :ask(:receipt_when), :strike(7)]
+  expect is_in_evidence(replay(moves).record, :receipt)
+  expect not is_in_evidence(replay(moves + [:rest]).record, :receipt)
 }
 
 test "a move that can't be made changes nothing" {
