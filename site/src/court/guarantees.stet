@@ -3,7 +3,7 @@ import ../case/exhibits { Exhibit, required_facts }
 import ../case/facts { Fact }
 import ../case/testimony { personally_knows }
 import ./hearing { Hearing }
-import ./record { answer_at, is_marked, was_shown }
+import ./record { answer_at, has_rested, is_marked, was_shown }
 import ./rulings { governs }
 import ./support { has_attested, is_in_evidence, is_proved, supports }
 
@@ -33,6 +33,11 @@ pub proof fn admission_follows_its_foundation(hearing: Hearing, line: Int, exhib
   spec before = hearing.record[..line]
   claim is_marked(before, exhibit) and was_shown(before, exhibit, :opponent)
   claim every fact in required_facts(exhibit) { is_proved(before, fact) }
+}
+
+pub proof fn findings_rest_on_memory(hearing: Hearing, line: Int, fact: Fact) {
+  require has_rested(hearing.record) and supports(hearing.record, line, fact)
+  claim hearing.record[line] is :answered(answer) and answer.source == :memory
 }
 
 // No amount of rephrasing takes the place of calling the one person who knows.

@@ -6,6 +6,7 @@ import ../case/questions { Question }
 import ../case/testimony { personally_knows, reply }
 import ../case/witnesses { Witness }
 import ./motions { extends, is_target, strikes_as_due }
+import ./procedure { is_in_order }
 import ./record {
   Answer, Audience, Entry, Request, Ruling, answer_at, has_rested, is_marked, is_struck, on_stand,
   was_admitted, was_shown,
@@ -32,10 +33,7 @@ pub type Hearing { pub readonly record: List<Entry> }
   // Each ruling is the one that the entries before it call for, and none that's due is left out.
   claim every line in 0..@record.size { as_ruling(@record[line]) == ruling_due(@record[..line]) }
   claim ruling_due(@record) is none
-  // A witness speaks only to answer a question that has just been allowed.
-  claim every line in 0..@record.size {
-    if @record[line] is :answered(answer) { is_invited(@record[..line], answer) }
-  }
+  claim every line in 0..@record.size { is_in_order(@record[..line], @record[line]) }
   claim every entry in @record { is_open_to_attack(entry) }
   // Nothing but an answer is ever struck.
   claim every line: Int {
@@ -54,14 +52,6 @@ spec fn is_open_to_attack(entry: Entry) -> Bool {
   if entry is :answered(answer) and answer.source == :notes {
     exhibit_for(answer.fact) is not none and basis_of(answer.fact) is not none
   }
-}
-
-spec fn is_invited(before: [Entry], answer: Answer) -> Bool {
-  line = if before.last() == Entry.ruled(:overruled) { before.size - 2 } else { before.size - 1 }
-  line >= 0
-    and before[line] is :requested(:ask(witness, question))
-    and witness == answer.witness
-    and question.fact == answer.fact
 }
 
 spec fn as_ruling(entry: Entry) -> Ruling? {
@@ -131,16 +121,21 @@ pub fn Hearing.play(edit self, move: Move) {
 fn Hearing.witness(self) -> Witness { on_stand(@record) else panic("nobody is on the stand") }
 
 fn Hearing.show(edit self, exhibit: Exhibit, audience: Audience) {
+  proved require if audience is :witness(witness) { on_stand(@record) == witness }
+
   if @submit(:show(exhibit, audience)) { @enter(:shown(exhibit, audience)) }
 }
 
 fn Hearing.ask(edit self, witness: Witness, question: Question) {
+  proved require on_stand(@record) == witness
+
   if not @submit(:ask(witness, question)) { return }
   fact = question.fact
   is_repeat =
     @record.any(it => it is :answered(said) and said.witness == witness and said.fact == fact)
   given = reply(witness, fact, is_repeat)
   line = @record.size
+  prove not is_struck(@record, line)
   @enter(:answered(Answer { witness, fact, source: given.source, words: given.words }))
   if given.source is :hearsay | :guess { _ = @submit(:strike(line, :landlord)) }
 }
@@ -169,6 +164,7 @@ fn Hearing.strike_readings(edit self, exhibit: Exhibit) {
 
 // Puts a request on the record with its ruling, and returns false if an objection stopped it.
 fn Hearing.submit(edit self, request: Request) -> Bool {
+  proved require is_in_order(@record, :requested(request))
   claim if request is :strike(line, _) and answer_at(old @record, line) is not none {
     is_strike_of(old @record, @record, line)
   }
@@ -192,7 +188,7 @@ fn Hearing.submit(edit self, request: Request) -> Bool {
 fn Hearing.enter(edit self, entry: Entry) {
   proved require entry is not :requested(_) | :ruled(_)
   proved require is_honest(entry) and is_open_to_attack(entry)
-  proved require if entry is :answered(answer) { is_invited(@record, answer) }
+  proved require is_in_order(@record, entry)
 
   @record.push(entry)
 }
