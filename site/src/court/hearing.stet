@@ -6,7 +6,7 @@ import ../case/questions { Question }
 import ../case/testimony { personally_knows, reply }
 import ../case/witnesses { Witness }
 import ./motions { extends, is_target, strikes_as_due }
-import ./procedure { is_in_order }
+import ./procedure { is_asking, is_carried_out, is_in_order }
 import ./record {
   Answer, Audience, Entry, Request, Ruling, answer_at, has_rested, is_marked, is_struck, on_stand,
   was_admitted, was_shown,
@@ -87,6 +87,8 @@ pub fn Hearing.play(edit self, move: Move) {
   // The record only grows.
   claim extends(old @record, @record)
 
+  claim if is_possible(old @record, move) { is_carried_out(old @record, move, @record) }
+
   // Whichever side moves, exactly the answers that the rules call for are struck.
   claim if is_possible(old @record, move) {
     strikes_as_due(old @record, move, @record)
@@ -128,6 +130,7 @@ fn Hearing.show(edit self, exhibit: Exhibit, audience: Audience) {
 
 fn Hearing.ask(edit self, witness: Witness, question: Question) {
   proved require on_stand(@record) == witness
+  claim is_asking(old @record, witness, question, @record)
 
   if not @submit(:ask(witness, question)) { return }
   fact = question.fact

@@ -1,7 +1,14 @@
-// The order in which things may happen. `Hearing` is proved to keep to this, and none of it runs.
+// The order in which things may happen, and what each move has to achieve. `Hearing` is proved to
+// keep to this, and none of it runs.
+import ../case/questions { Question }
+import ../case/testimony { personally_knows }
+import ../case/witnesses { Witness }
 import ./hearing { Move }
 import ./motions { is_target }
-import ./record { Answer, Entry, answer_at, is_marked, is_struck, on_stand }
+import ./record { Answer, Audience, Entry, answer_at, is_marked, is_struck, on_stand }
+import ./rulings { is_proper }
+import ./support { attests }
+import ../case/exhibits { Exhibit }
 
 // Whether an entry may come next. Rulings are left to `ruling_due`.
 pub spec fn is_in_order(before: [Entry], entry: Entry) -> Bool {
@@ -32,4 +39,46 @@ spec fn are_motions_done(record: [Entry], move: Move) -> Bool {
   every line: Int {
     if is_target(record, move, line) { is_struck(record, line) }
   }
+}
+
+// A hearing that ignored every move would be in order too, so a possible move has to do its job.
+pub spec fn is_carried_out(before: [Entry], move: Move, after: [Entry]) -> Bool {
+  match move {
+    :call(witness) => after == before + [Entry.called(witness)]
+    :mark(exhibit) => after == before + [Entry.marked(exhibit)]
+    :show_opponent(exhibit) => is_showing(before, exhibit, :opponent, after)
+    :show_witness(exhibit) =>
+      on_stand(before) is some(witness) and is_showing(before, exhibit, :witness(witness), after)
+    :ask(question) =>
+      on_stand(before) is some(witness) and is_asking(before, witness, question, after)
+    :offer(exhibit) =>
+      after.size >= before.size + 2 and after[after.size - 2] == :requested(:offer(exhibit))
+    :strike(line) => after.get(before.size) == Entry.requested(:strike(line, :tenant))
+    :rest => after.last() == Entry.rested
+    :reopen => after == before + [Entry.reopened]
+  }
+}
+
+spec fn is_showing(before: [Entry], exhibit: Exhibit, audience: Audience, after: [Entry]) -> Bool {
+  after.size == before.size + 2
+    and after[before.size] == :requested(:show(exhibit, audience))
+    and (after[before.size + 1] == :shown(exhibit, audience)) == is_marked(before, exhibit)
+}
+
+// A proper question is answered, and the answer stands just if the witness personally knows.
+pub spec fn is_asking(
+  before: [Entry],
+  witness: Witness,
+  question: Question,
+  after: [Entry],
+) -> Bool {
+  line = if question.form == :neutral { before.size + 2 } else { before.size + 1 }
+  after.get(before.size) == Entry.requested(:ask(witness, question))
+    and if is_proper(before, :ask(witness, question)) {
+      line < after.size
+        and after[line] is :answered(_)
+        and attests(after, line, witness, question.fact) == personally_knows(witness, question.fact)
+    } else {
+      after.size == before.size + 2
+    }
 }

@@ -9,7 +9,7 @@ import ./record { Audience, Entry, Objection, Request, Ruling, answer_at, is_mar
 import ./support { has_attested, is_proved, missing_facts }
 
 // What the printed rules allow, said without regard to which objection comes first.
-spec fn is_proper(record: [Entry], request: Request) -> Bool {
+pub spec fn is_proper(record: [Entry], request: Request) -> Bool {
   match request {
     :show(exhibit, _) => is_marked(record, exhibit)
     :ask(witness, question) => {
