@@ -1,5 +1,6 @@
 // The order in which things may happen, and what each move has to achieve. `Hearing` is proved to
 // keep to this, and none of it runs.
+import ../case/exhibits { Exhibit }
 import ../case/questions { Question }
 import ../case/testimony { personally_knows }
 import ../case/witnesses { Witness }
@@ -8,7 +9,6 @@ import ./motions { is_target }
 import ./record { Answer, Audience, Entry, answer_at, is_marked, is_struck, on_stand }
 import ./rulings { is_proper }
 import ./support { attests }
-import ../case/exhibits { Exhibit }
 
 // Whether an entry may come next. Rulings are left to `ruling_due`.
 pub spec fn is_in_order(before: [Entry], entry: Entry) -> Bool {

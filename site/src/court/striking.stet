@@ -3,8 +3,8 @@ import ../case/claims { Claim }
 import ../case/exhibits { Exhibit, required_facts }
 import ../case/facts { Fact, basis_of }
 import ./findings { is_supported }
-import ./record { Entry, answer_at }
-import ./support { attests, is_in_evidence, is_proved, supports, supporting_lines }
+import ./record { Entry, answer_at, is_struck, was_admitted }
+import ./support { attests, is_in_evidence, is_proved, supports }
 
 // The record as it would be with one more answer struck.
 fn without(record: [Entry], line: Int) -> List<Entry> {
@@ -14,8 +14,15 @@ fn without(record: [Entry], line: Int) -> List<Entry> {
 }
 
 pub fn without_all(record: [Entry], lines: [Int]) -> List<Entry> {
+  claim is_left_by(record, result, lines)
+
   var remaining = record.list()
-  for line in lines { remaining = without(remaining, line) }
+  for at, line in lines {
+    invariant is_left_by(record, remaining, lines[..at])
+
+    remaining = without(remaining, line)
+  }
+
   remaining
 }
 
@@ -28,8 +35,23 @@ pub data Fallout {
 }
 
 pub fn fallout(before: [Entry], line: Int) -> Fallout {
+  claim result.exhibits == Exhibit.all.filter(
+    it => is_in_evidence(before, it) and not stays_in_evidence(before, it, [line])
+  )
+  claim result.claims
+    == Claim.all.filter(it => is_supported(before, it) and not stays_supported(before, it, [line]))
+  claim every fact: Fact {
+    result.facts.has(fact) == (is_proved(before, fact) and not stays_proved(before, fact, [line]))
+  }
+
+  claim every fact: Fact {
+    result.kept.has(fact) == (stays_proved(before, fact, [line]) and leans_on(before, fact, [line]))
+  }
+
   after = without(before, line)
-  weakened = Fact.all.filter(it => supporting_lines(before, it) != supporting_lines(after, it))
+  proof leaves_what_is_independent(before, after, [line])
+  weakened = Fact.all.filter(it => loses_support(before, after, it))
+  prove every fact: Fact { weakened.has(fact) == leans_on(before, fact, [line]) }
   Fallout {
     facts: weakened.filter(it => not is_proved(after, it)),
     exhibits: Exhibit.all.filter(
@@ -38,6 +60,18 @@ pub fn fallout(before: [Entry], line: Int) -> Fallout {
     claims: Claim.all.filter(it => is_supported(before, it) and not is_supported(after, it)),
     kept: weakened.filter(it => is_proved(after, it)),
   }
+}
+
+fn loses_support(before: [Entry], after: [Entry], fact: Fact) -> Bool {
+  claim result == any line in 0..before.size {
+    supports(before, line, fact) and not supports(after, line, fact)
+  }
+
+  for line in 0..before.size {
+    if supports(before, line, fact) and not supports(after, line, fact) { return true }
+  }
+
+  false
 }
 
 // Whether `after` is `before` with a motion to strike `line`, by either side, and its ruling.
@@ -49,27 +83,84 @@ pub spec fn is_strike_of(before: [Entry], after: [Entry], line: Int) -> Bool {
     and struck == line
 }
 
-// Whether a line supports a fact with no help from the line `struck`: it is another answer, and its
-// witness has said how they know in another answer too.
-spec fn is_independent(record: [Entry], line: Int, fact: Fact, struck: Int) -> Bool {
+// Whether a line supports a fact with no help from the `struck` lines: it is another answer, and
+// its witness has said how they know in another answer too.
+spec fn is_independent(record: [Entry], line: Int, fact: Fact, struck: [Int]) -> Bool {
   answer = answer_at(record, line) else return false
-  line != struck
+  not struck.has(line)
     and attests(record, line, answer.witness, fact)
     and if basis_of(fact) is some(basis) {
       any other in 0..record.size {
-        other != struck and attests(record, other, answer.witness, basis)
+        not struck.has(other) and attests(record, other, answer.witness, basis)
       }
     }
+}
+
+spec fn stays_proved(record: [Entry], fact: Fact, struck: [Int]) -> Bool {
+  any line in 0..record.size { is_independent(record, line, fact, struck) }
+}
+
+// Whether any of a fact's support depends on the `struck` lines.
+spec fn leans_on(record: [Entry], fact: Fact, struck: [Int]) -> Bool {
+  any line in 0..record.size {
+    supports(record, line, fact) and not is_independent(record, line, fact, struck)
+  }
+}
+
+spec fn stays_in_evidence(record: [Entry], exhibit: Exhibit, struck: [Int]) -> Bool {
+  was_admitted(record, exhibit)
+    and every fact in required_facts(exhibit) { stays_proved(record, fact, struck) }
+}
+
+spec fn stays_supported(record: [Entry], pleaded: Claim, struck: [Int]) -> Bool {
+  (any exhibit in pleaded.exhibits { stays_in_evidence(record, exhibit, struck) })
+    and if pleaded.testimony is some(fact) { stays_proved(record, fact, struck) }
+}
+
+// Whether `after` has the same answers and admissions as `before`, with just these lines struck
+// too.
+spec fn is_left_by(before: [Entry], after: [Entry], struck: [Int]) -> Bool {
+  (every line: Int { answer_at(after, line) == answer_at(before, line) })
+    and (every line: Int {
+      is_struck(after, line) == (is_struck(before, line) or struck.has(line))
+    })
+    and every exhibit: Exhibit {
+      was_admitted(after, exhibit) == was_admitted(before, exhibit)
+    }
+}
+
+pub proof fn leaves_what_is_independent(before: [Entry], after: [Entry], struck: [Int]) {
+  require is_left_by(before, after, struck)
+  claim every fact: Fact {
+    every line: Int {
+      supports(after, line, fact) == is_independent(before, line, fact, struck)
+    }
+  }
+
+  claim every fact: Fact { is_proved(after, fact) == stays_proved(before, fact, struck) }
+  claim every exhibit: Exhibit {
+    is_in_evidence(after, exhibit) == stays_in_evidence(before, exhibit, struck)
+  }
+
+  claim every pleaded: Claim {
+    is_supported(after, pleaded) == stays_supported(before, pleaded, struck)
+  }
+}
+
+// A real strike has the effect that `fallout` and `without_all` foretold.
+pub proof fn happens_as_foretold(before: [Entry], after: [Entry], struck: Int) {
+  require is_strike_of(before, after, struck)
+  claim is_left_by(before, after, [struck])
 }
 
 pub proof fn removes_exactly_its_support(before: [Entry], after: [Entry], struck: Int, fact: Fact) {
   require is_strike_of(before, after, struck)
   claim every line: Int {
-    supports(after, line, fact) == is_independent(before, line, fact, struck)
+    supports(after, line, fact) == is_independent(before, line, fact, [struck])
   }
 
   claim is_proved(after, fact)
-    == any line in 0..before.size { is_independent(before, line, fact, struck) }
+    == any line in 0..before.size { is_independent(before, line, fact, [struck]) }
 }
 
 // One witness's struck answer never costs another witness's testimony anything.
@@ -100,6 +191,6 @@ pub proof fn keeps_independent_exhibits(
   require is_strike_of(before, after, struck)
   claim is_in_evidence(after, exhibit)
     == (is_in_evidence(before, exhibit) and every fact in required_facts(exhibit) {
-      any line in 0..before.size { is_independent(before, line, fact, struck) }
+      any line in 0..before.size { is_independent(before, line, fact, [struck]) }
     })
 }
