@@ -8,6 +8,13 @@ import ./views/room { Room }
 import ./views/top_bar { TopBar }
 import ./views/welcome { Welcome }
 
+// Neither can be undone, so no handler strikes an answer or erases the record without a yes.
+claim before session.play(move) {
+  if move is :strike(_) { dialog.confirm returned true }
+}
+
+claim before session.start_over() { dialog.confirm returned true }
+
 view Page() {
   if session.has_begun {
     <TopBar/>

@@ -86,8 +86,11 @@ view Steps(exhibit: Exhibit) {
   </div>
 }
 
+// A step is taken at one press, so it can't be a strike, which has to be confirmed.
+type StepMove = Move where it is not :strike(_)
+
 // A finished step stays focusable, so that someone on a keyboard doesn't lose their place.
-view Step(move: Move, children: view()) {
+view Step(move: StepMove, children: view()) {
   live is_done = not is_possible(session.entries, move)
 
   <button
