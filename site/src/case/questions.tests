@@ -1,3 +1,4 @@
+import ./exhibits { exhibit_for }
 import ./rules { Rule, wording }
 
 fn words_of(question: Question) -> Text { "{question.opening.words} {question.ending}" }
@@ -10,6 +11,15 @@ test "every fact can be asked for properly, and by leading" {
 
 test "every question belongs to a subject" {
   expect Question.all.all(question => subjects.any(it => it.questions().has(question)))
+}
+
+test "a witness needs the subject's exhibit in hand just for the facts whose questions name it" {
+  subject = each(subjects)
+  for fact in subject.bases() + subject.facts() {
+    is_named = Question.all.any(it => it.fact == fact and it.ending.has('#'))
+    expect exhibit_for(fact).map(it => Subject.exhibit(it))
+      == if is_named { some(subject) } else { none }
+  }
 }
 
 test "no two questions on a subject read alike" {
