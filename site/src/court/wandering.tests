@@ -8,31 +8,43 @@ pub type Whim = play(Move) | ask(Question) | listen(Subject, u8) | strike_answer
 pub fn wander(whims: [Whim]) -> Hearing {
   var hearing = Hearing()
   for whim in whims {
-    match whim {
-      :play(move) => hearing.play(move)
-      :ask(question) => hearing.play(:ask(question))
-      :listen(subject, count) => follow_advice(edit hearing, subject, 16 - Int(count % 16))
-      :strike_answer(pick) => strike_an_answer(edit hearing, pick)
-    }
-
+    for move in moves_for(hearing, whim) { hearing.play(move) }
     hearing.play(:reopen)
   }
 
   hearing
 }
 
-pub fn follow_advice(edit hearing: Hearing, subject: Subject, most_moves: Int) {
-  for _ in 0..most_moves {
-    (_, move) = advise(hearing.record, subject) else return
-    hearing.play(move)
+pub fn moves_for(hearing: Hearing, whim: Whim) -> List<Move> {
+  match whim {
+    :play(move) => [move]
+    :ask(question) => [:ask(question)]
+    :listen(subject, count) => advised_moves(hearing, subject, 16 - Int(count % 16))
+    :strike_answer(pick) => strike_an_answer(hearing, pick)
   }
 }
 
-fn strike_an_answer(edit hearing: Hearing, pick: Int) {
+pub fn follow_advice(edit hearing: Hearing, subject: Subject, most_moves: Int) {
+  moves = advised_moves(hearing, subject, most_moves)
+  for move in moves { hearing.play(move) }
+}
+
+pub fn advised_moves(take hearing: Hearing, subject: Subject, most_moves: Int) -> List<Move> {
+  var moves = List<Move>()
+  for _ in 0..most_moves {
+    (_, move) = advise(hearing.record, subject) else break
+    hearing.play(move)
+    moves.push(move)
+  }
+
+  moves
+}
+
+fn strike_an_answer(hearing: Hearing, pick: Int) -> List<Move> {
   var lines = List<Int>()
   for line, entry in hearing.record {
     if entry is :answered(_) { lines.push(line) }
   }
 
-  if not lines.is_empty() { hearing.play(:strike(lines[pick % lines.size])) }
+  if lines.is_empty() { [] } else { [:strike(lines[pick % lines.size])] }
 }

@@ -1,0 +1,206 @@
+// A plain model of a whole hearing, written from the printed rules. Where the court rereads its
+// record, the clerk keeps running notes. They share the case's tables, and none of the court's
+// code.
+import ../case/claims { Claim }
+import ../case/exhibits { Exhibit, exhibit_for, required_facts }
+import ../case/facts { Fact, basis_of }
+import ../case/questions { Question }
+import ../case/sources { Source }
+import ../case/testimony { reply }
+import ../case/witnesses { Witness }
+import ../words/transcript { speeches }
+import ./findings { supported_claims }
+import ./hearing { Hearing, Move }
+import ./wandering { Whim, advised_moves, moves_for }
+
+data Note { witness: Witness, fact: Fact, source: Source }
+
+type Clerk {
+  line_count: Int = 0,
+  rulings: List<Text> = [],
+  is_closed: Bool = false,
+  witness: Witness? = none,
+  marked: List<Exhibit> = [],
+  seen_by_opponent: List<Exhibit> = [],
+  seen_by_witnesses: List<(Witness, Exhibit)> = [],
+  admitted: List<Exhibit> = [],
+  asked: List<(Witness, Fact)> = [],
+  // The answers that haven't been struck, by their lines.
+  notes: Map<Int, Note> = Map(),
+}
+
+fn Clerk.hear(edit self, move: Move) {
+  if @is_closed != (move == :reopen) { return }
+  match move {
+    :call(witness) => if @witness != witness {
+      @witness = witness
+      @line_count += 1
+    }
+    :mark(exhibit) => if not @marked.has(exhibit) {
+      @marked.push(exhibit)
+      @line_count += 1
+    }
+    :show_opponent(exhibit) => if not @seen_by_opponent.has(exhibit) and @hear_showing(exhibit) {
+      @seen_by_opponent.push(exhibit)
+    }
+    :show_witness(exhibit) => {
+      viewing = (@witness else return, exhibit)
+      if not @seen_by_witnesses.has(viewing) and @hear_showing(exhibit) {
+        @seen_by_witnesses.push(viewing)
+      }
+    }
+    :ask(question) => @hear_question(question)
+    :offer(exhibit) => if not @admitted.has(exhibit) { @hear_offer(exhibit) }
+    :strike(line) => @strike(line)
+    :rest | :reopen => {
+      for exhibit in Exhibit.all { @strike_readings(exhibit) }
+      @is_closed = move == :rest
+      @line_count += 1
+    }
+  }
+}
+
+fn Clerk.hear_showing(edit self, exhibit: Exhibit) -> Bool {
+  @line_count += 1
+  if @marked.has(exhibit) { @line_count += 1 } else { @rule("Sustained", 1) }
+  @marked.has(exhibit)
+}
+
+fn Clerk.hear_question(edit self, question: Question) {
+  witness = @witness else return
+  fact = question.fact
+  @line_count += 1
+  if @rule_against(witness, question) is some(number) {
+    @rule("Sustained", number)
+    return
+  }
+
+  if question.form == :neutral { @rule("Overruled", 2) }
+  source = reply(witness, fact, @asked.has((witness, fact))).source
+  @asked.push((witness, fact))
+  @notes[@line_count] = Note { witness, fact, source }
+  @line_count += 1
+  if source is :hearsay | :guess { @strike(@line_count - 1) }
+}
+
+fn Clerk.rule_against(self, witness: Witness, question: Question) -> Int? {
+  if exhibit_for(question.fact) is some(exhibit)
+      and not @seen_by_witnesses.has((witness, exhibit)) {
+    return 1
+  }
+
+  if question.form is :leading(_) { return 2 }
+  if question.form is :secondhand(_) { return 3 }
+  if @has_said(witness, try basis_of(question.fact)) { none } else { 4 }
+}
+
+fn Clerk.hear_offer(edit self, exhibit: Exhibit) {
+  @strike_readings(exhibit)
+  @line_count += 1
+  number = match exhibit {
+    :letter | :note => 5
+    :photograph => 6
+    :receipt => 7
+  }
+
+  if not @seen_by_opponent.has(exhibit) {
+    @rule("Sustained", 1)
+  } else if @has_foundation(exhibit) {
+    @rule("Admitted", number)
+    @admitted.push(exhibit)
+  } else {
+    @rule("Sustained", number)
+  }
+}
+
+fn Clerk.strike_readings(edit self, exhibit: Exhibit) {
+  for line, note in copy @notes {
+    if note.source == :notes and required_facts(exhibit).has(note.fact) { @strike(line) }
+  }
+}
+
+fn Clerk.strike(edit self, line: Int) {
+  note = @notes.swap_remove(line) else return
+  @line_count += 1
+  @rule("Struck", match note.source {
+    :hearsay | :guess => 3
+    :notes => 8
+    else => 9
+  })
+}
+
+fn Clerk.rule(edit self, verdict: Str, number: Int) {
+  @line_count += 1
+  @rulings.push("{verdict} under Rule {number}")
+}
+
+fn Clerk.has_said(self, witness: Witness, fact: Fact) -> Bool {
+  @notes.any((_, it) => it.witness == witness and it.fact == fact and it.source != :nothing)
+}
+
+fn Clerk.has_proof(self, fact: Fact) -> Bool {
+  Witness.all.any(who => @has_said(who, fact) and @has_said(who, basis_of(fact) else fact))
+}
+
+fn Clerk.has_foundation(self, exhibit: Exhibit) -> Bool {
+  required_facts(exhibit).all(fact => @has_proof(fact))
+}
+
+fn Clerk.finds_for(self, pleaded: Claim) -> Bool {
+  if pleaded.testimony is some(fact) and not @has_proof(fact) { return false }
+  pleaded.exhibits.any(it => @admitted.has(it) and @has_foundation(it))
+}
+
+// Makes a move before both, and compares what the judge says aloud with what the clerk expects.
+fn play_both(edit hearing: Hearing, edit clerk: Clerk, move: Move) {
+  start = hearing.record.size
+  clerk.rulings.clear()
+  hearing.play(move)
+  clerk.hear(move)
+
+  var rulings = List<Text>()
+  for line in start..hearing.record.size {
+    for speech in speeches(hearing.record, line) {
+      if speech.speaker == :judge { rulings.push(speech.words.cut('.').0) }
+    }
+  }
+
+  expect rulings == clerk.rulings
+  expect hearing.record.size == clerk.line_count
+  expect supported_claims(hearing.record) == Claim.all.filter(it => clerk.finds_for(it))
+}
+
+test "the court agrees with the clerk after every move" (whims: List<Whim>) {
+  var hearing = Hearing(), clerk = Clerk {}
+  for whim in whims {
+    was_closed = clerk.is_closed
+    for move in moves_for(hearing, whim) { play_both(edit hearing, edit clerk, move) }
+    if was_closed { play_both(edit hearing, edit clerk, :reopen) }
+  }
+}
+
+fn every_move(line_count: Int) -> List<Move> {
+  var moves = Witness.all.map(it => Move.call(it)) + Question.all.map(it => Move.ask(it))
+  for it in Exhibit.all {
+    moves += [:mark(it), :show_opponent(it), :show_witness(it), :offer(it)]
+  }
+
+  for line in -1..=line_count { moves.push(:strike(line)) }
+  moves + [:rest, :reopen]
+}
+
+test "they agree on every move that could be made, at each point of a winning hearing" {
+  set_time_limit(120s)
+  var hearing = Hearing(), clerk = Clerk {}
+  for advised in advised_moves(hearing, :exhibit(each(Exhibit.letter, Exhibit.note)), 80)
+      + [:rest, :reopen] {
+    for move in every_move(hearing.record.size) {
+      var other_hearing = copy hearing, other_clerk = copy clerk
+      play_both(edit other_hearing, edit other_clerk, move)
+    }
+
+    play_both(edit hearing, edit clerk, advised)
+  }
+
+  expect supported_claims(hearing.record) == Claim.all
+}
