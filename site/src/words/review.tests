@@ -1,5 +1,6 @@
-import ../court/hearing { replay }
+import ../court/hearing { Move, replay }
 import ../court/scripts { letter_foundation }
+import ../court/wandering { Whim, wander }
 
 test "the printed transcript has every speech, and then the findings" {
   lines = printed_transcript(replay(letter_foundation + [:offer(:letter), :rest]).record).lines()
@@ -14,4 +15,21 @@ test "the printed transcript has every speech, and then the findings" {
     "He refused to fix it, and never has: not supported",
     "The leak cost her $486 for a new bed: not supported",
   ]
+}
+
+test "each kind of point that the opponent wins is listed, with its line and its rule" {
+  early: List<Move> = [
+    :offer(:note), :mark(:note), :offer(:note), :show_opponent(:note), :offer(:note),
+  ]
+  asked: List<Move> = [
+    :ask(:letter_by_hand), :ask(:letter_told), :ask(:bed_what), :ask(:books_how_known),
+  ]
+  found = setbacks(replay(letter_foundation + early + asked).record)
+  expect found.map(it => (it.line_number, it.rule.number()))
+    == [(17, 1), (20, 1), (24, 5), (26, 2), (28, 3), (30, 4), (33, 3)]
+}
+
+test "no line is listed twice, since the table's rows go by their lines" (whims: List<Whim>) {
+  lines = setbacks(wander(whims).record).map(it => it.line_number)
+  expect Set.of(lines).size == lines.size
 }

@@ -78,3 +78,27 @@ test "each exhibit is refused and admitted under the rule for its kind" {
   expect refusal.starts_with("Judge Amari: Sustained under {rule}.")
   expect admission.starts_with("Judge Amari: Admitted under {rule}.")
 }
+
+// Mr. Osei says how he knows the letter at line 21, and who wrote it at line 23.
+const corroborated: List<Move> = letter_foundation
+  + [:call(:osei), :show_witness(:letter), :ask(:letter_how_known), :ask(:letter_who)]
+
+test "an admission cites every answer that stands, and none that was struck" {
+  expect heard(corroborated, :offer(:letter))[2].ends_with("at lines 10, 12, 14, 16 and 23.")
+  expect heard(corroborated + [:strike(11)], :offer(:letter))[2]
+    .ends_with("at lines 10, 14, 16 and 23.")
+}
+
+test "striking how a witness knows names the facts that fall, and those that are kept" {
+  expect heard(corroborated + [:offer(:letter)], :strike(7))[1]
+    == "Judge Amari: Struck under Rule 9. Line 8 is withdrawn. Without it, nothing shows what the letter is, how the letter was delivered or when the letter was delivered. Other testimony still shows who wrote the letter. Exhibit 1 is set aside."
+  expect heard(letter_foundation[..5], :strike(7))[1]
+    .ends_with("withdrawn. No required fact depends on it.")
+}
+
+test "hearsay is heard from the witness who gave it, and is called hearsay" {
+  expect heard(corroborated, :ask(:letter_how_sent))[1..3] == [
+    "Mr. Osei: She told me afterward that she took it to the office herself.",
+    "Mr. Pruitt: Move to strike line 25. That is somebody else’s word.",
+  ]
+}
