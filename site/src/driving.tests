@@ -1,9 +1,18 @@
 // Steps that the page tests share.
+import json
 import test_tabs { BrowserTab, css, open_tab }
+import ./court/hearing { Move }
 
 pub fn open_hearing() -> BrowserTab {
   tab = open_tab("/")
   tab.click("Begin the hearing")
+  tab
+}
+
+// Opens a saved hearing, in which these moves have been made.
+pub fn resume_hearing(moves: List<Move>) -> BrowserTab {
+  tab = open_tab("/")
+  tab.store(:local, "hearing", `{"has_begun":true,"moves":` + json.encode(moves) + "}")
   tab
 }
 

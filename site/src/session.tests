@@ -21,6 +21,26 @@ test "saved moves that couldn't have been made are passed over" {
   expect tab.texts(css(".line p")) == ["You: The tenant calls Ray Dudek."]
 }
 
+// A saved strike names its answer by line. If a later version gave any move more or fewer lines,
+// hearings that people have saved would quietly strike something else.
+test "a hearing that was saved by an earlier version still strikes the same answer" {
+  saved = [
+    `{"show_opponent":"photograph"},{"call":"osei"},{"mark":"photograph"}`,
+    `{"show_opponent":"photograph"},{"show_witness":"photograph"},{"ask":"room_how_known"}`,
+    `{"ask":"photo_besides"},{"ask":"photo_fair"},{"ask":"sale_how_known"}`,
+    `{"ask":"books_how_known"},{"ask":"photo_when"},{"offer":"photograph"},"rest","reopen"`,
+    `{"ask":"photo_what"},{"ask":"photo_when"},{"ask":"photo_who"},{"offer":"photograph"}`,
+    `{"ask":"bed_what"},{"strike":38}`,
+  ]
+  tab = open_tab("/")
+  tab.store(:local, "hearing", `{"has_begun":true,"moves":[` + saved.join(",") + "]}")
+  expect tab.texts(css("del")) == [
+    "I didn’t go along, but Noemi told me all about it.",
+    "One moment, I have it on a card. Here we are: ‘October 9.’",
+    "The mattress and bedding were soaked through from the leak. I helped carry them to the curb.",
+  ]
+}
+
 test "a save that can't be read gives a fresh start" {
   tab = open_hearing()
   tab.store(:local, "hearing", "not a hearing")

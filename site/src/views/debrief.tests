@@ -50,6 +50,7 @@ test "supposing an answer struck shows what would fall, and leaves the record al
   tab.click("Suppose line 23 were struck")
   expect tab.is_visible("With lines 12 and 23 struck, 0 of 5 claims would be supported.")
   expect tab.texts(css(".fallen")) == ["line 23", "line 12", "line 25"]
+  expect tab.texts(css(".foundation:first-child .unproved .label")) == ["Who wrote it"]
   expect tab.texts(css(".stamp")) == ["Set aside"] and tab.count(css(".claim.supported")) == 0
   expect tab.texts(css(".score")) == ["Admitted evidence supports 2 of 5 claims"]
   tab.click("Suppose line 12 were struck")

@@ -1,4 +1,5 @@
 import test_tabs { css }
+import ../case/rules { Rule, wording }
 import ../driving { open_hearing }
 
 with test_tabs
@@ -6,7 +7,9 @@ with test_tabs
 test "a ruling's citation opens the printed rule" {
   tab = open_hearing()
   for step in ["Receipt", "Mark it", "Show Mr. Pruitt", "Offer it"] { tab.click(step) }
+  expect tab.attribute(css(".exchange .rule"), "data-tip") == wording(:receipts)
   tab.click(css(".exchange .rule"))
+  expect tab.texts(css("dialog .rules p")) == Rule.all.map(it => "{wording(it)}")
   expect tab.texts(css(`dialog [aria-current="true"] h3`)) == ["Rule 7. Receipts"]
   tab.click("Close")
   expect tab.count(css("dialog")) == 0

@@ -1,5 +1,6 @@
 import test_tabs { css, open_tab }
-import ../driving { admit_letter, ask, heard, open_hearing }
+import ../court/scripts { letter_foundation, note_foundation }
+import ../driving { admit_letter, ask, heard, open_hearing, resume_hearing }
 
 with test_tabs
 
@@ -11,7 +12,8 @@ test "striking the only proof of a fact sets the exhibit aside until it's proved
     "Without it, nothing shows who wrote the letter. Exhibit 1 is set aside. That would cost you 2 claims."
   )
   tab.click("Move to strike")
-  expect tab.texts(css(".stamp")) == ["Set aside"]
+  expect tab.texts(css(".stamp")) == ["Set aside"] and tab.count(css(".tick")) == 0
+  expect tab.texts(css(".tally")) == ["0 of 5 claims"]
   expect tab.texts(css(".checklist li:not(.proved)")) == ["Who wrote it is missing"]
   expect not tab.is_visible("Strike line 12")
   ask(tab, "Who", "wrote Exhibit 1?")
@@ -40,6 +42,20 @@ test "striking how a witness knows flags the answers that rested on it" {
   expect tab.count(css(".unfounded")) == 4
   ask(tab, "How", "do you recognize Exhibit 1?")
   expect tab.count(css(".unfounded")) == 0
+}
+
+test "an answer of “I don't know” isn't flagged as waiting for its basis" {
+  tab = resume_hearing([:call(:osei), :ask(:books_how_known)])
+  expect tab.is_visible("Strike line 3") and tab.count(css(".unfounded")) == 0
+}
+
+test "the warning leaves out a claim that another exhibit carries, and so does the strike" {
+  tab = resume_hearing(letter_foundation + note_foundation + [:offer(:letter), :offer(:note)])
+  tab.click("Strike line 12")
+  expect tab.has_text(css("dialog"), "Exhibit 1 is set aside. That would cost you 1 claim.")
+  tab.click("Move to strike")
+  expect tab.texts(css(".tally")) == ["1 of 5 claims"]
+  expect tab.attribute(css(".pip.won"), "data-tip") == "The landlord knew about the leak"
 }
 
 test "backing out strikes nothing" {
