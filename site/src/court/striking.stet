@@ -17,12 +17,7 @@ pub fn without_all(record: [Entry], lines: [Int]) -> List<Entry> {
   claim is_left_by(record, result, lines)
 
   var remaining = record.list()
-  for at, line in lines {
-    invariant is_left_by(record, remaining, lines[..at])
-
-    remaining = without(remaining, line)
-  }
-
+  for line in lines { remaining = without(remaining, line) }
   remaining
 }
 
@@ -117,8 +112,7 @@ spec fn stays_supported(record: [Entry], pleaded: Claim, struck: [Int]) -> Bool 
     and if pleaded.testimony is some(fact) { stays_proved(record, fact, struck) }
 }
 
-// Whether `after` has the same answers and admissions as `before`, with just these lines struck
-// too.
+// Whether `after` has the answers and admissions of `before`, with just these lines struck too.
 spec fn is_left_by(before: [Entry], after: [Entry], struck: [Int]) -> Bool {
   (every line: Int { answer_at(after, line) == answer_at(before, line) })
     and (every line: Int {
