@@ -12,8 +12,12 @@ pub fn open_hearing() -> BrowserTab {
 // Opens a saved hearing, in which these moves have been made.
 pub fn resume_hearing(moves: List<Move>) -> BrowserTab {
   tab = open_tab("/")
-  tab.store(:local, "hearing", `{"has_begun":true,"moves":` + json.encode(moves) + "}")
+  tab.store(:local, "hearing", saved_hearing(moves))
   tab
+}
+
+pub fn saved_hearing(moves: List<Move>) -> Text {
+  `{"has_begun":true,"moves":` + json.encode(moves) + "}"
 }
 
 // The words of the latest exchange.

@@ -1,6 +1,6 @@
 import test_tabs { css, open_tab }
-import ../court/scripts { letter_foundation, note_foundation }
-import ../driving { admit_letter, ask, heard, open_hearing, resume_hearing }
+import ../court/scripts { letter_foundation, note_foundation, photo_foundation }
+import ../driving { admit_letter, ask, heard, open_hearing, resume_hearing, saved_hearing }
 
 with test_tabs
 
@@ -74,4 +74,13 @@ test "nothing is struck if another tab has changed the record meanwhile" {
   tab.click("Move to strike")
   expect tab.is_visible("The record changed in another tab, so nothing was struck.")
   expect tab.count(css(".line")) == 19
+}
+
+test "nothing is struck from a newer hearing that this tab hasn't heard of" {
+  tab = resume_hearing(letter_foundation)
+  tab.click("Strike line 12")
+  tab.store(:local, "hearing", saved_hearing(photo_foundation), is_heard: false)
+  tab.click("Move to strike")
+  expect tab.texts(css("del")) == []
+  expect tab.is_visible("The record changed in another tab, so nothing was struck.")
 }
