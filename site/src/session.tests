@@ -1,6 +1,6 @@
 import test_tabs { css, open_tab }
-import ./court/scripts { letter_foundation }
-import ./driving { ask, heard, open_hearing }
+import ./court/scripts { letter_foundation, photo_foundation }
+import ./driving { ask, heard, open_hearing, resume_hearing, saved_hearing }
 
 with test_tabs
 
@@ -12,6 +12,39 @@ test "two tabs share one hearing, and a move that both make is made once" {
   second.click("Mark it")
   expect heard(first) == ["The letter is marked as Exhibit 1."]
   expect first.count(css(".line")) == 2 and second.count(css(".line")) == 2
+}
+
+test "no control changes a hearing that the lawyer hasn't seen" {
+  set_time_limit(120s)
+  (ending, steps) = each<(List<Move>, List<Text>)>(
+    ([], ["Call Mr. Dudek"]),
+    ([], ["Note", "Mark it"]),
+    ([], ["Note", "Show Mr. Pruitt"]),
+    ([], ["Note", "Show the witness"]),
+    ([], ["Who", "wrote Exhibit 1?", "Ask"]),
+    ([], ["Offer it"]),
+    ([], ["Strike line 12", "Move to strike"]),
+    ([], ["Rest your case"]),
+    ([], ["Start over", "Erase the record"]),
+    ([:rest], ["Reopen the hearing"]),
+  )
+  tab = resume_hearing(letter_foundation + ending)
+  newer = saved_hearing(photo_foundation + ending)
+  tab.store(:local, "hearing", newer, is_heard: false)
+  for step in steps { tab.click(step) }
+  expect tab.stored(:local, "hearing") == newer
+  expect tab.has_text(css("body"), "The record changed in another tab")
+  expect tab.count(css(`[data-tip*="with my own camera"]`)) == 1
+    or tab.has_text(css(".lines"), "with my own camera")
+}
+
+test "a yes covers only the record that the lawyer was asked about" {
+  (control, yes) = each(("Strike line 12", "Move to strike"), ("Start over", "Erase the record"))
+  tab = resume_hearing(letter_foundation)
+  tab.click(control)
+  open_tab("/").click("Offer it")
+  tab.click(yes)
+  expect tab.stored(:local, "hearing") == saved_hearing(letter_foundation + [:offer(:letter)])
 }
 
 test "saved moves that couldn't have been made are passed over" {
