@@ -9,11 +9,11 @@ import ./views/top_bar { TopBar }
 import ./views/welcome { Welcome }
 
 // Neither can be undone, so no handler strikes an answer or erases the record without a yes.
-claim before session.play(move) {
+claim before session.play_on(_, move) {
   if move is :strike(_) { dialog.confirm returned true }
 }
 
-claim before session.start_over() { dialog.confirm returned true }
+claim before session.start_over(_) { dialog.confirm returned true }
 
 view Page() {
   if session.has_begun {

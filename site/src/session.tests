@@ -47,6 +47,16 @@ test "a yes covers only the record that the lawyer was asked about" {
   expect tab.stored(:local, "hearing") == saved_hearing(letter_foundation + [:offer(:letter)])
 }
 
+test "moves that couldn't be saved are kept, and are saved once there's room" {
+  tab = open_hearing()
+  tab.set_storage_full(true)
+  for step in ["Call Mr. Osei", "Mark it", "Show Mr. Pruitt"] { tab.click(step) }
+  tab.set_storage_full(false)
+  tab.click("Call Mr. Dudek")
+  expect tab.stored(:local, "hearing")
+    == saved_hearing([:call(:osei), :mark(:letter), :show_opponent(:letter), :call(:dudek)])
+}
+
 test "saved moves that couldn't have been made are passed over" {
   tab = open_tab("/")
   saved: List<Move> = [:ask(:letter_who), :strike(-3), :show_witness(:note), :call(:dudek)]

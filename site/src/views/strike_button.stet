@@ -1,7 +1,6 @@
 // Lets the lawyer have one of their own witness's answers struck, after seeing what it will cost.
 import icons { Icon }
 import widgets/dialog
-import widgets/toasts
 import ../court/record { Entry }
 import ../court/striking { fallout }
 import ../session
@@ -23,11 +22,7 @@ action move_to_strike(line: Int) {
     return
   }
 
-  if session.entries == seen {
-    session.play(:strike(line))
-  } else {
-    toasts.show("The record changed in another tab, so nothing was struck.", kind: :warning)
-  }
+  session.play_on(seen, :strike(line))
 }
 
 fn cost_of_striking(record: [Entry], line: Int) -> Text {

@@ -7,6 +7,7 @@ import ./reference { look_up }
 action start_over() {
   skip if running
 
+  seen = copy session.entries
   detail = "The record of this hearing will be erased."
   if await dialog.confirm(
     "Start over?",
@@ -14,7 +15,7 @@ action start_over() {
     accept: "Erase the record",
     is_destructive: true,
   ) {
-    session.start_over()
+    session.start_over(seen)
   }
 }
 
