@@ -102,3 +102,10 @@ test "hearsay is heard from the witness who gave it, and is called hearsay" {
     "Mr. Pruitt: Move to strike line 25. That is somebody else’s word.",
   ]
 }
+
+test "a question on the store's practice names the receipt that Rule 1 stops it for" {
+  said = heard([:call(:halloran), :mark(:receipt), :ask(:books_how_known)], :ask(:routine_what))
+  expect said[2]
+    == "Judge Amari: Sustained under Rule 1. Exhibit 1 has not been shown to Ms. Halloran."
+  expect said[0].contains("Exhibit 1")
+}
