@@ -1,6 +1,6 @@
 // The questions that can be put together. Each is an opening and an ending.
 import json { Json }
-import ./exhibits { Exhibit, required_facts }
+import ./exhibits { Exhibit, exhibit_for, required_facts }
 import ./facts { Fact, basis_of }
 
 pub table Opening | words: Str {
@@ -91,6 +91,11 @@ pub table Question     | opening: Opening | ending: Str                         
 }
 
 pub Question is Json
+
+// Rule 1 covers questions about an exhibit, so it can stop just those that name one.
+claim every question: Question {
+  question.ending.has('#') == (exhibit_for(question.fact) is not none)
+}
 
 // What a line of questions is about: one exhibit, or the story that no exhibit tells.
 pub type Subject = exhibit(Exhibit) | story
