@@ -70,7 +70,7 @@ pub fn admit_receipt(tab: BrowserTab) {
   ask(tab, "Who", "made Exhibit 3?")
   for _ in 0..2 { ask(tab, "When", "was Exhibit 3 made?") }
   ask(tab, "How", "do you know the store’s records?")
-  ask(tab, "What", "records does the store make of its sales?")
+  ask(tab, "What", "is the store’s practice for receipts like Exhibit 3?")
   tab.click("Offer it")
 }
 

@@ -20,74 +20,74 @@ pub type Form = open | neutral | leading(Text) | secondhand(Text)
 
 // In an ending, # stands for the exhibit. A witness's name becomes "you" when they are the one who
 // is asked, so a name is only ever followed by a verb that suits both.
-pub table Question     | opening: Opening | ending: Str                                   | fact: Fact                 | form: Form {
-  letter_how_known     | :how             | "do you recognize #"                          | :saw_letter                | :open
-  letter_watched       | :did             | "you sit at the kitchen table while # was written" | :saw_letter           | :leading("sit at the kitchen table")
-  letter_what          | :what            | "is #"                                        | :letter_identity           | :open
-  letter_know_what     | :do_you          | "know what # is"                              | :letter_identity           | :open
-  letter_recognize_as  | :do_you          | "recognize # as the request for repairs"      | :letter_identity           | :leading("as the request for repairs")
-  letter_who           | :who             | "wrote #"                                     | :letter_author             | :open
-  letter_who_else      | :who             | "wrote #, if not the tenant"                  | :letter_author             | :leading("if not the tenant")
-  letter_true_author   | :isnt_it         | "Ms. Tavares wrote #"                         | :letter_author             | :leading("Ms. Tavares wrote")
-  letter_by_hand       | :how             | "did # get to the office, by hand"            | :letter_delivery           | :leading("by hand")
-  letter_how_sent      | :how             | "was # delivered"                             | :letter_delivery           | :open
-  letter_told          | :what            | "were you told about the delivery of #"       | :letter_delivery           | :secondhand("were you told")
-  letter_when          | :when            | "was # delivered"                             | :letter_date               | :open
-  letter_that_day      | :when            | "on October 12 was # delivered"               | :letter_date               | :leading("on October 12")
-  letter_true_date     | :isnt_it         | "# was delivered on October 12"               | :letter_date               | :leading("on October 12")
+pub table Question     | opening: Opening | ending: Str                                   | fact: Fact                        | form: Form {
+  letter_how_known     | :how             | "do you recognize #"                          | :saw_letter                       | :open
+  letter_watched       | :did             | "you sit at the kitchen table while # was written" | :saw_letter                  | :leading("sit at the kitchen table")
+  letter_what          | :what            | "is #"                                        | :letter_identity                  | :open
+  letter_know_what     | :do_you          | "know what # is"                              | :letter_identity                  | :open
+  letter_recognize_as  | :do_you          | "recognize # as the request for repairs"      | :letter_identity                  | :leading("as the request for repairs")
+  letter_who           | :who             | "wrote #"                                     | :letter_author                    | :open
+  letter_who_else      | :who             | "wrote #, if not the tenant"                  | :letter_author                    | :leading("if not the tenant")
+  letter_true_author   | :isnt_it         | "Ms. Tavares wrote #"                         | :letter_author                    | :leading("Ms. Tavares wrote")
+  letter_by_hand       | :how             | "did # get to the office, by hand"            | :letter_delivery                  | :leading("by hand")
+  letter_how_sent      | :how             | "was # delivered"                             | :letter_delivery                  | :open
+  letter_told          | :what            | "were you told about the delivery of #"       | :letter_delivery                  | :secondhand("were you told")
+  letter_when          | :when            | "was # delivered"                             | :letter_date                      | :open
+  letter_that_day      | :when            | "on October 12 was # delivered"               | :letter_date                      | :leading("on October 12")
+  letter_true_date     | :isnt_it         | "# was delivered on October 12"               | :letter_date                      | :leading("on October 12")
 
-  room_how_known       | :how             | "do you know the bedroom in 3B"               | :knows_room                | :open
-  room_true_visits     | :isnt_it         | "you have often been in that bedroom"         | :knows_room                | :leading("you have often been in that bedroom")
-  photo_besides        | :what            | "does # show, besides a moldy ceiling"        | :photo_subject             | :leading("besides a moldy ceiling")
-  photo_what           | :what            | "does # show"                                 | :photo_subject             | :open
-  photo_shows_leak     | :does            | "# show the leak in the bedroom ceiling"      | :photo_subject             | :leading("the leak in the bedroom ceiling")
-  photo_who            | :who             | "took #"                                      | :photo_maker               | :open
-  photo_suppose        | :who             | "do you suppose took #"                       | :photo_maker               | :secondhand("do you suppose")
-  photo_did_take       | :did             | "Mr. Osei take #"                             | :photo_maker               | :leading("Mr. Osei take")
-  photo_when           | :when            | "was # taken"                                 | :photo_date                | :open
-  photo_recall_day     | :do_you          | "recall that # was taken on October 9"        | :photo_date                | :leading("on October 9")
-  photo_recall_when    | :do_you          | "recall when # was taken"                     | :photo_date                | :open
-  photo_compare        | :how             | "does # compare with what you saw"            | :photo_accuracy            | :open
-  photo_fair           | :does            | "# fairly and accurately show what you saw"   | :photo_accuracy            | :neutral
-  photo_true_likeness  | :isnt_it         | "the ceiling looked exactly like #"           | :photo_accuracy            | :leading("looked exactly like")
+  room_how_known       | :how             | "do you know the bedroom in 3B"               | :knows_room                       | :open
+  room_true_visits     | :isnt_it         | "you have often been in that bedroom"         | :knows_room                       | :leading("you have often been in that bedroom")
+  photo_besides        | :what            | "does # show, besides a moldy ceiling"        | :photo_subject                    | :leading("besides a moldy ceiling")
+  photo_what           | :what            | "does # show"                                 | :photo_subject                    | :open
+  photo_shows_leak     | :does            | "# show the leak in the bedroom ceiling"      | :photo_subject                    | :leading("the leak in the bedroom ceiling")
+  photo_who            | :who             | "took #"                                      | :photo_maker                      | :open
+  photo_suppose        | :who             | "do you suppose took #"                       | :photo_maker                      | :secondhand("do you suppose")
+  photo_did_take       | :did             | "Mr. Osei take #"                             | :photo_maker                      | :leading("Mr. Osei take")
+  photo_when           | :when            | "was # taken"                                 | :photo_date                       | :open
+  photo_recall_day     | :do_you          | "recall that # was taken on October 9"        | :photo_date                       | :leading("on October 9")
+  photo_recall_when    | :do_you          | "recall when # was taken"                     | :photo_date                       | :open
+  photo_compare        | :how             | "does # compare with what you saw"            | :photo_accuracy                   | :open
+  photo_fair           | :does            | "# fairly and accurately show what you saw"   | :photo_accuracy                   | :neutral
+  photo_true_likeness  | :isnt_it         | "the ceiling looked exactly like #"           | :photo_accuracy                   | :leading("looked exactly like")
 
-  sale_how_known       | :how             | "do you know about the sale of the bed"       | :saw_sale                  | :open
-  sale_stood           | :did             | "you stand at the register during the sale"   | :saw_sale                  | :leading("stand at the register")
-  receipt_what         | :what            | "is #"                                        | :receipt_identity          | :open
-  receipt_recognize_as | :do_you          | "recognize # as the $486 receipt"             | :receipt_identity          | :leading("as the $486 receipt")
-  receipt_who_owner    | :who             | "made #, the owner"                           | :receipt_maker             | :leading("the owner")
-  receipt_who          | :who             | "made #"                                      | :receipt_maker             | :open
-  receipt_know_who     | :do_you          | "know who made #"                             | :receipt_maker             | :open
-  receipt_when         | :when            | "was # made"                                  | :receipt_timing            | :open
-  receipt_guess_when   | :when            | "would you guess # was made"                  | :receipt_timing            | :secondhand("would you guess")
-  receipt_true_timing  | :isnt_it         | "# was printed on the spot"                   | :receipt_timing            | :leading("printed on the spot")
-  books_how_known      | :how             | "do you know the store’s records"             | :knows_books               | :open
-  books_true_keeper    | :isnt_it         | "you keep the store’s books yourself"         | :knows_books               | :leading("you keep the store’s books yourself")
-  routine_what         | :what            | "records does the store make of its sales"    | :receipt_routine           | :open
-  routine_regular      | :does            | "the store make receipts like # as a regular practice" | :receipt_routine  | :neutral
-  routine_every_sale   | :does            | "the store, careful as it is, print one for every sale" | :receipt_routine | :leading("careful as it is, print one for every sale")
+  sale_how_known       | :how             | "do you know about the sale of the bed"       | :saw_sale                         | :open
+  sale_stood           | :did             | "you stand at the register during the sale"   | :saw_sale                         | :leading("stand at the register")
+  receipt_what         | :what            | "is #"                                        | :receipt_identity                 | :open
+  receipt_recognize_as | :do_you          | "recognize # as the $486 receipt"             | :receipt_identity                 | :leading("as the $486 receipt")
+  receipt_who_owner    | :who             | "made #, the owner"                           | :receipt_maker                    | :leading("the owner")
+  receipt_who          | :who             | "made #"                                      | :receipt_maker                    | :open
+  receipt_know_who     | :do_you          | "know who made #"                             | :receipt_maker                    | :open
+  receipt_when         | :when            | "was # made"                                  | :receipt_timing                   | :open
+  receipt_guess_when   | :when            | "would you guess # was made"                  | :receipt_timing                   | :secondhand("would you guess")
+  receipt_true_timing  | :isnt_it         | "# was printed on the spot"                   | :receipt_timing                   | :leading("printed on the spot")
+  books_how_known      | :how             | "do you know the store’s records"             | :knows_books                      | :open
+  books_true_keeper    | :isnt_it         | "you keep the store’s books yourself"         | :knows_books                      | :leading("you keep the store’s books yourself")
+  routine_what         | :what            | "is the store’s practice for receipts like #" | :receipt_routine                  | :open
+  routine_regular      | :does            | "the store make receipts like # as a regular practice" | :receipt_routine         | :neutral
+  routine_every_sale   | :does            | "the store, careful as it is, print one like # for every sale" | :receipt_routine | :leading("careful as it is, print one like # for every sale")
 
-  note_how_known       | :how             | "do you recognize #"                          | :saw_note                  | :open
-  note_found           | :did             | "you find # yourself and keep it"             | :saw_note                  | :leading("find # yourself and keep it")
-  note_what_reply      | :what            | "is #, the reply to the letter"               | :note_identity             | :leading("the reply to the letter")
-  note_what            | :what            | "is #"                                        | :note_identity             | :open
-  note_how_sent        | :how             | "was # delivered"                             | :note_delivery             | :open
-  note_taped           | :did             | "someone tape # to the door"                  | :note_delivery             | :leading("tape # to the door")
-  note_when            | :when            | "was # delivered"                             | :note_date                 | :open
-  note_true_date       | :isnt_it         | "# came on October 19"                        | :note_date                 | :leading("on October 19")
-  hand_how_known       | :how             | "do you know the handwriting on #, if you do" | :knows_hand                | :open
-  hand_work_orders     | :do_you          | "know this writing from six years of work orders" | :knows_hand            | :leading("from six years of work orders")
-  note_likely          | :who             | "is likely to have written #"                 | :note_author               | :secondhand("is likely to have")
-  note_who             | :who             | "wrote #"                                     | :note_author               | :open
-  note_know_whose      | :do_you          | "know whose writing is on #"                  | :note_author               | :open
-  note_true_author     | :isnt_it         | "Mr. Crane wrote #"                           | :note_author               | :leading("Mr. Crane wrote")
+  note_how_known       | :how             | "do you recognize #"                          | :saw_note                         | :open
+  note_found           | :did             | "you find # yourself and keep it"             | :saw_note                         | :leading("find # yourself and keep it")
+  note_what_reply      | :what            | "is #, the reply to the letter"               | :note_identity                    | :leading("the reply to the letter")
+  note_what            | :what            | "is #"                                        | :note_identity                    | :open
+  note_how_sent        | :how             | "was # delivered"                             | :note_delivery                    | :open
+  note_taped           | :did             | "someone tape # to the door"                  | :note_delivery                    | :leading("tape # to the door")
+  note_when            | :when            | "was # delivered"                             | :note_date                        | :open
+  note_true_date       | :isnt_it         | "# came on October 19"                        | :note_date                        | :leading("on October 19")
+  hand_how_known       | :how             | "do you know the handwriting on #, if you do" | :knows_hand                       | :open
+  hand_work_orders     | :do_you          | "know the writing on # from six years of work orders" | :knows_hand               | :leading("from six years of work orders")
+  note_likely          | :who             | "is likely to have written #"                 | :note_author                      | :secondhand("is likely to have")
+  note_who             | :who             | "wrote #"                                     | :note_author                      | :open
+  note_know_whose      | :do_you          | "know whose writing is on #"                  | :note_author                      | :open
+  note_true_author     | :isnt_it         | "Mr. Crane wrote #"                           | :note_author                      | :leading("Mr. Crane wrote")
 
-  repairs_heard        | :what            | "have you heard about repairs"                | :unrepaired                | :secondhand("have you heard")
-  repairs_what         | :what            | "repairs, if any, have been made to the ceiling" | :unrepaired             | :open
-  repairs_true_none    | :isnt_it         | "Mr. Crane never fixed the ceiling"           | :unrepaired                | :leading("never fixed the ceiling")
-  bed_what             | :what            | "happened to the bed"                         | :ruined_bed                | :open
-  bed_how_badly        | :how             | "badly did the leak ruin the bed"             | :ruined_bed                | :leading("the leak ruin the bed")
-  bed_soaked           | :did             | "the leak soak the mattress"                  | :ruined_bed                | :leading("the leak soak the mattress")
+  repairs_heard        | :what            | "have you heard about repairs"                | :unrepaired                       | :secondhand("have you heard")
+  repairs_what         | :what            | "repairs, if any, have been made to the ceiling" | :unrepaired                    | :open
+  repairs_true_none    | :isnt_it         | "Mr. Crane never fixed the ceiling"           | :unrepaired                       | :leading("never fixed the ceiling")
+  bed_what             | :what            | "happened to the bed"                         | :ruined_bed                       | :open
+  bed_how_badly        | :how             | "badly did the leak ruin the bed"             | :ruined_bed                       | :leading("the leak ruin the bed")
+  bed_soaked           | :did             | "the leak soak the mattress"                  | :ruined_bed                       | :leading("the leak soak the mattress")
 }
 
 pub Question is Json

@@ -52,7 +52,7 @@ table fair_questions(fact: Fact) -> List<Text> {
   :receipt_maker                      => ["Who made #", "Do you know who made #"]
   :receipt_timing                     => ["When was # made"]
   :knows_books                        => ["How do you know the store’s records"]
-  :receipt_routine                    => ["What records does the store make of its sales", "Does the store make receipts like # as a regular practice"]
+  :receipt_routine                    => ["What is the store’s practice for receipts like #", "Does the store make receipts like # as a regular practice"]
   :knows_hand                         => ["How do you know the handwriting on #, if you do"]
   :note_author                        => ["Who wrote #", "Do you know whose writing is on #"]
   :unrepaired                         => ["What repairs, if any, have been made to the ceiling"]
