@@ -1,4 +1,4 @@
-import test_tabs { css, open_tab }
+import test_tabs { css, open_tab, wait }
 import ./driving {
   admit_letter, admit_note, admit_photograph, admit_receipt, ask, heard, open_hearing,
 }
@@ -62,4 +62,16 @@ test "the top bar counts the claims that are supported so far" {
   expect tab.texts(css(".tally")) == ["0 of 5 claims"]
   admit_letter(tab)
   expect tab.texts(css(".tally")) == ["2 of 5 claims"] and tab.count(css(".pip.won")) == 2
+}
+
+test "the keyboard can find out which claim each mark in the top bar stands for" {
+  tab = open_hearing()
+  admit_letter(tab)
+  tab.focus(css("h1"))
+  for _ in 0..2 { tab.press("tab") }
+  wait(1s)
+  expect tab.texts(css(`[role="tooltip"]`)) == ["She asked in writing for a repair"]
+  expect tab.name_of(css(":focus")) == "She asked in writing for a repair: supported"
+  tab.press("shift+tab")
+  expect tab.name_of(css(":focus")) == "The bedroom ceiling leaked and grew mold: not supported"
 }
