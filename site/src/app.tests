@@ -1,6 +1,8 @@
 import test_tabs { css, open_tab, wait }
+import ./court/scripts { letter_foundation }
 import ./driving {
   admit_letter, admit_note, admit_photograph, admit_receipt, ask, heard, open_hearing,
+  resume_hearing,
 }
 
 with test_tabs
@@ -74,4 +76,12 @@ test "the keyboard can find out which claim each mark in the top bar stands for"
   expect tab.name_of(css(":focus")) == "She asked in writing for a repair: supported"
   tab.press("shift+tab")
   expect tab.name_of(css(":focus")) == "The bedroom ceiling leaked and grew mold: not supported"
+}
+
+test "everything that has a tooltip is a stop for the Tab key, in the room and in the debrief" {
+  tab = resume_hearing(letter_foundation + [:ask(:letter_by_hand), :offer(:letter)])
+  if each(false, true) { tab.click("Rest your case") }
+  stops = css(`button[data-tip]:not([disabled]):not([tabindex]), [data-tip][tabindex="0"]`)
+  expect tab.count(stops) > 0
+  expect tab.count(stops) == tab.count(css("[data-tip], [title]"))
 }
