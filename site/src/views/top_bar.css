@@ -15,6 +15,7 @@ h1 small { margin-left: 0.75rem; color: var(--brass); font: italic 1rem var(--fo
 .tally { display: flex; gap: 0.25rem; align-items: center; margin: 0 }
 .pip { width: 0.7rem; height: 0.7rem; border: 1.5px solid var(--brass); border-radius: 50%; transition: background 0.3s 0.6s }
 .pip.won { background: var(--brass) }
+.pip:focus-visible { outline: 2px solid var(--cream); outline-offset: 1px }
 .count { margin-left: 0.25rem; color: var(--brass) }
 
 nav { display: flex; flex-wrap: wrap; gap: 0.15rem }

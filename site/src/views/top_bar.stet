@@ -46,7 +46,15 @@ pub view TopBar() {
 view Tally(supported: [Claim]) {
   <p class="tally">
     for pleaded in Claim.all {
-      <span class="pip" class.won={supported.has(pleaded)} data-tip={pleaded.statement}></span>
+      is_won = supported.has(pleaded)
+      <span
+        class="pip"
+        class.won={is_won}
+        role="img"
+        tabindex="0"
+        aria-label="{pleaded.statement}: {if is_won { "supported" } else { "not supported" }}"
+        data-tip={pleaded.statement}
+      ></span>
     }
     <span class="count">"{supported.size} of {Claim.all.size} claims"</span>
   </p>
