@@ -1,5 +1,6 @@
 import test_tabs { css }
-import ../driving { admit_letter, ask, open_hearing }
+import ../court/scripts { letter_foundation, note_foundation }
+import ../driving { admit_letter, ask, open_hearing, resume_hearing, saved_hearing }
 
 with test_tabs
 
@@ -61,6 +62,13 @@ test "supposing an answer struck shows what would fall, and leaves the record al
   tab.click("Suppose line 8 were struck")
   tab.click("Reopen the hearing")
   expect tab.texts(css(".stamp")) == ["Admitted"] and tab.count(css("del")) == 0
+}
+
+test "a line that was supposed struck in one hearing isn't in the next" {
+  tab = resume_hearing(letter_foundation + [:offer(:letter), :rest])
+  tab.click("Suppose line 12 were struck")
+  tab.store(:local, "hearing", saved_hearing(note_foundation + [:offer(:note), :rest]))
+  expect tab.texts(css(".claim.supported h3")) == ["The landlord knew about the leak"]
 }
 
 test "starting over asks first, and then leaves a clean record" {
