@@ -47,6 +47,22 @@ test "a yes covers only the record that the lawyer was asked about" {
   expect tab.stored(:local, "hearing") == saved_hearing(letter_foundation + [:offer(:letter)])
 }
 
+test "once the hearing is replaced, nothing that was picked from the old one still shows" {
+  set_time_limit(120s)
+  (ending, pick) =
+    each<(List<Move>, Text)>(([], "Go to line #"), ([:rest], "Suppose line # were struck"))
+  tab = resume_hearing(letter_foundation + ending)
+  tab.click(pick.replace("#", each("8", "16")))
+
+  // This one is just as long, and has answers on the same lines.
+  other = photo_foundation.map(it => if it == :ask(:photo_when) { Move.ask(:bed_what) } else { it })
+  tab.store(:local, "hearing", saved_hearing(other + ending))
+  picked = css(`.followed, .fallen, [aria-pressed="true"]`)
+  shown = (tab.texts(picked), tab.texts(css("main")))
+  tab.reload()
+  expect shown == (tab.texts(picked), tab.texts(css("main")))
+}
+
 test "moves that couldn't be saved are kept, and are saved once there's room" {
   tab = open_hearing()
   tab.set_storage_full(true)
