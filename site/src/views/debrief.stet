@@ -17,6 +17,13 @@ pub view Debrief() {
   var supposed: List<Int> = []
   live imagined = without_all(session.entries, @supposed)
 
+  // If another tab replaces the hearing, the same lines hold other answers.
+  task drop_suppositions {
+    restart on session.entries
+
+    @supposed = []
+  }
+
   <main>
     <Finding/>
     <div class="analysis">

@@ -7,12 +7,17 @@ import ../words/transcript { speeches }
 import ./reference { LinkedWords }
 import ./strike_button { StrikeButton }
 
-// The line that a citation was last followed to, and how long the record was then. The highlight
-// goes when the record moves on.
-var followed: (Int, Int)? = none
+// The line that a citation was last followed to. It's highlighted until the record changes.
+var followed: Int? = none
+
+task drop_highlight {
+  restart on session.entries
+
+  @followed = none
+}
 
 fn follow_citation(line: Int) {
-  @followed = (line, session.entries.size)
+  @followed = line
   Window.focus("line-{line}")
 }
 
@@ -35,12 +40,7 @@ pub view RecordPanel() {
 }
 
 view Line(line: Int) {
-  <div
-    id="line-{line}"
-    class="line"
-    class.followed={@followed == (line, session.entries.size)}
-    tabindex="-1"
-  >
+  <div id="line-{line}" class="line" class.followed={@followed == line} tabindex="-1">
     <span class="gutter">"{line_number(line)}"</span>
     <div>
       for i, speech in speeches(session.entries, line) key i {
