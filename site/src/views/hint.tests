@@ -1,5 +1,6 @@
 import test_tabs { css }
-import ../driving { admit_letter, introduce_exhibit, open_hearing }
+import ../court/scripts { letter_foundation }
+import ../driving { admit_letter, introduce_exhibit, open_hearing, resume_hearing }
 
 with test_tabs
 
@@ -27,4 +28,10 @@ test "hints stop after the first exhibit, and can be asked for again" {
   tab.click("Hints from your supervisor")
   tab.click("Turn to the photograph.")
   expect tab.has_text(css(".hint"), "Mark the photograph")
+}
+
+test "the supervisor doesn't praise an exhibit that has been set aside" {
+  tab = resume_hearing(letter_foundation + [:offer(:letter), :strike(11)])
+  expect tab.texts(css(".stamp")) == ["Set aside"]
+  expect tab.texts(css(".hint")) == []
 }
