@@ -35,3 +35,13 @@ test "the supervisor doesn't praise an exhibit that has been set aside" {
   expect tab.texts(css(".stamp")) == ["Set aside"]
   expect tab.texts(css(".hint")) == []
 }
+
+test "the supervisor says to move on just when the exhibit in hand is in evidence" {
+  // Who wrote it is said twice, so the letter survives the loss of either answer.
+  moves =
+    letter_foundation + [:ask(:letter_who), :offer(:letter), :strike(each(7, 9, 11, 13, 15, 17))]
+  tab = resume_hearing(moves)
+  if each(false, true) { tab.click("Hints from your supervisor") }
+  says_done = tab.texts(css(".hint")).any(it => it.contains("done."))
+  expect says_done == (tab.texts(css(".stamp")) == ["Admitted"])
+}
