@@ -4,6 +4,7 @@ import storage
 import ../case/exhibits { Exhibit }
 import ../court/coach { advise }
 import ../court/record { was_admitted }
+import ../court/support { is_in_evidence }
 import ../session
 import ../words/advice
 
@@ -42,7 +43,9 @@ pub view Hint() {
 }
 
 fn is_holding_first_exhibit() -> Bool {
-  session.subject is :exhibit(exhibit) and admitted_exhibits() == [exhibit]
+  session.subject is :exhibit(exhibit)
+    and admitted_exhibits() == [exhibit]
+    and is_in_evidence(session.entries, exhibit)
 }
 
 fn admitted_exhibits() -> List<Exhibit> {
