@@ -30,6 +30,8 @@ pub Move is Json
 pub type Hearing { pub readonly record: List<Entry> }
   // Nobody is on the record at first hand about something that they don't personally know.
   claim every entry in @record { is_honest(entry) }
+  // An answer keeps its witness's words and its label, so a reading can't pass for memory.
+  claim every entry in @record { is_as_given(entry) }
   // Each ruling is the one that the entries before it call for, and none that's due is left out.
   claim every line in 0..@record.size { as_ruling(@record[line]) == ruling_due(@record[..line]) }
   claim ruling_due(@record) is none
@@ -43,6 +45,15 @@ pub type Hearing { pub readonly record: List<Entry> }
 spec fn is_honest(entry: Entry) -> Bool {
   if entry is :answered(answer) and answer.source.is_firsthand() {
     personally_knows(answer.witness, answer.fact)
+  }
+}
+
+spec fn is_as_given(entry: Entry) -> Bool {
+  if entry is :answered(answer) {
+    any is_repeat: Bool {
+      given = reply(answer.witness, answer.fact, is_repeat)
+      answer.source == given.source and answer.words == given.words
+    }
   }
 }
 
@@ -190,7 +201,7 @@ fn Hearing.submit(edit self, request: Request) -> Bool {
 
 fn Hearing.enter(edit self, entry: Entry) {
   proved require entry is not :requested(_) | :ruled(_)
-  proved require is_honest(entry) and is_open_to_attack(entry)
+  proved require is_honest(entry) and is_as_given(entry) and is_open_to_attack(entry)
   proved require is_in_order(@record, entry)
 
   @record.push(entry)
