@@ -6,7 +6,7 @@ import ../case/questions { Question }
 import ../case/testimony { personally_knows, reply }
 import ../case/witnesses { Witness }
 import ./motions { extends, is_target, strikes_as_due }
-import ./procedure { is_asking, is_carried_out, is_in_order }
+import ./procedure { does_no_more, is_asking, is_carried_out, is_in_order }
 import ./record {
   Answer, Audience, Entry, Request, Ruling, answer_at, has_rested, is_marked, is_struck, on_stand,
   was_admitted, was_shown,
@@ -100,6 +100,9 @@ pub fn Hearing.play(edit self, move: Move) {
 
   claim if is_possible(old @record, move) { is_carried_out(old @record, move, @record) }
 
+  // No step is taken for the lawyer, so one that they forget stays undone.
+  claim does_no_more(old @record, move, @record)
+
   // Whichever side moves, exactly the answers that the rules call for are struck.
   claim if is_possible(old @record, move) {
     strikes_as_due(old @record, move, @record)
@@ -142,6 +145,7 @@ fn Hearing.show(edit self, exhibit: Exhibit, audience: Audience) {
 fn Hearing.ask(edit self, witness: Witness, question: Question) {
   proved require on_stand(@record) == witness
   claim is_asking(old @record, witness, question, @record)
+  claim does_no_more(old @record, :ask(question), @record)
 
   if not @submit(:ask(witness, question)) { return }
   fact = question.fact
@@ -157,6 +161,10 @@ fn Hearing.ask(edit self, witness: Witness, question: Question) {
 // The opponent saves a motion against an answer read from notes until it will hurt the most.
 fn Hearing.strike_readings(edit self, exhibit: Exhibit) {
   claim extends(old @record, @record)
+  claim every line in old @record.size..@record.size {
+    @record[line] is :requested(:strike(_, :landlord)) | :ruled(_)
+  }
+
   claim every line: Int { answer_at(@record, line) == answer_at(old @record, line) }
   claim every line: Int {
     is_struck(@record, line)

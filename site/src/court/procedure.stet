@@ -41,6 +41,26 @@ spec fn are_motions_done(record: [Entry], move: Move) -> Bool {
   }
 }
 
+pub spec fn does_no_more(before: [Entry], move: Move, after: [Entry]) -> Bool {
+  every line in before.size..after.size { is_authorized(move, after[line]) }
+}
+
+// Whether a move may add an entry. What the others say in response is left to `is_in_order`.
+spec fn is_authorized(move: Move, entry: Entry) -> Bool {
+  match entry {
+    :called(witness) => move == :call(witness)
+    :marked(exhibit) => move == :mark(exhibit)
+    :requested(:show(exhibit, :opponent)) => move == :show_opponent(exhibit)
+    :requested(:show(exhibit, :witness(_))) => move == :show_witness(exhibit)
+    :requested(:ask(_, question)) => move == :ask(question)
+    :requested(:offer(exhibit)) => move == :offer(exhibit)
+    :requested(:strike(line, :tenant)) => move == :strike(line)
+    :rested => move == :rest
+    :reopened => move == :reopen
+    :requested(:strike(_, :landlord)) | :ruled(_) | :shown(_, _) | :answered(_) => true
+  }
+}
+
 // A hearing that ignored every move would be in order too, so a possible move has to do its job.
 pub spec fn is_carried_out(before: [Entry], move: Move, after: [Entry]) -> Bool {
   match move {
