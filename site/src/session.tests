@@ -1,4 +1,7 @@
 import test_tabs { css, open_tab }
+import ./case/exhibits { Exhibit }
+import ./case/questions { Question }
+import ./case/witnesses { Witness }
 import ./court/scripts { letter_foundation, photo_foundation }
 import ./driving { ask, heard, open_hearing, resume_hearing, saved_hearing }
 
@@ -98,6 +101,34 @@ test "a hearing that was saved by an earlier version still strikes the same answ
     "One moment, I have it on a card. Here we are: ‘October 9.’",
     "The mattress and bedding were soaked through from the leak. I helped carry them to the curb.",
   ]
+}
+
+// Relabeling one answer would shift the lines too. Most questions take two, and these take more.
+table long_exchanges(called: Witness) -> Str {
+  :tavares  => "photo_who 4, photo_when 4, photo_recall_when 4, photo_fair 3, books_how_known 4, hand_how_known 4"
+  :osei     => "letter_how_sent 4, letter_when 4, photo_fair 3, sale_how_known 4, note_when 4, hand_how_known 4"
+  :halloran => "room_how_known 4, routine_regular 3"
+  :dudek    => "photo_who 4, photo_when 4, photo_recall_when 4, photo_fair 3, repairs_what 4, bed_what 4"
+}
+
+test "each question, to each witness, takes as many lines as it does in saved hearings" {
+  called = each(Witness.all)
+  var hearing = replay([:call(called)]), long = List<Text>()
+  for exhibit in Exhibit.all {
+    hearing.play(:mark(exhibit))
+    hearing.play(:show_witness(exhibit))
+  }
+
+  for question in Question.all {
+    start = hearing.record.size
+    hearing.play(:ask(question))
+    count = hearing.record.size - start
+    if count != 2 { long.push("{question.name} {count}") }
+    hearing.play(:ask(question))
+    expect hearing.record.size == start + 2 * count
+  }
+
+  expect long.join(", ") == long_exchanges(called)
 }
 
 test "a save that can't be read gives a fresh start" {
