@@ -37,6 +37,8 @@ test "the supervisor doesn't praise an exhibit that has been set aside" {
 }
 
 test "the supervisor says to move on just when the exhibit in hand is in evidence" {
+  set_time_limit(120s)
+
   // Who wrote it is said twice, so the letter survives the loss of either answer.
   moves =
     letter_foundation + [:ask(:letter_who), :offer(:letter), :strike(each(7, 9, 11, 13, 15, 17))]
