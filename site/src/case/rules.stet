@@ -26,7 +26,7 @@ pub table wording(rule: Rule) -> Str {
   :photographs => "A photograph is admitted once testimony establishes what it shows, who took it, when it was taken, and that it fairly and accurately shows what the witness saw."
   :receipts    => "A receipt is admitted once testimony establishes what it is, who made it, that it was made at the time of the sale, and that the business makes such receipts as a regular practice."
   :memory      => "Witnesses testify from memory. An answer read from notes stands until either side moves to strike it, and is then struck. The question may be asked again."
-  :striking    => "You may have any answer of your own witnesses struck. A struck answer supports nothing, but whatever is proved without it stays proved. An admitted exhibit that loses a required fact is set aside until that fact is proved again."
+  :striking    => "You may have any answer of your own witnesses struck. A struck answer supports nothing, but whatever is proved without it stays proved. An admitted exhibit that loses a required fact is set aside until that fact is proved again. The judge then restores it at once, with no second offer."
   :findings    => "A claim is supported only by an exhibit that is in evidence, together with any testimony that the case file lists for it. Every ruling rests on the record as it then stands, and on nothing else."
 }
 

@@ -11,6 +11,7 @@ import ../case/witnesses { Witness }
 import ../words/transcript { speeches }
 import ./findings { supported_claims }
 import ./hearing { Hearing, Move }
+import ./scripts { all_admitted }
 import ./wandering { Whim, advised_moves, moves_for }
 
 data Note { witness: Witness, fact: Fact, source: Source }
@@ -24,6 +25,7 @@ type Clerk {
   seen_by_opponent: List<Exhibit> = [],
   seen_by_witnesses: List<(Witness, Exhibit)> = [],
   admitted: List<Exhibit> = [],
+  set_aside: List<Exhibit> = [],
   asked: List<(Witness, Fact)> = [],
   // The answers that haven't been struck, by their lines.
   notes: Map<Int, Note> = Map(),
@@ -81,6 +83,12 @@ fn Clerk.hear_question(edit self, question: Question) {
   @notes[@line_count] = Note { witness, fact, source }
   @line_count += 1
   if source is :hearsay | :guess { @strike(@line_count - 1) }
+  for exhibit in copy @set_aside {
+    if @has_foundation(exhibit) {
+      @rule("Restored", 9)
+      @set_aside.retain(it => it != exhibit)
+    }
+  }
 }
 
 fn Clerk.rule_against(self, witness: Witness, question: Question) -> Int? {
@@ -127,6 +135,8 @@ fn Clerk.strike(edit self, line: Int) {
     :notes => 8
     else => 9
   })
+
+  @set_aside = @admitted.filter(it => @set_aside.has(it) or not @has_foundation(it))
 }
 
 fn Clerk.rule(edit self, verdict: Str, number: Int) {
@@ -148,7 +158,7 @@ fn Clerk.has_foundation(self, exhibit: Exhibit) -> Bool {
 
 fn Clerk.finds_for(self, pleaded: Claim) -> Bool {
   if pleaded.testimony is some(fact) and not @has_proof(fact) { return false }
-  pleaded.exhibits.any(it => @admitted.has(it) and @has_foundation(it))
+  pleaded.exhibits.any(it => @admitted.has(it) and not @set_aside.has(it))
 }
 
 // Makes a move before both, and compares what the judge says aloud with what the clerk expects.
@@ -200,6 +210,20 @@ test "they agree on every move that could be made, at each point of a winning he
     }
 
     play_both(edit hearing, edit clerk, advised)
+  }
+
+  expect supported_claims(hearing.record) == Claim.all
+}
+
+test "they agree on every question to every witness, after each strike in a won hearing" {
+  set_time_limit(120s)
+  var hearing = Hearing(), clerk = Clerk {}
+  for move in all_admitted { play_both(edit hearing, edit clerk, move) }
+  play_both(edit hearing, edit clerk, :strike(each(clerk.notes.keys())))
+  for witness in Witness.all {
+    play_both(edit hearing, edit clerk, :call(witness))
+    for exhibit in Exhibit.all { play_both(edit hearing, edit clerk, :show_witness(exhibit)) }
+    for question in Question.all { play_both(edit hearing, edit clerk, :ask(question)) }
   }
 
   expect supported_claims(hearing.record) == Claim.all

@@ -207,10 +207,12 @@ fn Hearing.submit(edit self, request: Request) -> Bool {
   ruling is not :sustained(_)
 }
 
+// Puts an entry on the record. An answer that brings an exhibit back gets its ruling at once.
 fn Hearing.enter(edit self, entry: Entry) {
   proved require entry is not :requested(_) | :ruled(_)
   proved require is_honest(entry) and is_as_given(entry) and is_open_to_attack(entry)
   proved require is_in_order(@record, entry)
 
   @record.push(entry)
+  if ruling_due(@record) is some(ruling) { @record.push(:ruled(ruling)) }
 }

@@ -34,6 +34,7 @@ pub type Ruling =
   | overruled
   | admitted(Exhibit)
   | struck(line: Int, rule: Rule)
+  | restored(Exhibit, line: Int)
 
 pub type Objection =
   | unmarked(Exhibit)
@@ -52,6 +53,7 @@ pub fn Ruling.rule(self) -> Rule {
     :sustained(:no_basis(_, _)) => :basis
     :sustained(:no_foundation(exhibit, _)) | :admitted(exhibit) => exhibit.rule
     :struck(_, rule) => rule
+    :restored(_, _) => :striking
   }
 }
 

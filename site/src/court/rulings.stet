@@ -6,7 +6,7 @@ import ../case/rules { Rule }
 import ../case/sources { Source }
 import ../case/witnesses { Witness }
 import ./record { Audience, Entry, Objection, Request, Ruling, answer_at, is_marked, was_shown }
-import ./support { has_attested, is_proved, missing_facts }
+import ./support { has_attested, is_in_evidence, is_proved, missing_facts }
 
 // What the printed rules allow, said without regard to which objection comes first.
 pub spec fn is_proper(record: [Entry], request: Request) -> Bool {
@@ -86,7 +86,7 @@ pub spec fn governs(rule: Rule, record: [Entry], ruling: Ruling) -> Bool {
     :photographs => offered is some(:photograph)
     :receipts => offered is some(:receipt)
     :memory => struck is some(:notes)
-    :striking => struck is some(:memory | :nothing)
+    :striking => struck is some(:memory | :nothing) or ruling is :restored(_, _)
     :findings => false
   }
 }
@@ -120,6 +120,7 @@ pub fn ruling_due(record: [Entry]) -> Ruling? {
 
   claim if result is some(ruling) { governs(ruling.rule(), record, ruling) }
 
+  if record.last() is some(:answered(_)) { return rule_on_answer(record) }
   some(:requested(request)) = record.last() else return none
   match request {
     :show(exhibit, _) if is_marked(record, exhibit) => none
@@ -154,6 +155,18 @@ fn rule_on_offer(record: [Entry], exhibit: Exhibit) -> Ruling {
   if not was_shown(record, exhibit, :opponent) { return :sustained(:not_shown(exhibit, :opponent)) }
   missing = missing_facts(record, exhibit)
   if missing.is_empty() { :admitted(exhibit) } else { :sustained(:no_foundation(exhibit, missing)) }
+}
+
+// No answer bears on two exhibits, so one ruling is enough.
+fn rule_on_answer(record: [Entry]) -> Ruling? {
+  line = record.size - 1
+  for exhibit in Exhibit.all {
+    if not is_in_evidence(record[..line], exhibit) and is_in_evidence(record, exhibit) {
+      return :restored(exhibit, line)
+    }
+  }
+
+  none
 }
 
 table ground_to_strike(source: Source) -> Rule {

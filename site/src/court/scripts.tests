@@ -26,3 +26,13 @@ pub const note_foundation: List<Move> = [
   :ask(:note_how_known), :ask(:note_what), :ask(:note_how_sent), :ask(:note_when),
   :call(:dudek), :show_witness(:note), :ask(:hand_how_known), :ask(:note_who),
 ]
+
+// This one does make the offers, once each reading has been given again from memory.
+pub const all_admitted: List<Move> = letter_foundation
+  + [:offer(:letter)]
+  + photo_foundation
+  + [:ask(:photo_when), :offer(:photograph)]
+  + receipt_foundation
+  + [:ask(:receipt_when), :offer(:receipt)]
+  + note_foundation
+  + [:offer(:note)]

@@ -43,7 +43,11 @@ pub view Scene() {
       </g>
       if @shout is some(shout) { <Placard x={826} y={150} words={shout} tone="outcry"/> }
       if @ruling is some(ruling) {
-        tone: Literal = if ruling is :admitted(_) | :overruled { "won" } else { "lost" }
+        tone: Literal = if ruling is :admitted(_) | :restored(_, _) | :overruled {
+          "won"
+        } else {
+          "lost"
+        }
         <Placard x={600} y={176} words={verdict(ruling)} tone={tone}/>
       }
     </g>

@@ -20,6 +20,23 @@ test "striking the only proof of a fact sets the exhibit aside until it's proved
   expect tab.texts(css(".stamp")) == ["Admitted"]
 }
 
+test "an exhibit's return shows in the exchange, the record and the transcript, and costs no point" {
+  tab = resume_hearing(letter_foundation + [:offer(:letter), :strike(15)])
+  ruling = "Restored under Rule 9. With line 22, Exhibit 1 is back in evidence."
+  ask(tab, "When", "was Exhibit 1 delivered?")
+  expect heard(tab) == ["When was Exhibit 1 delivered?", "October 12, on my lunch break.", ruling]
+  expect tab.texts(css("#line-22 p")) == ["Judge Amari: {ruling}"]
+  expect tab.texts(css(".placard")) == ["Restored"] and tab.count(css(".placard.won")) == 1
+  expect tab.attribute(css(".exchange .rule"), "data-tip")?.contains("restores it") == true
+  ask(tab, "When", "was Exhibit 1 delivered?")
+  expect heard(tab).last() == "October 12, on my lunch break." and tab.count(css(".line")) == 25
+  tab.click("Rest your case")
+  expect tab.texts(css(".score")) == ["Admitted evidence supports 2 of 5 claims"]
+  expect tab.count(css(".setbacks .rule")) == 0
+  tab.click("Download the transcript")
+  expect tab.downloads()[0].text().contains("  23  Judge Amari: {ruling}\n")
+}
+
 test "an exhibit survives when a second witness has proved the same fact" {
   tab = open_hearing()
   admit_letter(tab)

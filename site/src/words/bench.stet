@@ -15,6 +15,7 @@ pub fn reasons(before: [Entry], ruling: Ruling) -> Text {
     :overruled => "The question follows the words of the rules, and the witness is free to say no."
     :admitted(exhibit) => why_admitted(before, exhibit)
     :struck(line, rule) => "Line {line_number(line)} {why_struck(before, line, rule)}"
+    :restored(exhibit, line) => "With line {line_number(line)}, {name_of(marked_exhibits(before), exhibit)} is back in evidence."
   }
 }
 

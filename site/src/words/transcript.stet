@@ -76,10 +76,11 @@ fn ruling_speeches(before: [Entry], ruling: Ruling) -> List<Speech> {
 }
 
 pub table verdict(ruling: Ruling) -> Str {
-  :sustained(_) => "Sustained"
-  :overruled    => "Overruled"
-  :admitted(_)  => "Admitted"
-  :struck(_, _) => "Struck"
+  :sustained(_)   => "Sustained"
+  :overruled      => "Overruled"
+  :admitted(_)    => "Admitted"
+  :struck(_, _)   => "Struck"
+  :restored(_, _) => "Restored"
 }
 
 fn opponents_remark(ruling: Ruling) -> Text? {
@@ -92,7 +93,7 @@ fn opponents_remark(ruling: Ruling) -> Text? {
     :sustained(:no_basis(_, _)) => "Objection. How would this witness know?"
     :sustained(:no_foundation(_, _)) => "Objection. Lack of foundation."
     :admitted(exhibit) => concession(exhibit)
-    :struck(_, _) => none
+    :struck(_, _) | :restored(_, _) => none
   }
 }
 

@@ -1,6 +1,10 @@
+import ../court/findings { supported_claims }
 import ../court/hearing { Move, replay }
-import ../court/scripts { letter_foundation, note_foundation, photo_foundation, receipt_foundation }
-import ../court/wandering { Whim, wander }
+import ../court/scripts {
+  all_admitted, letter_foundation, note_foundation, photo_foundation, receipt_foundation,
+}
+import ../court/support { is_in_evidence }
+import ../court/wandering { Whim, moves_for, wander }
 
 // All that is said in response to `move`, once `earlier` has been played.
 fn heard(earlier: [Move], move: Move) -> List<Text> {
@@ -108,4 +112,93 @@ test "a question on the store's practice names the receipt that Rule 1 stops it 
   expect said[2]
     == "Judge Amari: Sustained under Rule 1. Exhibit 1 has not been shown to Ms. Halloran."
   expect said[0].contains("Exhibit 1")
+}
+
+// What the judge and the opponent say from a line onward, numbered as people count.
+fn rulings_from(number: Int, moves: [Move]) -> List<Text> {
+  record = replay(moves).record
+  var said = List<Text>()
+  for line in number - 1..record.size {
+    for speech in speeches(record, line) {
+      if speech.speaker is :judge | :opponent { said.push("{line + 1} {speech.words}") }
+    }
+  }
+
+  said
+}
+
+const letter_admitted: List<Move> = letter_foundation + [:offer(:letter)]
+
+test "an account of how the witness knows restores the exhibit, each time" {
+  again = Move.ask(:letter_how_known)
+  said = rulings_from(21, letter_admitted + [:strike(7), again, :strike(21), again])
+  expect said.size == 3
+  expect said[0] == "23 Restored under Rule 9. With line 22, Exhibit 1 is back in evidence."
+  expect said[1].starts_with("25 Struck") and said[1].ends_with("Exhibit 1 is set aside.")
+  expect said[2] == "28 Restored under Rule 9. With line 27, Exhibit 1 is back in evidence."
+}
+
+test "an exhibit is restored only by its last missing fact, and never by a guess" {
+  moves: List<Move> = [
+    :strike(13), :strike(15), :ask(:letter_how_sent), :call(:osei), :show_witness(:letter),
+    :ask(:letter_how_known), :ask(:letter_when), :call(:tavares), :ask(:letter_when),
+  ]
+  expect rulings_from(23, letter_admitted + moves) == [
+    "32 Move to strike line 31. The witness is guessing.",
+    "33 Struck under Rule 3. Line 31 is not first-hand, so it can’t show when the letter was delivered.",
+    "37 Restored under Rule 9. With line 36, Exhibit 1 is back in evidence.",
+  ]
+}
+
+test "an exhibit that was never admitted isn't restored" {
+  expect rulings_from(19, letter_foundation + [:strike(15), :ask(:letter_when), :offer(:letter)])
+    == [
+      "22 No objection to the letter, Your Honor. Only to its tone.",
+      "22 Admitted under Rule 5. The foundation for Exhibit 1 is at lines 10, 12, 14 and 20.",
+    ]
+}
+
+test "another witness's reading from notes restores the receipt, until you rest" {
+  moves: List<Move> = [
+    :call(:tavares), :mark(:receipt), :show_opponent(:receipt), :show_witness(:receipt),
+    :ask(:sale_how_known), :ask(:receipt_what), :ask(:receipt_who), :ask(:receipt_when),
+    :call(:halloran), :show_witness(:receipt), :ask(:books_how_known), :ask(:routine_what),
+    :offer(:receipt), :strike(13), :ask(:sale_how_known), :ask(:receipt_when), :rest,
+  ]
+  expect rulings_from(26, moves) == [
+    "30 Restored under Rule 9. With line 29, Exhibit 1 is back in evidence.",
+    "31 Move to strike line 29. The witness read that answer from notes.",
+    "32 Struck under Rule 8. Line 29 was read from notes. Without it, nothing shows that the receipt was made at the sale. Exhibit 1 is set aside.",
+  ]
+  expect supported_claims(replay(moves).record).is_empty()
+}
+
+test "a reader of the judge's words always knows which exhibits are in evidence" (
+  whims: List<Whim>,
+) {
+  set_time_limit(120s)
+  var hearing = replay(all_admitted[..each(0, all_admitted.size)])
+  for whim in whims {
+    for move in moves_for(hearing, whim) + [:reopen] { hearing.play(move) }
+  }
+
+  var believed_in = Set<Exhibit>()
+  for line, entry in hearing.record {
+    said = speeches(hearing.record, line).last() else panic("every line is spoken")
+    so_far = hearing.record[..line + 1]
+    for at, exhibit in marked_exhibits(so_far) {
+      name = "Exhibit {at + 1}"
+      if said.words.contains("The foundation for {name} is")
+          or said.words.contains("With line {line}, {name} is back in evidence.") {
+        expect not believed_in.has(exhibit)
+        believed_in.add(exhibit)
+      }
+
+      if said.words.contains("{name} is set aside.") { believed_in.swap_remove(exhibit) }
+      is_about_to_rule = entry is :answered(_) and hearing.record.get(line + 1) is some(:ruled(_))
+      if not is_about_to_rule {
+        expect believed_in.has(exhibit) == is_in_evidence(so_far, exhibit)
+      }
+    }
+  }
 }
