@@ -20,7 +20,7 @@ view Page() {
     <TopBar/>
     if session.is_over { <Debrief/> } else { <Room/> }
   } else {
-    <Welcome on.begin={session.begin()}/>
+    <Welcome obstacle={session.obstacle} on.begin={session.begin()}/>
   }
   <ReferenceSheet/>
   <dialog.ConfirmDialog/>

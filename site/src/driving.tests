@@ -2,6 +2,7 @@
 import json
 import test_tabs { BrowserTab, css, open_tab }
 import ./court/hearing { Move }
+import ./saves { current_edition }
 
 pub fn open_hearing() -> BrowserTab {
   tab = open_tab("/")
@@ -17,7 +18,7 @@ pub fn resume_hearing(moves: List<Move>) -> BrowserTab {
 }
 
 pub fn saved_hearing(moves: List<Move>) -> Text {
-  `{"has_begun":true,"moves":` + json.encode(moves) + "}"
+  "\{\"edition\":{current_edition}," + `"has_begun":true,"moves":` + json.encode(moves) + "}"
 }
 
 // The words of the latest exchange.

@@ -1,22 +1,20 @@
 // The hearing in progress. Only the moves are saved, and the record is made by playing them again,
 // so nothing that's in storage can put a forged answer or ruling on it.
-import json { Json }
 import storage
 import widgets/toasts
 import ./case/questions { Subject }
 import ./court/hearing { Move, is_possible, replay }
 import ./court/record { Entry, has_rested, marked_exhibits, on_stand }
+import ./saves { Progress, fresh_start, read_save }
 
 const first_subject = Subject.exhibit(:letter)
 
-data Progress { has_begun: Bool = false, moves: List<Move> = [] }
-Progress is Json
-
-live progress = storage.slot("hearing", Progress {})
+live progress = storage.slot("hearing", fresh_start, from_text: read_slot)
 live chosen = storage.slot("subject", first_subject)
 live moves = @progress.value.moves
 
 pub live has_begun = @progress.value.has_begun
+pub live obstacle = @progress.value.obstacle
 pub live subject = @chosen.value
 pub live entries = replay(@moves).record
 pub live is_over = has_rested(@entries)
@@ -26,11 +24,20 @@ pub live marked = marked_exhibits(@entries)
 // The first line that the latest move added.
 pub live latest_start = replay(@moves[..max(@moves.size - 1, 0)]).record.size
 
-pub fn begin() { @progress.change(it => it.has_begun = true) }
+// Given none, the slot would keep its last value, and this tab's next move would replace the save.
+fn read_slot(text: Str) -> Progress? { read_save(text) }
+
+// A save that can't be reopened is replaced only once the first screen has said so.
+pub fn begin() {
+  was_warned = @obstacle is not none
+  @progress.read_again()
+  if @obstacle is not none and not was_warned { return warn_of_change("nothing was replaced") }
+  @progress.change(it => it.begin())
+}
 
 pub fn start_over(seen: [Entry]) {
   if not check_unchanged(seen, "nothing was erased") { return }
-  @progress.set(Progress {})
+  @progress.set(fresh_start)
   turn_to(first_subject)
 }
 
@@ -49,10 +56,15 @@ pub fn play_on(seen: [Entry], move: Move) {
 }
 
 // A choice holds only for the record that the lawyer saw as they made it. Storage is read again
-// because this tab may not have heard of another's save.
+// because this tab may not have heard of another's save. One that can't be reopened has no entries,
+// but doesn't count as begun.
 fn check_unchanged(seen: [Entry], refusal: Str) -> Bool {
   @progress.read_again()
-  if @entries == seen { return true }
-  toasts.show("The record changed in another tab, so {refusal}.", kind: :warning)
+  if @has_begun and @entries == seen { return true }
+  warn_of_change(refusal)
   false
+}
+
+fn warn_of_change(refusal: Str) {
+  toasts.show("The record changed in another tab, so {refusal}.", kind: :warning)
 }

@@ -1,4 +1,4 @@
-import test_tabs { css, open_tab }
+import test_tabs { BrowserTab, css, open_blank_tab, open_tab }
 import ./case/exhibits { Exhibit }
 import ./case/questions { Question }
 import ./case/witnesses { Witness }
@@ -79,13 +79,13 @@ test "moves that couldn't be saved are kept, and are saved once there's room" {
 test "saved moves that couldn't have been made are passed over" {
   tab = open_tab("/")
   saved: List<Move> = [:ask(:letter_who), :strike(-3), :show_witness(:note), :call(:dudek)]
-  tab.store(:local, "hearing", json.encode(Progress { has_begun: true, moves: saved }))
+  tab.store(:local, "hearing", saved_hearing(saved))
   expect tab.texts(css(".line p")) == ["You: The tenant calls Ray Dudek."]
 }
 
 // A saved strike names its answer by line. If a later version gave any move more or fewer lines,
 // hearings that people have saved would quietly strike something else.
-test "a hearing that was saved by an earlier version still strikes the same answer" {
+test "a hearing that was saved by an earlier version of this edition still strikes the same answer" {
   saved = [
     `{"show_opponent":"photograph"},{"call":"osei"},{"mark":"photograph"}`,
     `{"show_opponent":"photograph"},{"show_witness":"photograph"},{"ask":"room_how_known"}`,
@@ -95,7 +95,7 @@ test "a hearing that was saved by an earlier version still strikes the same answ
     `{"ask":"bed_what"},{"strike":38}`,
   ]
   tab = open_tab("/")
-  tab.store(:local, "hearing", `{"has_begun":true,"moves":[` + saved.join(",") + "]}")
+  tab.store(:local, "hearing", `{"edition":1,"has_begun":true,"moves":[` + saved.join(",") + "]}")
   expect tab.texts(css("del")) == [
     "I didn’t go along, but Noemi told me all about it.",
     "One moment, I have it on a card. Here we are: ‘October 9.’",
@@ -131,12 +131,72 @@ test "each question, to each witness, takes as many lines as it does in saved he
   expect long.join(", ") == long_exchanges(called)
 }
 
-test "a save that can't be read gives a fresh start" {
-  tab = open_hearing()
-  tab.store(:local, "hearing", "not a hearing")
+const edition_notice = "Your saved hearing is from another edition of this exercise, and can't be reopened. Beginning will replace it."
+const unreadable_notice = "Your saved hearing can't be read. Beginning will replace it."
+
+// Each is paired with its notice.
+const lost_saves: List<(Text, Text)> = [
+  (`{"has_begun":true,"moves":[{"call":"osei"},{"mark":"letter"}]}`, edition_notice),
+  (`{"edition":900,"has_begun":true,"moves":[{"call":"crane"}]}`, edition_notice),
+  ("not a hearing", unreadable_notice),
+]
+
+fn open_with(save: Str?) -> BrowserTab {
+  tab = open_blank_tab()
+  tab.store(:local, "hearing", save)
+  tab.visit("/")
+  tab
+}
+
+fn notices(tab: BrowserTab) -> List<Text> { tab.texts(css(".notice")) }
+
+test "a save that can't be reopened gets a notice, and is untouched until the lawyer begins" {
+  (save, notice) = each(lost_saves)
+  tab = open_with(save)
+  for _ in 0..2 {
+    expect notices(tab) == [notice] and tab.stored(:local, "hearing") == save
+    tab.reload()
+  }
+
+  tab.click(each("Begin the hearing", "Go to the hearing room"))
+  expect tab.is_visible("Call Ms. Tavares") and tab.count(css(".line")) == 0
+  tab.click("Call Mr. Dudek")
   tab.reload()
+  expect tab.texts(css(".line p")) == ["You: The tenant calls Ray Dudek."] and notices(tab) == []
+  tab.click("Start over")
+  tab.click("Erase the record")
+  expect tab.is_visible("Begin the hearing") and notices(tab) == []
+}
+
+test "a first visit gets no notice, and nor does a save with no moves" {
+  save = each<Text?>(none, `{"has_begun":true,"moves":[]}`, `{"edition":900,"moves":[]}`)
+  tab = open_with(save)
+  expect notices(tab) == [] and tab.stored(:local, "hearing") == save
   tab.click("Begin the hearing")
-  expect tab.is_visible("Call Ms. Tavares")
+  expect tab.stored(:local, "hearing") == saved_hearing([])
+}
+
+test "a save that can't be reopened isn't replaced by a tab that hasn't given notice of it" {
+  set_time_limit(120s)
+  (save, notice) = each(lost_saves)
+  steps =
+    each<List<Text>>(["Begin the hearing"], ["Call Mr. Osei"], ["Start over", "Erase the record"])
+  tab = if steps == ["Begin the hearing"] { open_tab("/") } else { open_hearing() }
+  tab.store(:local, "hearing", save, is_heard: false)
+  for step in steps { tab.click(step) }
+  expect notices(tab) == [notice] and tab.stored(:local, "hearing") == save
+  expect tab.has_text(css("body"), "The record changed in another tab")
+}
+
+test "a hearing can be begun over such a save, even when the browser can't save it" {
+  tab = open_with(each(lost_saves).0)
+  tab.set_storage_full(true)
+  for step in ["Begin the hearing", "Call Mr. Osei", "Mark it"] { tab.click(step) }
+  expect tab.count(css(".line")) == 2
+  tab.set_storage_full(false)
+  tab.click("Call Mr. Dudek")
+  expect tab.stored(:local, "hearing")
+    == saved_hearing([:call(:osei), :mark(:letter), :call(:dudek)])
 }
 
 test "a very long hearing still answers" {
@@ -145,7 +205,7 @@ test "a very long hearing still answers" {
   round: List<Move> = [:ask(:letter_who), :ask(:letter_by_hand), :ask(:books_how_known)]
   var saved = copy letter_foundation
   for _ in 0..100 { saved += round }
-  tab.store(:local, "hearing", json.encode(Progress { has_begun: true, moves: saved }))
+  tab.store(:local, "hearing", saved_hearing(saved))
   ask(tab, "When", "was Exhibit 1 delivered?")
   expect heard(tab)[1] == "October 12, on my lunch break."
   expect tab.count(css(".line")) == 818
@@ -154,6 +214,6 @@ test "a very long hearing still answers" {
 test "pressing things at random never breaks the page" {
   set_time_limit(120s)
   tab = open_tab("/")
-  tab.store(:local, "hearing", json.encode(Progress { has_begun: true, moves: letter_foundation }))
+  tab.store(:local, "hearing", saved_hearing(letter_foundation))
   expect tab.run_random_steps(120) succeeds
 }

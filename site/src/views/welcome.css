@@ -19,6 +19,15 @@ h1 { margin: 0.6rem 0 1rem; font-size: clamp(2.6rem, 5.4vw, 4.3rem); line-height
 
 .lead { max-width: 30rem; margin: 0 0 1.6rem; font: 1.3rem/1.45 var(--font-heading) }
 
+.notice {
+  max-width: 30rem;
+  margin: 0 0 1.25rem;
+  padding: 0.7rem 1rem;
+  border-left: 4px solid var(--brass);
+  border-radius: 0 var(--radius) var(--radius) 0;
+  background: #0004;
+}
+
 .pile { position: relative; aspect-ratio: 5 / 4 }
 .pile div { position: absolute; width: 60%; transition: scale 0.2s }
 .pile div:hover { z-index: 1; scale: 1.12 }

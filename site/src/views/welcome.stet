@@ -1,10 +1,11 @@
 // The first screen.
 import icons { Icon }
 import ../case/exhibits { Exhibit }
+import ../saves { Obstacle }
 import ./case_file { CaseFile, RuleBook }
 import ./pictures { ExhibitPicture }
 
-pub view Welcome(on.begin) {
+pub view Welcome(obstacle: Obstacle?, on.begin) {
   <main>
     <div class="hero">
       <div class="pitch">
@@ -14,6 +15,7 @@ pub view Welcome(on.begin) {
           "You have the letter, the photograph, the receipt and a very rude note. None of it is "
           "evidence until you ask the right person the right questions."
         </p>
+        if obstacle is some(found) { <p class="notice" role="alert">{notice(found)}</p> }
         <button class="brass" on.click={on.begin()}>
           "Begin the hearing"<Icon name={icons.arrow_right}/>
         </button>
@@ -44,4 +46,9 @@ pub view Welcome(on.begin) {
       <button class="primary" on.click={on.begin()}>"Go to the hearing room"</button>
     </div>
   </main>
+}
+
+table notice(obstacle: Obstacle) -> Str {
+  :other_edition => "Your saved hearing is from another edition of this exercise, and can't be reopened. Beginning will replace it."
+  :unreadable    => "Your saved hearing can't be read. Beginning will replace it."
 }

@@ -1,0 +1,47 @@
+// What is saved of a hearing, and which saves can be reopened.
+import json { Json }
+import ./court/hearing { Move }
+
+// A save holds only moves, and a strike names its answer by line. So this goes up whenever the same
+// moves would give other lines, kinds of answer or rulings.
+pub const current_edition = 1
+
+// Why a save can't be reopened.
+pub type Obstacle = other_edition | unreadable
+
+// Saves from before there were editions have none. An obstacle is found on reading, and isn't
+// saved.
+pub data Progress {
+  edition: Int? = none,
+  has_begun: Bool = false,
+  moves: List<Move> = [],
+  obstacle: Obstacle? = none,
+}
+
+pub Progress is Json { skip obstacle }
+
+pub const fresh_start = Progress { edition: current_edition }
+
+// As much as can be read of any edition's save, whose moves may be unknown to this one.
+data Cover { edition: Int? = none, moves: json.RawJson? = none }
+Cover is Json
+
+// Of a save that can't be reopened, this gives just the obstacle, so there is nothing to replay.
+pub fn read_save(text: Str) -> Progress {
+  unreadable = Progress { obstacle: :unreadable }
+  cover = json.try_decode<Cover>(text) else return unreadable
+  if cover.edition == current_edition { return json.try_decode<Progress>(text) else unreadable }
+  if has_no_moves(cover) { fresh_start } else { Progress { obstacle: :other_edition } }
+}
+
+// A later edition might keep its moves under another name.
+fn has_no_moves(cover: Cover) -> Bool {
+  moves = cover.moves else return cover.edition is none
+  json.try_decode<List<Move>>(moves.text())?.is_empty() == true
+}
+
+// Another tab may have begun already, and its moves are kept.
+pub fn Progress.begin(edit self) {
+  if @obstacle is not none { self = fresh_start }
+  @has_begun = true
+}
