@@ -3,6 +3,7 @@ import widgets/toasts
 import widgets/tooltips
 import ./session
 import ./views/debrief { Debrief }
+import ./views/hint
 import ./views/reference { ReferenceSheet }
 import ./views/room { Room }
 import ./views/top_bar { TopBar }
@@ -14,6 +15,15 @@ claim before session.play_on(_, move) {
 }
 
 claim before session.start_over(_) { dialog.confirm returned true }
+
+// Nothing else can write over a hearing. `save_step` only adds to it, and the last two save
+// choices.
+claim never uses Storage.set except [
+  session.start_over,
+  session.save_step,
+  session.turn_to,
+  hint.choose,
+]
 
 view Page() {
   if session.has_begun {

@@ -28,6 +28,8 @@ Cover is Json
 
 // Of a save that can't be reopened, this gives just the obstacle, so there is nothing to replay.
 pub fn read_save(text: Str) -> Progress {
+  claim if result.obstacle is not none { not result.has_begun and result.moves.is_empty() }
+
   unreadable = Progress { obstacle: :unreadable }
   cover = json.try_decode<Cover>(text) else return unreadable
   if cover.edition == current_edition { return json.try_decode<Progress>(text) else unreadable }
@@ -40,8 +42,26 @@ fn has_no_moves(cover: Cover) -> Bool {
   json.try_decode<List<Move>>(moves.text())?.is_empty() == true
 }
 
-// Another tab may have begun already, and its moves are kept.
-pub fn Progress.begin(edit self) {
-  if @obstacle is not none { self = fresh_start }
-  @has_begun = true
+pub type Step = begin | play(Move)
+
+pub fn Progress.add(edit self, step: Step) {
+  // No step costs a move to a hearing that can be reopened, even if another tab has begun it.
+  claim if old @obstacle is none {
+    @edition == old @edition
+      and @obstacle is none
+      and @moves == if step is :play(move) { old @moves + [move] } else { old @moves }
+  }
+
+  claim if step == :begin { @has_begun and @obstacle is none }
+  claim if step == :begin and old @obstacle is not none {
+    @edition == current_edition and @moves.is_empty()
+  }
+
+  match step {
+    :begin => {
+      if @obstacle is not none { self = fresh_start }
+      @has_begun = true
+    }
+    :play(move) => @moves.push(move)
+  }
 }

@@ -5,7 +5,7 @@ import widgets/toasts
 import ./case/questions { Subject }
 import ./court/hearing { Move, is_possible, replay }
 import ./court/record { Entry, has_rested, marked_exhibits, on_stand }
-import ./saves { Progress, fresh_start, read_save }
+import ./saves { Progress, Step, fresh_start, read_save }
 
 const first_subject = Subject.exhibit(:letter)
 
@@ -32,7 +32,7 @@ pub fn begin() {
   was_warned = @obstacle is not none
   @progress.read_again()
   if @obstacle is not none and not was_warned { return warn_of_change("nothing was replaced") }
-  @progress.change(it => it.begin())
+  save_step(:begin)
 }
 
 pub fn start_over(seen: [Entry]) {
@@ -49,11 +49,14 @@ pub fn play_on(seen: [Entry], move: Move) {
   refusal = if move is :strike(_) { "nothing was struck" } else { "that step wasn’t taken" }
   if not check_unchanged(seen, refusal) { return }
   if not is_possible(@entries, move) { return }
-  @progress.change(it => it.moves.push(move))
+  save_step(:play(move))
 
   // On a small screen, the response may be out of sight.
   Window.scroll_into_view("exchange")
 }
+
+// The step is added to whatever is in storage by now, which another tab may have saved.
+fn save_step(step: Step) { @progress.change(it => it.add(step)) }
 
 // A choice holds only for the record that the lawyer saw as they made it. Storage is read again
 // because this tab may not have heard of another's save. One that can't be reopened has no entries,

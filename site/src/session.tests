@@ -188,6 +188,17 @@ test "a save that can't be reopened isn't replaced by a tab that hasn't given no
   expect tab.has_text(css("body"), "The record changed in another tab")
 }
 
+test "beginning in a tab that was left on the first screen joins the hearing held in another" {
+  set_time_limit(120s)
+  first = open_with(each([none] + lost_saves.map(it => some(it.0))))
+  held = saved_hearing(letter_foundation)
+  first.store(:local, "hearing", held, is_heard: false)
+  second = open_tab("/")
+  first.click(each("Begin the hearing", "Go to the hearing room"))
+  expect first.count(css(".line")) == 16 and second.count(css(".line")) == 16
+  expect first.stored(:local, "hearing") == held
+}
+
 test "a hearing can be begun over such a save, even when the browser can't save it" {
   tab = open_with(each(lost_saves).0)
   tab.set_storage_full(true)

@@ -12,8 +12,13 @@ import ../words/advice
 type Choice = until_first_exhibit | on | off
 Choice is Json
 
+live choice = storage.slot("hints", Choice.until_first_exhibit)
+
+fn choose(is_on: Bool) {
+  @choice.set(if is_on { :on } else { :off })
+}
+
 pub view Hint() {
-  live choice = storage.slot("hints", Choice.until_first_exhibit)
   live is_wanted = match @choice.value {
     :until_first_exhibit => admitted_exhibits().is_empty()
     :on => true
@@ -31,12 +36,7 @@ pub view Hint() {
       }
     </div>
     <label>
-      <input
-        type="checkbox"
-        role="switch"
-        checked={@is_wanted}
-        on.change={@choice.set(if checked { :on } else { :off })}
-      />
+      <input type="checkbox" role="switch" checked={@is_wanted} on.change={choose(checked)}/>
       "Hints from your supervisor"
     </label>
   </div>
