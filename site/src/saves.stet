@@ -3,7 +3,7 @@ import json { Json }
 import ./court/hearing { Move }
 
 // A save holds only moves, and a strike names its answer by line. So this goes up whenever the same
-// moves would give other lines, kinds of answer or rulings.
+// moves would give other lines, kinds of answer or rulings. edition.tests watches for that.
 pub const current_edition = 1
 
 // Why a save can't be reopened.
