@@ -11,22 +11,23 @@ import ./case/questions { Question }
 import ./case/testimony { reply }
 import ./case/witnesses { Witness }
 import ./court/findings { is_supported }
-import ./court/hearing { Hearing, Move, replay }
-import ./court/record { Entry, Ruling, answer_at }
-import ./court/scripts { all_admitted }
-import ./court/support { is_in_evidence }
+import ./court/hearing { Hearing, Move }
+import ./court/record { Entry, Ruling, answer_at, on_stand }
+import ./court/scripts { all_admitted, receipt_restored_by_notes }
+import ./court/support { has_attested, is_in_evidence, is_proved }
 import ./saves { current_edition }
 
-// One for each edition, in order. If the test fails, add a line and raise `current_edition`.
-// Replace a line only for a change to this file, to the script that it plays, or to a name in the
+// One for each edition, in order. If the test fails, add one and raise `current_edition`.
+// Replace one only for a change to this file, to the scripts that it plays, or to a name in the
 // code.
-const fingerprints = ["58843965c72a5701"]
+const fingerprints = ["0c37d5366ec91823"]
 
 test "the same moves give the same lines, kinds of answer and rulings, until the edition changes" {
+  set_time_limit(120s)
   var hash = Sha256()
   add_tables(edit hash)
-  add_every_next_move(edit hash)
-  add_detours(edit hash)
+  for script in [all_admitted, receipt_restored_by_notes] { add_every_next_move(edit hash, script) }
+  add_random_hearings(edit hash)
   expect fingerprints.size == current_edition
   expect codec.hex(hash.digest()[..8]) == fingerprints[current_edition - 1]
 }
@@ -61,9 +62,9 @@ fn add_tables(edit hash: Sha256) {
   }
 }
 
-fn add_every_next_move(edit hash: Sha256) {
+fn add_every_next_move(edit hash: Sha256, script: [Move]) {
   var hearing = Hearing()
-  for scripted in all_admitted + [:rest, :reopen] {
+  for scripted in script + [Move.rest, Move.reopen] {
     for move in every_move(hearing) {
       var other = copy hearing
       add_move(edit hash, edit other, move)
@@ -73,32 +74,57 @@ fn add_every_next_move(edit hash: Sha256) {
   }
 }
 
-// These leave the script partway, and mix its moves with strikes and with any other move, so that
-// exhibits are set aside and restored.
-fn add_detours(edit hash: Sha256) {
+// Each of these keeps mostly to proper questions on one or two exhibits, so that they get in.
+fn add_random_hearings(edit hash: Sha256) {
   var rng = random.new(1)
-  for start in 0..=all_admitted.size {
-    var hearing = replay(all_admitted[..start])
-    for _ in 0..150 {
-      choices = match rng.below(8) {
-        0 => strikes(hearing)
-        1..=2 => every_move(hearing)
-        else => copy all_admitted
-      }
-
-      add_move(edit hash, edit hearing, rng.choice(choices) else :rest)
-      add_move(edit hash, edit hearing, :reopen)
+  for first in sorted_exhibits {
+    for second in sorted_exhibits {
+      steps = steps_toward(first) + steps_toward(second)
+      for _ in 0..40 { add_random_hearing(edit hash, edit rng, steps) }
     }
   }
 }
 
-fn every_move(hearing: Hearing) -> List<Move> {
-  var moves = sorted_witnesses.map(it => Move.call(it)) + sorted_questions.map(it => Move.ask(it))
-  for it in sorted_exhibits {
-    moves += [:mark(it), :show_opponent(it), :show_witness(it), :offer(it)]
-  }
+fn add_random_hearing(edit hash: Sha256, edit rng: random.Rng, steps: List<Move>) {
+  var hearing = Hearing()
+  for _ in 0..200 {
+    choices = match rng.below(20) {
+      0 => every_move(hearing)
+      1 => strikes(hearing)
+      2..=4 => sorted_witnesses.map(it => Move.call(it))
+      else => steps.filter(it => not is_cumulative(hearing.record, it))
+    }
 
-  moves + strikes(hearing) + [:strike(0), :rest, :reopen]
+    add_move(edit hash, edit hearing, rng.choice(choices) else :rest)
+    hearing.play(:reopen)
+    var rested = copy hearing
+    add_move(edit hash, edit rested, :rest)
+  }
+}
+
+// With few facts proved twice, a strike often sets an exhibit aside.
+fn is_cumulative(record: [Entry], move: Move) -> Bool {
+  :ask(question) = move else return false
+  if basis_of(question.fact) is not none { return is_proved(record, question.fact) }
+  on_stand(record) is some(witness) and has_attested(record, witness, question.fact)
+}
+
+fn steps_toward(exhibit: Exhibit) -> List<Move> {
+  needed = required_facts(exhibit).flat_map(fact => [fact, basis_of(fact) else fact])
+  asked = sorted_questions.filter(it => needed.has(it.fact) and it.form is :open | :neutral)
+  asked.map(it => Move.ask(it)) + handling(exhibit)
+}
+
+fn handling(exhibit: Exhibit) -> List<Move> {
+  [:mark(exhibit), :show_opponent(exhibit), :show_witness(exhibit), :offer(exhibit)]
+}
+
+fn every_move(hearing: Hearing) -> List<Move> {
+  sorted_witnesses.map(it => Move.call(it))
+    + sorted_questions.map(it => Move.ask(it))
+    + sorted_exhibits.flat_map(handling)
+    + strikes(hearing)
+    + [:strike(0), :rest, :reopen]
 }
 
 fn strikes(hearing: Hearing) -> List<Move> {

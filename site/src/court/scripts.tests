@@ -36,3 +36,11 @@ pub const all_admitted: List<Move> = letter_foundation
   + [:ask(:receipt_when), :offer(:receipt)]
   + note_foundation
   + [:offer(:note)]
+
+// The receipt gets in on Ms. Tavares’s word, which is struck. Ms. Halloran then reads her note.
+pub const receipt_restored_by_notes: List<Move> = [
+  :call(:tavares), :mark(:receipt), :show_opponent(:receipt), :show_witness(:receipt),
+  :ask(:sale_how_known), :ask(:receipt_what), :ask(:receipt_who), :ask(:receipt_when),
+  :call(:halloran), :show_witness(:receipt), :ask(:books_how_known), :ask(:routine_what),
+  :offer(:receipt), :strike(13), :ask(:sale_how_known), :ask(:receipt_when),
+]

@@ -2,6 +2,7 @@ import ../court/findings { supported_claims }
 import ../court/hearing { Move, replay }
 import ../court/scripts {
   all_admitted, letter_foundation, note_foundation, photo_foundation, receipt_foundation,
+  receipt_restored_by_notes,
 }
 import ../court/support { is_in_evidence }
 import ../court/wandering { Whim, moves_for, wander }
@@ -159,12 +160,7 @@ test "an exhibit that was never admitted isn't restored" {
 }
 
 test "another witness's reading from notes restores the receipt, until you rest" {
-  moves: List<Move> = [
-    :call(:tavares), :mark(:receipt), :show_opponent(:receipt), :show_witness(:receipt),
-    :ask(:sale_how_known), :ask(:receipt_what), :ask(:receipt_who), :ask(:receipt_when),
-    :call(:halloran), :show_witness(:receipt), :ask(:books_how_known), :ask(:routine_what),
-    :offer(:receipt), :strike(13), :ask(:sale_how_known), :ask(:receipt_when), :rest,
-  ]
+  moves = receipt_restored_by_notes + [:rest]
   expect rulings_from(26, moves) == [
     "30 Restored under Rule 9. With line 29, Exhibit 1 is back in evidence.",
     "31 Move to strike line 29. The witness read that answer from notes.",
