@@ -1,5 +1,7 @@
 import test_tabs { css, open_tab }
-import ../court/scripts { letter_foundation, note_foundation, photo_foundation }
+import ../court/scripts {
+  letter_foundation, note_foundation, photo_foundation, receipt_restored_by_notes,
+}
 import ../driving { admit_letter, ask, heard, open_hearing, resume_hearing, saved_hearing }
 
 with test_tabs
@@ -73,6 +75,12 @@ test "the warning leaves out a claim that another exhibit carries, and so does t
   tab.click("Move to strike")
   expect tab.texts(css(".tally")) == ["1 of 5 claims"]
   expect tab.attribute(css(".pip.won"), "data-tip") == "The landlord knew about the leak"
+}
+
+test "the warning doesn't give away that the other testimony was read from notes" {
+  tab = resume_hearing(receipt_restored_by_notes.filter(it => it is not :strike(_)))
+  tab.click("Strike line 14")
+  expect tab.is_visible("Other testimony still shows that the receipt was made at the sale.")
 }
 
 test "backing out strikes nothing" {
