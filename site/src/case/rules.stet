@@ -30,5 +30,14 @@ pub table wording(rule: Rule) -> Str {
   :findings    => "A claim is supported only by an exhibit that is in evidence, together with any testimony that the case file lists for it. Every ruling rests on the record as it then stands, and on nothing else."
 }
 
+// This goes wherever the rules are printed.
+pub const caveat = "The people and the rules are made up for practice, and no lawyer has reviewed them."
+
+// A remark that's printed under a rule, and is no part of it.
+pub table footnote(rule: Rule) -> Str? {
+  :photographs => "Many real tribunals don't require testimony about who took a photograph."
+  else         => none
+}
+
 expect Rule.handling.citation() == "Rule 1"
 expect Rule.findings.citation() == "Rule 10"

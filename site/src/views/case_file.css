@@ -40,3 +40,12 @@ p { margin: 0 }
 .rules li[aria-current="true"] { background: var(--highlight) }
 .rules span { color: var(--red) }
 .rules p { margin-top: 0.2rem }
+
+.rules small {
+  display: block;
+  margin-top: 0.5rem;
+  padding-left: 0.6rem;
+  border-left: 2px solid var(--edge);
+  color: var(--muted-foreground);
+  font-style: italic;
+}

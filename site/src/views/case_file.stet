@@ -1,6 +1,6 @@
 // What the lawyer is told before the hearing, and can look back at during it.
 import ../case/claims { Claim }
-import ../case/rules { Rule, wording }
+import ../case/rules { Rule, footnote, wording }
 import ../case/witnesses { Witness, interview_notes }
 import ../words/prose { listed }
 import ./pictures { Portrait }
@@ -54,6 +54,7 @@ pub view RuleBook(cited: Rule? = none) {
       <li aria-current={rule == cited} tabindex="-1" autofocus={rule == cited}>
         <h3><span>"{rule.citation()}. "</span>{rule.title}</h3>
         <p>{wording(rule)}</p>
+        if footnote(rule) is some(remark) { <small role="note">{remark}</small> }
       </li>
     }
   </ol>

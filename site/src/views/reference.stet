@@ -1,6 +1,6 @@
 // The case file and the rules, in a sheet that can be opened during the hearing.
 import widgets/dialog
-import ../case/rules { Rule, wording }
+import ../case/rules { Rule, caveat, wording }
 import ../words/transcript { Speech }
 import ./case_file { CaseFile, RuleBook }
 
@@ -18,6 +18,8 @@ pub view ReferenceSheet() {
     <header class="row">
       <h2>{title}</h2>
       <button class="end" on.click={@opened = none}>"Close"</button>
+      // It's in the header so that it stays in sight when the sheet opens at a later rule.
+      if reference is :rules(_) { <small class="caveat muted">{caveat}</small> }
     </header>
     <div class="contents">
       match reference {

@@ -1,4 +1,4 @@
-import test_tabs { css }
+import test_tabs { css, open_tab }
 import ../case/rules { Rule, wording }
 import ../driving { open_hearing }
 
@@ -13,6 +13,18 @@ test "a ruling's citation opens the printed rule" {
   expect tab.texts(css(`dialog [aria-current="true"] h3`)) == ["Rule 7. Receipts"]
   tab.click("Close")
   expect tab.count(css("dialog")) == 0
+}
+
+test "wherever the rules are printed, they're said to be made up, and Rule 6 has its note" {
+  is_in_sheet = each(false, true)
+  tab = if is_in_sheet { open_hearing() } else { open_tab("/") }
+  if is_in_sheet { tab.click("Rules") }
+  expect tab.count(css(".rules")) == 1
+  expect tab.has_text(css(".caveat"), "made up for practice, and no lawyer has reviewed them")
+  note = "Many real tribunals don't require testimony about who took a photograph."
+  expect tab.texts(css(".rules small")) == [note]
+  expect tab.texts(css(".rules li:nth-child(6) > *"))
+    == ["Rule 6. Photographs", wording(:photographs), note]
 }
 
 test "the case file can be read during the hearing" {

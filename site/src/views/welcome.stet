@@ -1,6 +1,7 @@
 // The first screen.
 import icons { Icon }
 import ../case/exhibits { Exhibit }
+import ../case/rules { caveat }
 import ../saves { Obstacle }
 import ./case_file { CaseFile, RuleBook }
 import ./pictures { ExhibitPicture }
@@ -37,9 +38,8 @@ pub view Welcome(obstacle: Obstacle?, on.begin) {
       <CaseFile/>
       <section>
         <h2 class="title">"The rules of this hearing"</h2>
-        <p class="muted">
-          "The people and the rules are made up for practice. A real tribunal’s rules will differ, "
-          "so read them before you appear."
+        <p class="caveat muted">
+          "{caveat} A real tribunal’s rules will differ, so read them before you appear."
         </p>
         <RuleBook/>
       </section>
