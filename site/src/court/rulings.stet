@@ -5,7 +5,7 @@ import ../case/questions { Question }
 import ../case/rules { Rule }
 import ../case/sources { Source }
 import ../case/witnesses { Witness }
-import ./record { Audience, Entry, Objection, Request, Ruling, answer_at, is_marked, was_shown }
+import ./record { Answer, Audience, Entry, Objection, Request, Ruling, answer_at, is_marked, was_shown }
 import ./support { has_attested, is_in_evidence, is_proved, missing_facts }
 
 // What the printed rules allow, said without regard to which objection comes first.
@@ -120,7 +120,7 @@ pub fn ruling_due(record: [Entry]) -> Ruling? {
 
   claim if result is some(ruling) { governs(ruling.rule(), record, ruling) }
 
-  if record.last() is some(:answered(_)) { return rule_on_answer(record) }
+  if record.last() is some(:answered(answer)) { return rule_on_answer(record, answer) }
   some(:requested(request)) = record.last() else return none
   match request {
     :show(exhibit, _) if is_marked(record, exhibit) => none
@@ -158,8 +158,12 @@ fn rule_on_offer(record: [Entry], exhibit: Exhibit) -> Ruling {
 }
 
 // No answer bears on two exhibits, so one ruling is enough.
-fn rule_on_answer(record: [Entry]) -> Ruling? {
+fn rule_on_answer(record: [Entry], answer: Answer) -> Ruling? {
   line = record.size - 1
+
+  // In a long hearing most answers add nothing, which is quick to see.
+  if not answer.source.is_firsthand() { return none }
+  if has_attested(record[..line], answer.witness, answer.fact) { return none }
   for exhibit in Exhibit.all {
     if not is_in_evidence(record[..line], exhibit) and is_in_evidence(record, exhibit) {
       return :restored(exhibit, line)
