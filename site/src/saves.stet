@@ -28,7 +28,13 @@ Cover is Json
 
 // Of a save that can't be reopened, this gives just the obstacle, so there is nothing to replay.
 pub fn read_save(text: Str) -> Progress {
-  claim if result.obstacle is not none { not result.has_begun and result.moves.is_empty() }
+  // Only this edition's saves are reopened, and those just as they were saved.
+  claim if json.try_decode<Cover>(text)?.edition == current_edition
+      and json.try_decode<Progress>(text) is some(saved) {
+    result == saved
+  } else {
+    not result.has_begun and result.moves.is_empty()
+  }
 
   unreadable = Progress { obstacle: :unreadable }
   cover = json.try_decode<Cover>(text) else return unreadable

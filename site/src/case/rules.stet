@@ -31,7 +31,8 @@ pub table wording(rule: Rule) -> Str {
 }
 
 // This goes wherever the rules are printed.
-pub const caveat = "The people and the rules are made up for practice, and no lawyer has reviewed them."
+pub const caveat =
+  "The people and the rules are made up for practice, and no lawyer has reviewed them."
 
 // A remark that's printed under a rule, and is no part of it.
 pub table footnote(rule: Rule) -> Str? {

@@ -5,8 +5,13 @@ import ../case/questions { Question }
 import ../case/rules { Rule }
 import ../case/sources { Source }
 import ../case/witnesses { Witness }
-import ./record { Answer, Audience, Entry, Objection, Request, Ruling, answer_at, is_marked, was_shown }
-import ./support { has_attested, is_in_evidence, is_proved, missing_facts }
+import ./record {
+  Answer, Audience, Entry, Objection, Request, Ruling, answer_at, is_marked, was_admitted,
+  was_shown,
+}
+import ./support {
+  has_attested, is_in_evidence, is_proved, missing_facts, proves_only_what_it_bears_on,
+}
 
 // What the printed rules allow, said without regard to which objection comes first.
 pub spec fn is_proper(record: [Entry], request: Request) -> Bool {
@@ -91,6 +96,14 @@ pub spec fn governs(rule: Rule, record: [Entry], ruling: Ruling) -> Bool {
   }
 }
 
+// Whether the last entry is an answer that puts a set-aside exhibit back in evidence.
+spec fn brings_back(record: [Entry], exhibit: Exhibit) -> Bool {
+  record.last() is some(:answered(_))
+    and was_admitted(record[..record.size - 1], exhibit)
+    and not is_in_evidence(record[..record.size - 1], exhibit)
+    and is_in_evidence(record, exhibit)
+}
+
 // The ruling that the record's last entry calls for, if any.
 pub fn ruling_due(record: [Entry]) -> Ruling? {
   claim (result is some(:sustained(_)))
@@ -112,6 +125,13 @@ pub fn ruling_due(record: [Entry]) -> Ruling? {
         and moved == line
         and answer_at(record, line) is not none)
   }
+
+  // An exhibit is restored just when the last entry brings it back, and the ruling names that line.
+  claim every exhibit: Exhibit {
+    (result is some(:restored(restored, _)) and restored == exhibit) == brings_back(record, exhibit)
+  }
+
+  claim if result is some(:restored(_, line)) { line == record.size - 1 }
 
   // The lawyer is never sent to mend the wrong thing, or to read the wrong rule.
   claim if result is some(:sustained(objection)) {
@@ -157,9 +177,13 @@ fn rule_on_offer(record: [Entry], exhibit: Exhibit) -> Ruling {
   if missing.is_empty() { :admitted(exhibit) } else { :sustained(:no_foundation(exhibit, missing)) }
 }
 
-// No answer bears on two exhibits, so one ruling is enough.
 fn rule_on_answer(record: [Entry], answer: Answer) -> Ruling? {
+  proved require record.last() == Entry.answered(answer)
+
   line = record.size - 1
+
+  // No answer bears on two exhibits, so one ruling is enough.
+  proof proves_only_what_it_bears_on(record, answer)
 
   // In a long hearing most answers add nothing, which is quick to see.
   if not answer.source.is_firsthand() { return none }

@@ -102,7 +102,7 @@ spec fn leans_on(record: [Entry], fact: Fact, struck: [Int]) -> Bool {
   }
 }
 
-spec fn stays_in_evidence(record: [Entry], exhibit: Exhibit, struck: [Int]) -> Bool {
+pub spec fn stays_in_evidence(record: [Entry], exhibit: Exhibit, struck: [Int]) -> Bool {
   was_admitted(record, exhibit)
     and every fact in required_facts(exhibit) { stays_proved(record, fact, struck) }
 }

@@ -2,7 +2,7 @@
 import ../case/exhibits { Exhibit, required_facts }
 import ../case/facts { Fact, basis_of }
 import ../case/witnesses { Witness }
-import ./record { Entry, answer_at, is_struck, was_admitted }
+import ./record { Answer, Entry, answer_at, is_struck, was_admitted }
 
 // Whether a line has this witness giving this fact at first hand, and hasn't been struck.
 pub fn attests(record: [Entry], line: Int, witness: Witness, fact: Fact) -> Bool {
@@ -94,4 +94,18 @@ spec fn counts_for(record: [Entry], line: Int, fact: Fact) -> Bool {
 pub proof fn support_follows_the_rules(record: [Entry], line: Int, witness: Witness, fact: Fact) {
   claim attests(record, line, witness, fact) == stands(record, line, witness, fact)
   claim supports(record, line, fact) == counts_for(record, line, fact)
+}
+
+// A new answer can prove its own fact, or those that rest on it, and a repeated one proves nothing.
+pub proof fn proves_only_what_it_bears_on(record: [Entry], answer: Answer) {
+  require record.last() == Entry.answered(answer)
+
+  spec before = record[..record.size - 1]
+  claim every fact: Fact {
+    if is_proved(record, fact) and not is_proved(before, fact) {
+      (fact == answer.fact or basis_of(fact) == answer.fact)
+        and answer.source.is_firsthand()
+        and not has_attested(before, answer.witness, answer.fact)
+    }
+  }
 }

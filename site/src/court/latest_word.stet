@@ -1,0 +1,62 @@
+// Someone who reads only the judge's rulings knows which exhibits are in evidence. None of this
+// runs.
+import ../case/exhibits { Exhibit, required_facts }
+import ./hearing { Hearing }
+import ./record { Entry, Ruling, was_admitted }
+import ./rulings { ruling_due }
+import ./striking { stays_in_evidence }
+import ./support { is_in_evidence, is_proved }
+
+// Whether the judge's latest word on an exhibit admitted or restored it. A strike sets aside what
+// `fallout` lists, except that one under Rule 3 says nothing about any exhibit.
+spec fn was_last_let_in(record: [Entry], exhibit: Exhibit) -> Bool {
+  entry = record.last() else return false
+  before = record[..record.size - 1]
+  match entry {
+    :ruled(:admitted(named) | :restored(named, _)) if named == exhibit => true
+    :ruled(:struck(line, rule))
+      if rule != :knowledge
+        and is_in_evidence(before, exhibit)
+        and not stays_in_evidence(before, exhibit, [line]) => false
+    else => was_last_let_in(before, exhibit)
+  }
+}
+
+pub proof fn evidence_follows_the_latest_word(hearing: Hearing, exhibit: Exhibit) {
+  claim is_in_evidence(hearing.record, exhibit) == was_last_let_in(hearing.record, exhibit)
+
+  holds_up_to(hearing, hearing.record.size, exhibit)
+}
+
+// The two differ only between an answer and the ruling that it calls for.
+proof fn holds_up_to(hearing: Hearing, size: Int, exhibit: Exhibit) {
+  require 0 <= size <= hearing.record.size
+
+  spec so_far = hearing.record[..size]
+  claim if ruling_due(so_far) != Ruling.restored(exhibit, size - 1) {
+    is_in_evidence(so_far, exhibit) == was_last_let_in(so_far, exhibit)
+  }
+
+  if size == 0 { return }
+  holds_up_to(hearing, size - 1, exhibit)
+  spec before = hearing.record[..size - 1]
+  prove so_far[..size - 1] == before
+  prove ruling_due(before) == if so_far[size - 1] is :ruled(ruling) { some(ruling) } else { none }
+  only_some_lines_matter(so_far, exhibit)
+}
+
+// What the last line does to an exhibit.
+proof fn only_some_lines_matter(record: [Entry], exhibit: Exhibit) {
+  require record.size > 0
+
+  spec before = record[..record.size - 1]
+  spec was_in = is_in_evidence(before, exhibit)
+  spec is_in = is_in_evidence(record, exhibit)
+  claim match record[record.size - 1] {
+    :ruled(:admitted(named)) if named == exhibit => is_in
+      == every fact in required_facts(exhibit) { is_proved(before, fact) }
+    :ruled(:struck(line, _)) => is_in == (was_in and stays_in_evidence(before, exhibit, [line]))
+    :answered(_) => if was_in or not was_admitted(before, exhibit) { is_in == was_in }
+    else => is_in == was_in
+  }
+}
