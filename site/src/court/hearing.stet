@@ -172,6 +172,7 @@ fn Hearing.strike_readings(edit self, exhibit: Exhibit) {
   }
 
   for line in 0..@record.size {
+    // The readings before this line have been struck, and nothing else has.
     invariant every other: Int {
       is_struck(@record, other)
         == (is_struck(old @record, other)

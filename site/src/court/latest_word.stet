@@ -40,7 +40,6 @@ proof fn holds_up_to(hearing: Hearing, size: Int, exhibit: Exhibit) {
   if size == 0 { return }
   holds_up_to(hearing, size - 1, exhibit)
   spec before = hearing.record[..size - 1]
-  prove so_far[..size - 1] == before
   prove ruling_due(before) == if so_far[size - 1] is :ruled(ruling) { some(ruling) } else { none }
   only_some_lines_matter(so_far, exhibit)
 }
