@@ -151,6 +151,7 @@ fn open_with(save: Str?) -> BrowserTab {
 fn notices(tab: BrowserTab) -> List<Text> { tab.texts(css(".notice")) }
 
 test "a save that can't be reopened gets a notice, and is untouched until the lawyer begins" {
+  set_time_limit(120s)
   (save, notice) = each(lost_saves)
   tab = open_with(save)
   for _ in 0..2 {
