@@ -9,7 +9,7 @@ with test_tabs
 
 test "the first screen prints the rules, and what each claim needs" {
   tab = open_tab("/")
-  expect tab.count(css(".rules li")) == 10
+  expect tab.count(css(".rules li")) == 11
   expect tab.texts(css(".rules h3"))[1] == "Rule 2. Leading questions"
   expect tab.texts(css(".claims small")) == [
     "Needs the photograph.",

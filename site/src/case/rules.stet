@@ -11,6 +11,7 @@ pub table Rule | title: Str {
   memory       | "Testimony from memory"
   striking     | "Striking an answer"
   findings     | "Findings"
+  cross        | "Cross-examination"
 }
 
 pub fn Rule.number(self) -> Int { Int(self) + 1 }
@@ -19,15 +20,16 @@ pub fn Rule.citation(self) -> Text { "Rule {@number()}" }
 
 pub table wording(rule: Rule) -> Str {
   :handling    => "An exhibit must be marked before it is shown, asked about or offered. A witness must be shown it before being asked about it, and opposing counsel must be shown it before it is offered."
-  :leading     => "A question may not supply its own answer. It is not leading to ask neutrally, in the words of these rules, whether a requirement is met."
-  :knowledge   => "Witnesses establish only what they saw, heard or did themselves. A question may not ask for a guess or for what someone else has said. An answer of either kind establishes nothing, and is struck."
-  :basis       => "Before giving a fact, a witness must say how they are in a position to know it. Their answer counts only while such an explanation of their own stands on the record."
+  :leading     => "A question may not supply its own answer, except on cross-examination. It is not leading to ask neutrally, in the words of these rules, whether a requirement is met."
+  :knowledge   => "Witnesses establish only what they saw, heard or did themselves. Neither side may ask for a guess or for what someone else has said. An answer of either kind establishes nothing, and is struck."
+  :basis       => "Before giving a fact, a witness must say how they are in a position to know it, and so too before explaining a concession about it. Their answer counts only while such an account of their own stands on the record. A reply on cross-examination needs no such account."
   :letters     => "A letter or note is admitted once testimony establishes what it is, who wrote it, how it was delivered, and when. Someone who saw it written, or who knows the handwriting, may say who wrote it."
   :photographs => "A photograph is admitted once testimony establishes what it shows, who took it, when it was taken, and that it fairly and accurately shows what the witness saw."
   :receipts    => "A receipt is admitted once testimony establishes what it is, who made it, that it was made at the time of the sale, and that the business makes such receipts as a regular practice."
   :memory      => "Witnesses testify from memory. An answer read from notes stands until either side moves to strike it, and is then struck. The question may be asked again."
-  :striking    => "You may have any answer of your own witnesses struck. A struck answer supports nothing, but whatever is proved without it stays proved. An admitted exhibit that loses a required fact is set aside until that fact is proved again. The judge then restores it at once, with no second offer."
+  :striking    => "You may have any answer of your own witnesses struck, including an explanation, but not a reply on cross-examination. A struck answer supports nothing, but whatever is proved without it stays proved. An admitted exhibit that loses a required fact, by a strike or a concession, is set aside until that fact is proved again. The judge then restores it at once, with no second offer."
   :findings    => "A claim is supported only by an exhibit that is in evidence, together with any testimony that the case file lists for it. Every ruling rests on the record as it then stands, and on nothing else."
+  :cross       => "If the judge announces cross-examination, you must pass a witness for whom opposing counsel has questions before you call another or rest. He may lead. You may let each question go, or make one objection. A question is beyond the direct if the witness has no unstruck answer giving the fact that it concerns. He asks each question once, but may return to one stopped on that ground when there is such an answer. Replies prove nothing, and can’t be struck. A concession shakes that witness’s answers on that fact, earlier or later. They then count only while the witness’s own explanation, given on redirect, stands on the record. Rules 2 and 4 apply on redirect, and an explanation proves nothing alone."
 }
 
 // This goes wherever the rules are printed.
@@ -37,6 +39,7 @@ pub const caveat =
 // A remark that's printed under a rule, and is no part of it.
 pub table footnote(rule: Rule) -> Str? {
   :photographs => "Many real tribunals don't require testimony about who took a photograph."
+  :cross       => "In a real hearing, a concession usually weakens evidence without excluding it."
   else         => none
 }
 

@@ -14,6 +14,7 @@ test "each number leads to the rule that rulings cite it for" {
     ("Rule 8. Testimony from memory", "Witnesses testify from memory"),
     ("Rule 9. Striking an answer", "You may have any answer of your own witnesses struck"),
     ("Rule 10. Findings", "A claim is supported only by an exhibit"),
+    ("Rule 11. Cross-examination", "If the judge announces cross-examination"),
   ]
   expect Rule.all.size == printed.size
   for at, rule in Rule.all {

@@ -92,7 +92,7 @@ pub spec fn governs(rule: Rule, record: [Entry], ruling: Ruling) -> Bool {
     :receipts => offered is some(:receipt)
     :memory => struck is some(:notes)
     :striking => struck is some(:memory | :nothing) or ruling is :restored(_, _)
-    :findings => false
+    :findings | :cross => false
   }
 }
 

@@ -15,14 +15,17 @@ test "a ruling's citation opens the printed rule" {
   expect tab.count(css("dialog")) == 0
 }
 
-test "wherever the rules are printed, they're said to be made up, and Rule 6 has its note" {
+test "wherever the rules are printed, they're said to be made up, and two have their notes" {
   is_in_sheet = each(false, true)
   tab = if is_in_sheet { open_hearing() } else { open_tab("/") }
   if is_in_sheet { tab.click("Rules") }
   expect tab.count(css(".rules")) == 1
   expect tab.has_text(css(".caveat"), "made up for practice, and no lawyer has reviewed them")
   note = "Many real tribunals don't require testimony about who took a photograph."
-  expect tab.texts(css(".rules small")) == [note]
+  cross_note = "In a real hearing, a concession usually weakens evidence without excluding it."
+  expect tab.texts(css(".rules small")) == [note, cross_note]
+  expect tab.texts(css(".rules li:nth-child(11) > *"))
+    == ["Rule 11. Cross-examination", wording(:cross), cross_note]
   expect tab.texts(css(".rules li:nth-child(6) > *"))
     == ["Rule 6. Photographs", wording(:photographs), note]
 }
