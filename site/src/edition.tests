@@ -163,6 +163,13 @@ fn outline(entry: Entry) -> Text {
     :answered(answer) => "answered {answer.witness.name} {answer.fact.name} {answer.source.name}"
     :rested => "rested"
     :reopened => "reopened"
+    :announced => "announced"
+    :passed => "passed"
+    :challenged(challenge) => "challenged {challenge.name}"
+    :objected(_, ground, is_sustained) =>
+      "{ground.name} {is_sustained} under {ground.rule.number()}"
+    :replied(challenge) => "replied {challenge.name} {challenge.response.name}"
+    :nothing_further => "nothing further"
   }
 }
 

@@ -1,6 +1,7 @@
 // A plain model of a whole hearing, written from the printed rules. Where the court rereads its
 // record, the clerk keeps running notes. They share the case's tables, and none of the court's
 // code.
+import ../case/challenges { Challenge, Ground }
 import ../case/claims { Claim }
 import ../case/exhibits { Exhibit, exhibit_for, required_facts }
 import ../case/facts { Fact, basis_of }
@@ -9,10 +10,11 @@ import ../case/sources { Source }
 import ../case/testimony { reply }
 import ../case/witnesses { Witness }
 import ../words/transcript { speeches }
+import ./cross { pending_challenge }
 import ./findings { supported_claims }
 import ./hearing { Hearing, Move }
 import ./scripts { all_admitted }
-import ./wandering { Whim, advised_moves, moves_for }
+import ./wandering { Whim, advised_moves, beginnings, moves_for }
 
 data Note { witness: Witness, fact: Fact, source: Source }
 
@@ -29,10 +31,17 @@ type Clerk {
   asked: List<(Witness, Fact)> = [],
   // The answers that haven't been struck, by their lines.
   notes: Map<Int, Note> = Map(),
+  // The questions that Mr. Pruitt may yet ask, and those of them that wait for an answer on direct.
+  unasked: List<Challenge> = [],
+  postponed: List<Challenge> = [],
+  // Those that are left in this turn of his. The first has just been asked.
+  turn: List<Challenge> = [],
 }
 
 fn Clerk.hear(edit self, move: Move) {
   if @is_closed != (move == :reopen) { return }
+  if @turn.is_empty() == (move is :let_go | :object(_)) { return }
+  if move is :call(_) | :rest and not @questions_due().is_empty() { return }
   match move {
     :call(witness) => if @witness != witness {
       @witness = witness
@@ -59,7 +68,55 @@ fn Clerk.hear(edit self, move: Move) {
       @is_closed = move == :rest
       @line_count += 1
     }
+    :allow_cross => if @line_count == 0 {
+      @rule("Cross-examination is allowed", 11)
+      @unasked = Challenge.all
+    }
+    :pass => {
+      @turn = @questions_due()
+      if not @turn.is_empty() { @line_count += 2 }
+    }
+    :let_go => @hear_cross(none)
+    :object(ground) => @hear_cross(ground)
   }
+}
+
+fn Clerk.questions_due(self) -> List<Challenge> {
+  witness = @witness else return []
+  if not @asked.any(it => it.0 == witness) { return [] }
+  @unasked
+    .filter(it => it.witness == witness)
+    .filter(
+      it => exhibit_for(it.fact).map(seen => @seen_by_witnesses.has((witness, seen))) != false
+    )
+    .filter(it => not @postponed.has(it) or @has_said(witness, it.fact))
+}
+
+fn Clerk.hear_cross(edit self, ground: Ground?) {
+  challenge = @turn.remove(0)
+  is_stopped = match ground {
+    none | some(:leading) => false
+    some(:secondhand) => challenge is :receptionist | :neighbors
+    some(:beyond_direct) => not @has_said(challenge.witness, challenge.fact)
+  }
+
+  if ground is some(made) {
+    @rule(
+      if is_stopped { "Sustained" } else { "Overruled" },
+      if made == :secondhand { 3 } else { 11 },
+    )
+  }
+
+  if is_stopped and ground == :beyond_direct {
+    @postponed.push(challenge)
+  } else {
+    @unasked.retain(it => it != challenge)
+  }
+
+  if not is_stopped { @line_count += 1 }
+
+  // His next question, or "Nothing further."
+  @line_count += 1
 }
 
 fn Clerk.hear_showing(edit self, exhibit: Exhibit) -> Bool {
@@ -177,11 +234,13 @@ fn play_both(edit hearing: Hearing, edit clerk: Clerk, move: Move) {
 
   expect rulings == clerk.rulings
   expect hearing.record.size == clerk.line_count
+  expect pending_challenge(hearing.record) == clerk.turn.first()
   expect supported_claims(hearing.record) == Claim.all.filter(it => clerk.finds_for(it))
 }
 
 test "the court agrees with the clerk after every move" (whims: List<Whim>) {
   var hearing = Hearing(), clerk = Clerk {}
+  for move in each(beginnings) { play_both(edit hearing, edit clerk, move) }
   for whim in whims {
     was_closed = clerk.is_closed
     for move in moves_for(hearing, whim) { play_both(edit hearing, edit clerk, move) }
@@ -196,13 +255,14 @@ fn every_move(line_count: Int) -> List<Move> {
   }
 
   for line in -1..=line_count { moves.push(:strike(line)) }
-  moves + [:rest, :reopen]
+  moves + Ground.all.map(it => Move.object(it)) + [:rest, :reopen, :allow_cross, :pass, :let_go]
 }
 
 test "they agree on every move that could be made, at each point of a winning hearing" {
   set_time_limit(120s)
   var hearing = Hearing(), clerk = Clerk {}
-  for advised in advised_moves(hearing, :exhibit(each(Exhibit.letter, Exhibit.note)), 80)
+  for move in each(beginnings) { play_both(edit hearing, edit clerk, move) }
+  for advised in advised_moves(hearing, :exhibit(each(Exhibit.letter, Exhibit.note)), 120)
       + [:rest, :reopen] {
     for move in every_move(hearing.record.size) {
       var other_hearing = copy hearing, other_clerk = copy clerk

@@ -4,12 +4,22 @@ import ../case/facts { Fact, basis_of }
 import ../case/questions { Subject, open_question, subjects }
 import ../case/testimony { personally_knows }
 import ../case/witnesses { Witness }
+import ./cross { best_objection, next_challenge, pending_challenge }
 import ./hearing { Move }
 import ./record { Entry, answer_at, is_marked, on_stand, was_admitted, was_shown }
 import ./support { has_attested, is_proved, supporting_lines }
 
 // A good next move, on the `preferred` subject if that still needs work. None means all is done.
 pub fn advise(record: [Entry], preferred: Subject) -> (Subject, Move)? {
+  if pending_challenge(record) is some(challenge) {
+    return (preferred, best_objection(record, challenge).map(it => Move.object(it)) else :let_go)
+  }
+
+  // The witness is passed once they have no more to give on the subject.
+  if next_challenge(record) is not none and next_move(record, preferred) is none | some(:call(_)) {
+    return (preferred, :pass)
+  }
+
   for subject in [preferred] + subjects {
     if next_move(record, subject) is some(move) { return (subject, move) }
   }

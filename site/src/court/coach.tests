@@ -2,11 +2,11 @@ import ../case/claims { Claim }
 import ./findings { supported_claims }
 import ./hearing { Hearing, Move, replay }
 import ./scripts { receipt_foundation }
-import ./wandering { Whim, follow_advice, wander }
+import ./wandering { Whim, beginnings, follow_advice, wander }
 
 test "the advice wins every claim, whatever mess it starts from" (whims: List<Whim>) {
-  var hearing = wander(whims)
-  follow_advice(edit hearing, :story, 80)
+  var hearing = wander(each(beginnings), whims)
+  follow_advice(edit hearing, :story, 120)
   hearing.play(:rest)
   expect supported_claims(hearing.record) == Claim.all
   expect advise(hearing.record, :story) is none

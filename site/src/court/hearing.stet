@@ -1,10 +1,12 @@
 // Runs the hearing: each of the lawyer's moves, and all that the others say in response.
 import json { Json }
+import ../case/challenges { Challenge, Ground }
 import ../case/exhibits { Exhibit, exhibit_for }
 import ../case/facts { basis_of }
 import ../case/questions { Question }
 import ../case/testimony { personally_knows, reply }
 import ../case/witnesses { Witness }
+import ./cross { is_sound, next_challenge, pending_challenge }
 import ./motions { extends, is_target, strikes_as_due }
 import ./procedure { does_no_more, is_asking, is_carried_out, is_in_order }
 import ./record {
@@ -24,6 +26,10 @@ pub type Move =
   | strike(line: Int)
   | rest
   | reopen
+  | allow_cross
+  | pass
+  | let_go
+  | object(Ground)
 
 pub Move is Json
 
@@ -80,8 +86,9 @@ pub fn replay(moves: [Move]) -> Hearing {
 // Whether a move can be made at all. An improper one can, and draws an objection.
 pub fn is_possible(record: [Entry], move: Move) -> Bool {
   if has_rested(record) { return move == :reopen }
+  if pending_challenge(record) is not none { return move is :let_go | :object(_) }
   match move {
-    :call(witness) => on_stand(record) != witness
+    :call(witness) => on_stand(record) != witness and next_challenge(record) is none
     :mark(exhibit) => not is_marked(record, exhibit)
     :show_opponent(exhibit) => not was_shown(record, exhibit, :opponent)
     :show_witness(exhibit) =>
@@ -89,8 +96,10 @@ pub fn is_possible(record: [Entry], move: Move) -> Bool {
     :ask(_) => on_stand(record) is not none
     :offer(exhibit) => not was_admitted(record, exhibit)
     :strike(line) => answer_at(record, line) is not none and not is_struck(record, line)
-    :rest => true
-    :reopen => false
+    :rest => next_challenge(record) is none
+    :allow_cross => record.is_empty()
+    :pass => next_challenge(record) is not none
+    :reopen | :let_go | :object(_) => false
   }
 }
 
@@ -131,10 +140,27 @@ pub fn Hearing.play(edit self, move: Move) {
       @enter(:rested)
     }
     :reopen => @enter(:reopened)
+    :allow_cross => @enter(:announced)
+    :pass => {
+      @enter(:passed)
+      @press_on()
+    }
+    :let_go => {
+      @enter(:replied(@challenge()))
+      @press_on()
+    }
+    :object(ground) => {
+      @object(@challenge(), ground)
+      @press_on()
+    }
   }
 }
 
 fn Hearing.witness(self) -> Witness { on_stand(@record) else panic("nobody is on the stand") }
+
+fn Hearing.challenge(self) -> Challenge {
+  pending_challenge(@record) else panic("he has asked nothing")
+}
 
 fn Hearing.show(edit self, exhibit: Exhibit, audience: Audience) {
   proved require if audience is :witness(witness) { on_stand(@record) == witness }
@@ -156,6 +182,17 @@ fn Hearing.ask(edit self, witness: Witness, question: Question) {
   prove not is_struck(@record, line)
   @enter(:answered(Answer { witness, fact, source: given.source, words: given.words }))
   if given.source is :hearsay | :guess { _ = @submit(:strike(line, :landlord)) }
+}
+
+fn Hearing.object(edit self, challenge: Challenge, ground: Ground) {
+  is_sustained = is_sound(@record, challenge, ground)
+  @enter(:objected(challenge, ground, is_sustained))
+  if not is_sustained { @enter(:replied(challenge)) }
+}
+
+// The opponent asks his next question, or sits down.
+fn Hearing.press_on(edit self) {
+  @enter(if next_challenge(@record) is some(next) { :challenged(next) } else { :nothing_further })
 }
 
 // The opponent saves a motion against an answer read from notes until it will hurt the most.

@@ -1,9 +1,11 @@
 // The order in which things may happen, and what each move has to achieve. `Hearing` is proved to
 // keep to this, and none of it runs.
+import ../case/challenges { Challenge, Ground }
 import ../case/exhibits { Exhibit }
 import ../case/questions { Question }
 import ../case/testimony { personally_knows }
 import ../case/witnesses { Witness }
+import ./cross { is_sound, next_challenge, pending_challenge }
 import ./hearing { Move }
 import ./motions { is_target }
 import ./record { Answer, Audience, Entry, answer_at, is_marked, is_struck, on_stand }
@@ -21,9 +23,22 @@ pub spec fn is_in_order(before: [Entry], entry: Entry) -> Bool {
       and not is_struck(before, line)
       and (party == :tenant or answer.source is :hearsay | :guess | :notes)
     :requested(:offer(exhibit)) => are_motions_done(before, :offer(exhibit))
-    :rested => are_motions_done(before, :rest)
-    :requested(:show(_, :opponent)) | :called(_) | :ruled(_) | :reopened => true
+    :rested => are_motions_done(before, :rest) and next_challenge(before) is none
+    :called(_) | :nothing_further => next_challenge(before) is none
+    :announced => before.is_empty()
+    :passed => next_challenge(before) is not none
+    :challenged(challenge) => next_challenge(before) == challenge
+    :objected(challenge, ground, is_sustained) =>
+      pending_challenge(before) == challenge and is_sustained == is_sound(before, challenge, ground)
+    :replied(challenge) => is_allowed(before, challenge)
+    :requested(:show(_, :opponent)) | :ruled(_) | :reopened => true
   }
+}
+
+// Whether a question of his has just been let go, or an objection to it overruled.
+spec fn is_allowed(before: [Entry], challenge: Challenge) -> Bool {
+  pending_challenge(before) == challenge
+    or (before.last() is some(:objected(asked, _, false)) and asked == challenge)
 }
 
 // A witness speaks only to answer a question that has just been allowed.
@@ -57,6 +72,11 @@ spec fn is_authorized(move: Move, entry: Entry) -> Bool {
     :requested(:strike(line, :tenant)) => move == :strike(line)
     :rested => move == :rest
     :reopened => move == :reopen
+    :announced => move == :allow_cross
+    :passed => move == :pass
+    :objected(_, ground, _) => move == :object(ground)
+    :replied(_) => move is :let_go | :object(_)
+    :challenged(_) | :nothing_further => move is :pass | :let_go | :object(_)
     :requested(:strike(_, :landlord)) | :ruled(_) | :shown(_, _) | :answered(_) => true
   }
 }
@@ -76,8 +96,31 @@ pub spec fn is_carried_out(before: [Entry], move: Move, after: [Entry]) -> Bool 
     :strike(line) => after.get(before.size) == Entry.requested(:strike(line, :tenant))
     :rest => after.last() == Entry.rested
     :reopen => after == before + [Entry.reopened]
+    :allow_cross => after == before + [Entry.announced]
+    :pass => next_challenge(before) is some(challenge)
+      and after == before + [Entry.passed, Entry.challenged(challenge)]
+    :let_go => pending_challenge(before) is some(challenge)
+      and after.get(before.size) == Entry.replied(challenge)
+      and goes_on(after)
+    :object(ground) => pending_challenge(before) is some(challenge)
+      and is_objecting(before, challenge, ground, after)
+      and goes_on(after)
   }
 }
+
+// The witness replies unless the objection is sustained.
+pub spec fn is_objecting(
+  before: [Entry],
+  challenge: Challenge,
+  ground: Ground,
+  after: [Entry],
+) -> Bool {
+  is_sustained = is_sound(before, challenge, ground)
+  after.get(before.size) == Entry.objected(challenge, ground, is_sustained)
+    and (after.get(before.size + 1) == Entry.replied(challenge)) == not is_sustained
+}
+
+spec fn goes_on(after: [Entry]) -> Bool { after.last() is some(:challenged(_) | :nothing_further) }
 
 spec fn is_showing(before: [Entry], exhibit: Exhibit, audience: Audience, after: [Entry]) -> Bool {
   after.size == before.size + 2

@@ -1,5 +1,6 @@
 // The record is a list of entries: everything that was said or done in the room, in order. A line
 // is a position in that list. Nothing is ever erased, so a strike is one more entry.
+import ../case/challenges { Challenge, Ground }
 import ../case/exhibits { Exhibit }
 import ../case/facts { Fact }
 import ../case/questions { Question }
@@ -16,6 +17,14 @@ pub type Entry =
   | answered(Answer)
   | rested
   | reopened
+  // The rest are found only in a hearing with cross-examination.
+  | announced
+  | passed
+  | challenged(Challenge)
+  // The lawyer's objection shares a line with its ruling.
+  | objected(Challenge, Ground, is_sustained: Bool)
+  | replied(Challenge)
+  | nothing_further
 
 pub type Party = tenant | landlord
 pub type Audience = witness(Witness) | opponent

@@ -1,6 +1,6 @@
 import ../case/sources { Source }
 import ./record { Answer }
-import ./wandering { Whim, wander }
+import ./wandering { Whim, beginnings, wander }
 
 fn said(witness: Witness, fact: Fact, source: Source = :memory) -> Entry {
   :answered(Answer { witness, fact, source, words: "" })
@@ -34,7 +34,7 @@ test "an answer counts again once its witness has explained afresh how they know
 }
 
 test "support matches a notebook from which struck answers are torn out" (whims: List<Whim>) {
-  record = wander(whims).record
+  record = wander(each(beginnings), whims).record
   var notebook = Map<Int, (Witness, Fact)>()
   for line, entry in record {
     match entry {

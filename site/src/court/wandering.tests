@@ -1,12 +1,21 @@
 // Generated hearings. Random moves alone seldom get an exhibit in, so advice is mixed with them.
+import ../case/challenges { Ground }
 import ../case/questions { Question, Subject }
 import ./coach { advise }
-import ./hearing { Hearing, Move }
+import ./hearing { Hearing, Move, replay }
 
-pub type Whim = play(Move) | ask(Question) | listen(Subject, u8) | strike_answer(u8)
+pub type Whim =
+  | play(Move)
+  | ask(Question)
+  | listen(Subject, u8)
+  | strike_answer(u8)
+  | face_cross(Ground?, Ground?, Ground?)
 
-pub fn wander(whims: [Whim]) -> Hearing {
-  var hearing = Hearing()
+// A hearing without cross-examination, and one with it.
+pub const beginnings: List<List<Move>> = [[], [:allow_cross]]
+
+pub fn wander(beginning: [Move], whims: [Whim]) -> Hearing {
+  var hearing = replay(beginning)
   for whim in whims {
     for move in moves_for(hearing, whim) { hearing.play(move) }
     hearing.play(:reopen)
@@ -21,8 +30,11 @@ pub fn moves_for(hearing: Hearing, whim: Whim) -> List<Move> {
     :ask(question) => [:ask(question)]
     :listen(subject, count) => advised_moves(hearing, subject, 16 - Int(count % 16))
     :strike_answer(pick) => strike_an_answer(hearing, pick)
+    :face_cross(first, second, third) => [:pass, meet(first), meet(second), meet(third)]
   }
 }
+
+fn meet(objection: Ground?) -> Move { objection.map(it => Move.object(it)) else :let_go }
 
 pub fn follow_advice(edit hearing: Hearing, subject: Subject, most_moves: Int) {
   moves = advised_moves(hearing, subject, most_moves)

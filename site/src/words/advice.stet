@@ -13,6 +13,12 @@ pub fn hint(move: Move) -> Text {
     :ask(question) => "Establish {question.fact.clause}. Open with “{question.opening.words}”, and keep the answer out of it."
     :offer(exhibit) => "You have every fact. Offer the {exhibit.name}."
     :rest => "That’s everything we came with. Rest your case."
-    :strike(_) | :reopen => panic("the coach never advises that")
+    :pass => "That’s all from this witness for now. Pass the witness to Mr. Pruitt."
+    :let_go => "That’s a fair question, and he is allowed to lead. Let it go."
+    :object(:secondhand) =>
+      "The witness can’t know that at first hand. Object to it as a guess or hearsay."
+    :object(:beyond_direct) =>
+      "This witness has no answer on the record about that. Object that it’s beyond the direct."
+    :strike(_) | :reopen | :allow_cross | :object(:leading) => panic("the coach never advises that")
   }
 }

@@ -1,4 +1,5 @@
 // The reasons that the judge gives for a ruling.
+import ../case/challenges { Challenge, Ground }
 import ../case/exhibits { Exhibit, required_facts }
 import ../case/facts { Fact, basis_of }
 import ../case/questions { Question }
@@ -16,6 +17,18 @@ pub fn reasons(before: [Entry], ruling: Ruling) -> Text {
     :admitted(exhibit) => why_admitted(before, exhibit)
     :struck(line, rule) => "Line {line_number(line)} {why_struck(before, line, rule)}"
     :restored(exhibit, line) => "With line {line_number(line)}, {name_of(marked_exhibits(before), exhibit)} is back in evidence."
+  }
+}
+
+// Why the lawyer's objection to a question of Mr. Pruitt's is sustained or overruled.
+pub fn reasons_on_cross(challenge: Challenge, ground: Ground, is_sustained: Bool) -> Text {
+  (witness, clause) = (challenge.witness.title, challenge.fact.clause)
+  match (ground, is_sustained) {
+    (:leading, _) => "Counsel may lead on cross-examination."
+    (:secondhand, true) => "The question invites a guess or hearsay."
+    (:secondhand, false) => "The question asks only what {witness} saw or did."
+    (:beyond_direct, true) => "No answer stands in which {witness} says {clause}."
+    (:beyond_direct, false) => "{witness} has said {clause}, and may be asked about it."
   }
 }
 

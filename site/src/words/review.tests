@@ -1,6 +1,6 @@
 import ../court/hearing { Move, replay }
 import ../court/scripts { letter_foundation }
-import ../court/wandering { Whim, wander }
+import ../court/wandering { Whim, beginnings, wander }
 
 test "the printed transcript has every speech, and then the findings" {
   lines = printed_transcript(replay(letter_foundation + [:offer(:letter), :rest]).record).lines()
@@ -30,6 +30,6 @@ test "each kind of point that the opponent wins is listed, with its line and its
 }
 
 test "no line is listed twice, since the table's rows go by their lines" (whims: List<Whim>) {
-  lines = setbacks(wander(whims).record).map(it => it.line_number)
+  lines = setbacks(wander(each(beginnings), whims).record).map(it => it.line_number)
   expect Set.of(lines).size == lines.size
 }

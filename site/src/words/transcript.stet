@@ -1,11 +1,12 @@
 // Puts each line of the record into words. A line is worded from the lines before it alone, so it
 // reads the same for the rest of the hearing.
+import ../case/challenges { Challenge, Ground, reply_to }
 import ../case/exhibits { Exhibit }
 import ../case/rules { Rule }
 import ../case/sources { Source }
 import ../case/witnesses { Witness }
 import ../court/record { Entry, Request, Ruling, answer_at, marked_exhibits }
-import ./bench { audience_name, reasons }
+import ./bench { audience_name, reasons, reasons_on_cross }
 import ./phrasing { Setting, name_of }
 import ./prose { line_number }
 
@@ -37,15 +38,41 @@ pub fn speeches(record: [Entry], line: Int) -> List<Speech> {
   (speaker, words): (Speaker, Text) = match record[line] {
     :ruled(ruling) => return ruling_speeches(before, ruling)
     :requested(request) => return [request_speech(before, request)]
+    :announced => return [announcement()]
+    :objected(challenge, ground, is_sustained) =>
+      return objection_speeches(challenge, ground, is_sustained)
     :called(witness) => (:counsel, "The tenant calls {witness.full_name}.")
     :marked(exhibit) => (:reporter, "The {exhibit.name} is marked as Exhibit {marked.size + 1}.")
     :shown(exhibit, to) => (:reporter, "{audience_name(to)} examines {name_of(marked, exhibit)}.")
     :answered(answer) => (:witness(answer.witness), answer.words)
     :rested => (:counsel, "The tenant rests, Your Honor.")
     :reopened => (:reporter, "The hearing is reopened.")
+    :passed => (:counsel, "I pass the witness.")
+    :challenged(challenge) => (:opponent, challenge.words)
+    :replied(challenge) => (:witness(challenge.witness), reply_to(challenge))
+    :nothing_further => (:opponent, "Nothing further.")
   }
 
   [Speech { speaker, words }]
+}
+
+fn announcement() -> Speech {
+  words =
+    "Cross-examination is allowed under {Rule.cross.citation()}. Counsel, call your first witness."
+  Speech { speaker: :judge, words, rule: :cross }
+}
+
+fn objection_speeches(challenge: Challenge, ground: Ground, is_sustained: Bool) -> List<Speech> {
+  why = reasons_on_cross(challenge, ground, is_sustained)
+  words = "{outcome(is_sustained)} under {ground.rule.citation()}. {why}"
+  [
+    Speech { speaker: :counsel, words: "Objection. {ground.label}." },
+    Speech { speaker: :judge, words, rule: ground.rule },
+  ]
+}
+
+pub fn outcome(is_sustained: Bool) -> Str {
+  if is_sustained { "Sustained" } else { "Overruled" }
 }
 
 fn request_speech(before: [Entry], request: Request) -> Speech {

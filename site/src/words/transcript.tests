@@ -5,7 +5,7 @@ import ../court/scripts {
   receipt_restored_by_notes,
 }
 import ../court/support { is_in_evidence }
-import ../court/wandering { Whim, moves_for, wander }
+import ../court/wandering { Whim, beginnings, moves_for, wander }
 
 // All that is said in response to `move`, once `earlier` has been played.
 fn heard(earlier: [Move], move: Move) -> List<Text> {
@@ -51,7 +51,7 @@ test "the opponent says why he moves to strike" {
 }
 
 test "a line reads the same at the end of a hearing as when it was said" (whims: List<Whim>) {
-  record = wander(whims).record
+  record = wander(each(beginnings), whims).record
   for line in 0..record.size {
     expect speeches(record, line) == speeches(record[..line + 1], line)
   }
@@ -167,6 +167,27 @@ test "another witness's reading from notes restores the receipt, until you rest"
     "32 Struck under Rule 8. Line 29 was read from notes. Without it, nothing shows that the receipt was made at the sale. Exhibit 1 is set aside.",
   ]
   expect supported_claims(replay(moves).record).is_empty()
+}
+
+test "an objection of yours shares a line with its ruling, and the witness replies if it's lost" {
+  denial = "Ms. Halloran: Never. The drawer won’t open until one has printed."
+  passed = [Move.allow_cross] + receipt_foundation + [:pass]
+  expect heard([], :allow_cross) == [
+    "Judge Amari: Cross-examination is allowed under Rule 11. Counsel, call your first witness.",
+  ]
+  expect heard(passed[..passed.size - 1], :pass)
+    == ["You: I pass the witness.", "Mr. Pruitt: You sometimes skip the receipt, don’t you?"]
+  expect heard(passed, :let_go) == [denial, "Mr. Pruitt: Nothing further."]
+  expect heard(passed, :object(:secondhand)) == [
+    "You: Objection. Guess or hearsay.",
+    "Judge Amari: Overruled under Rule 3. The question asks only what Ms. Halloran saw or did.",
+    denial,
+    "Mr. Pruitt: Nothing further.",
+  ]
+  expect rulings_from(22, passed + [:object(:beyond_direct)]) == [
+    "22 Overruled under Rule 11. Ms. Halloran has said that the store regularly makes such receipts, and may be asked about it.",
+    "24 Nothing further.",
+  ]
 }
 
 test "a reader of the judge's words always knows which exhibits are in evidence" (

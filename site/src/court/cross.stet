@@ -1,0 +1,52 @@
+// Which of Mr. Pruitt's questions are due, and which objections to them are sound (Rule 11).
+import ../case/challenges { Challenge, Ground }
+import ../case/exhibits { exhibit_for }
+import ./record { Entry, on_stand, was_shown }
+import ./support { has_attested }
+
+pub fn has_cross(record: [Entry]) -> Bool { record.first() is some(:announced) }
+
+// The question that he has just asked, which the lawyer has to let go or object to.
+pub fn pending_challenge(record: [Entry]) -> Challenge? {
+  some(:challenged(challenge)) = record.last() else return none
+  challenge
+}
+
+// The first question that's due for the witness on the stand.
+pub fn next_challenge(record: [Entry]) -> Challenge? {
+  if not has_cross(record) { return none }
+  witness = try on_stand(record)
+  Challenge.all.first_where(it => it.witness == witness and is_due(record, it))
+}
+
+pub fn is_due(record: [Entry], challenge: Challenge) -> Bool {
+  witness = challenge.witness
+  if not record.any(it => it is :answered(answer) and answer.witness == witness) { return false }
+  if exhibit_for(challenge.fact) is some(exhibit)
+      and not was_shown(record, exhibit, :witness(witness)) {
+    return false
+  }
+
+  if is_settled(record, challenge) { return false }
+  was_premature = record.has(:objected(challenge, :beyond_direct, true))
+  not was_premature or has_attested(record, witness, challenge.fact)
+}
+
+// Whether he is done with a question for good.
+pub fn is_settled(record: [Entry], challenge: Challenge) -> Bool {
+  record.has(:replied(challenge)) or record.has(:objected(challenge, :secondhand, true))
+}
+
+// Whether the judge would sustain an objection.
+pub fn is_sound(record: [Entry], challenge: Challenge, ground: Ground) -> Bool {
+  match ground {
+    :leading => false
+    :secondhand => challenge.is_secondhand
+    :beyond_direct => not has_attested(record, challenge.witness, challenge.fact)
+  }
+}
+
+// Where two are sound, this is the one under Rule 3, which stops the question for good.
+pub fn best_objection(record: [Entry], challenge: Challenge) -> Ground? {
+  Ground.all.first_where(it => is_sound(record, challenge, it))
+}
