@@ -35,7 +35,7 @@ test "the same moves give the same lines, kinds of answer and rulings, until the
 // The order in which the page lists things is no part of an edition.
 const sorted_witnesses = Witness.all.sorted_by(it => it.name)
 const sorted_exhibits = Exhibit.all.sorted_by(it => it.name)
-const sorted_questions = Question.all.sorted_by(it => it.name)
+const sorted_questions = Question.all.filter(it => not it.is_redirect()).sorted_by(it => it.name)
 
 // Every label in the case, whether or not the hearings below come to depend on it.
 fn add_tables(edit hash: Sha256) {
@@ -185,6 +185,7 @@ fn ruling_outline(ruling: Ruling) -> Text {
     :admitted(exhibit) => "admitted {exhibit.name}"
     :struck(line, _) => "struck {line}"
     :restored(exhibit, line) => "restored {exhibit.name} {line}"
+    :shaken(witness, fact) => "shaken {witness.name} {fact.name}"
   }
 }
 

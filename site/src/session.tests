@@ -122,6 +122,11 @@ test "each question, to each witness, takes as many lines as it does in saved he
   for question in Question.all {
     start = hearing.record.size
     hearing.play(:ask(question))
+    if question.is_redirect() {
+      expect hearing.record.size == start
+      continue
+    }
+
     count = hearing.record.size - start
     if count != 2 { long.push("{question.name} {count}") }
     hearing.play(:ask(question))

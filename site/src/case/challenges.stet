@@ -1,6 +1,6 @@
 // Mr. Pruitt's questions on cross-examination, and the objections that can be made to them.
 import json { Json }
-import ./facts { Fact }
+import ./facts { Fact, explanation_of }
 import ./rules { Rule }
 import ./witnesses { Witness }
 
@@ -16,6 +16,12 @@ pub table Challenge | witness: Witness | fact: Fact | is_secondhand: Bool | resp
   neighbors       | :osei     | :ruined_bed      | true  | :doesnt_know | "The neighbors say that bed was already worn out, don’t they?"
   skipped_receipt | :halloran | :receipt_routine | false | :denies      | "You sometimes skip the receipt, don’t you?"
   unseen_writing  | :dudek    | :note_author     | false | :concedes    | "You didn’t see the note written, did you?"
+}
+
+// Every concession can be explained, and nothing else needs to be.
+claim every fact: Fact {
+  (explanation_of(fact) is not none)
+    == Challenge.all.any(it => it.fact == fact and it.response == :concedes)
 }
 
 pub table reply_to(challenge: Challenge) -> Str {

@@ -26,14 +26,18 @@ claim every exhibit: Exhibit {
 
 // The exhibit that a witness has to have been shown, to be asked about a fact (Rule 1).
 pub table exhibit_for(fact: Fact) -> Exhibit? {
-  :saw_letter or :letter_identity or :letter_author                => :letter
-  :letter_delivery or :letter_date                                 => :letter
+  :saw_letter or :letter_identity or :letter_author => :letter
+  :letter_delivery or :letter_date                  => :letter
   :photo_subject or :photo_maker or :photo_date or :photo_accuracy => :photograph
-  :receipt_identity or :receipt_maker                              => :receipt
-  :receipt_timing or :receipt_routine                              => :receipt
-  :saw_note or :note_identity or :note_delivery or :note_date      => :note
-  :knows_hand or :note_author                                      => :note
+  :receipt_identity or :receipt_maker               => :receipt
+  :receipt_timing or :receipt_routine               => :receipt
+  :saw_note or :note_identity or :note_delivery or :note_date => :note
+  :knows_hand or :note_author                       => :note
+  :why_the_office                                   => :letter
+  :flash_effect                                     => :photograph
+  :despite_absence                                  => :note
   :knows_room or :saw_sale or :knows_books or :unrepaired or :ruined_bed => none
+  :despite_work                                     => none
 }
 
 claim every exhibit: Exhibit {

@@ -26,6 +26,12 @@ pub table Fact     | label: Str                          | clause: Str {
   note_author      | "Who wrote it"                      | "who wrote the note"
   unrepaired       | "That no repair was made"           | "that no repair was made"
   ruined_bed       | "What the leak ruined"              | "what the leak ruined"
+
+  // These explain a concession on redirect.
+  why_the_office   | "Why it went to the office"         | "why the letter went to the office"
+  despite_work     | "How she knows, despite work"       | "how she knows of the ceiling despite her work"
+  flash_effect     | "What the flash did"                | "what difference the flash made"
+  despite_absence  | "How he can tell, unseen"           | "how he can tell without having seen it written"
 }
 
 // What a witness has to establish about themselves before they may give a fact (Rule 4).
@@ -37,6 +43,9 @@ pub table basis_of(fact: Fact) -> Fact? {
   :receipt_routine                               => :knows_books
   :note_identity or :note_delivery or :note_date => :saw_note
   :note_author                                   => :knows_hand
+  :why_the_office                                => :saw_letter
+  :despite_work or :flash_effect                 => :knows_room
+  :despite_absence                               => :knows_hand
   :saw_letter or :knows_room or :saw_sale        => none
   :knows_books or :saw_note or :knows_hand       => none
 }
@@ -44,4 +53,38 @@ pub table basis_of(fact: Fact) -> Fact? {
 // A basis needs no basis of its own, so support is never more than two answers deep.
 claim every fact: Fact {
   if basis_of(fact) is some(basis) { basis_of(basis) is none }
+}
+
+// What a witness has to explain, after a concession about a fact, for their answers on it to count
+// (Rule 11).
+pub table explanation_of(fact: Fact) -> Fact? {
+  :letter_delivery => :why_the_office
+  :unrepaired      => :despite_work
+  :photo_accuracy  => :flash_effect
+  :note_author     => :despite_absence
+  else             => none
+}
+
+// The fact that this one is the explanation of, if it is one.
+pub table explained_by(explanation: Fact) -> Fact? {
+  :why_the_office  => :letter_delivery
+  :despite_work    => :unrepaired
+  :flash_effect    => :photo_accuracy
+  :despite_absence => :note_author
+  else             => none
+}
+
+claim every fact: Fact {
+  every other: Fact {
+    (explanation_of(fact) == other) == (explained_by(other) == fact)
+  }
+}
+
+// Rule 4 applies to an explanation as it does to the fact itself, and no explanation is shaken.
+claim every fact: Fact {
+  if explanation_of(fact) is some(explanation) {
+    basis_of(fact) is not none
+      and basis_of(explanation) == basis_of(fact)
+      and explanation_of(explanation) is none
+  }
 }

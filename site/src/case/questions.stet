@@ -1,7 +1,7 @@
 // The questions that can be put together. Each is an opening and an ending.
 import json { Json }
 import ./exhibits { Exhibit, exhibit_for, required_facts }
-import ./facts { Fact, basis_of }
+import ./facts { Fact, basis_of, explained_by }
 
 pub table Opening | words: Str {
   who             | "Who"
@@ -88,9 +88,22 @@ pub table Question     | opening: Opening | ending: Str                         
   bed_what             | :what            | "happened to the bed"                         | :ruined_bed                       | :open
   bed_how_badly        | :how             | "badly did the leak ruin the bed"             | :ruined_bed                       | :leading("the leak ruin the bed")
   bed_soaked           | :did             | "the leak soak the mattress"                  | :ruined_bed                       | :leading("the leak soak the mattress")
+
+  // On redirect.
+  office_reason        | :what            | "was your reason for delivering # the way you did" | :why_the_office              | :open
+  office_by_lease      | :did             | "you take # to the office because the lease says to" | :why_the_office            | :leading("because the lease says to")
+  work_how_known       | :how             | "can you tell about repairs, when you are out all day" | :despite_work            | :open
+  work_every_night     | :isnt_it         | "you see the same stain every night"          | :despite_work                     | :leading("you see the same stain every night")
+  flash_what           | :what            | "difference, if any, did the flash make to #" | :flash_effect                     | :open
+  flash_only_lit       | :did             | "the flash only make # easier to see"         | :flash_effect                     | :leading("only make # easier to see")
+  unseen_how_known     | :how             | "can you tell who wrote #, without having seen it written" | :despite_absence     | :open
+  unseen_anywhere      | :isnt_it         | "you would know the writing on # anywhere"    | :despite_absence                  | :leading("you would know the writing on # anywhere")
 }
 
 pub Question is Json
+
+// Such a question belongs to no subject, and can be asked only after the concession that it mends.
+pub fn Question.is_redirect(self) -> Bool { explained_by(@fact) is not none }
 
 // Rule 1 covers questions about an exhibit, so it can stop just those that name one.
 claim every question: Question {

@@ -9,8 +9,16 @@ test "every fact can be asked for properly, and by leading" {
   expect Question.all.any(it => it.fact == fact and it.form is :leading(_))
 }
 
-test "every question belongs to a subject" {
-  expect Question.all.all(question => subjects.any(it => it.questions().has(question)))
+test "every question belongs to a subject, unless it's for redirect" {
+  for question in Question.all {
+    expect subjects.any(it => it.questions().has(question)) == not question.is_redirect()
+  }
+}
+
+test "each explanation has one open question, and one that leads" {
+  explanation = each(Fact.all.filter(it => explained_by(it) is not none))
+  expect Question.all.filter(it => it.fact == explanation).map(it => it.form is :leading(_))
+    == [false, true]
 }
 
 test "a witness needs the subject's exhibit in hand just for the facts whose questions name it" {
@@ -23,7 +31,7 @@ test "a witness needs the subject's exhibit in hand just for the facts whose que
 }
 
 test "no two questions on a subject read alike" {
-  questions = each(subjects).questions()
+  questions = each(subjects).questions() + Question.all.filter(it => it.is_redirect())
   expect Set.of(questions.map(words_of)).size == questions.size
 }
 
@@ -57,6 +65,10 @@ table fair_questions(fact: Fact) -> List<Text> {
   :note_author                        => ["Who wrote #", "Do you know whose writing is on #"]
   :unrepaired                         => ["What repairs, if any, have been made to the ceiling"]
   :ruined_bed                         => ["What happened to the bed"]
+  :why_the_office                     => ["What was your reason for delivering # the way you did"]
+  :despite_work                       => ["How can you tell about repairs, when you are out all day"]
+  :flash_effect                       => ["What difference, if any, did the flash make to #"]
+  :despite_absence                    => ["How can you tell who wrote #, without having seen it written"]
 }
 
 test "the questions that pass as proper are just those that were read and found fair" {

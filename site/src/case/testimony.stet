@@ -16,6 +16,9 @@ pub table personally_knows(witness: Witness, fact: Fact) -> Bool {
   :tavares or :osei           | :saw_note or :note_identity or :note_delivery => true
   :tavares                    | :note_date                        => true
   :dudek                      | :knows_hand or :note_author       => true
+  :tavares                    | :why_the_office or :despite_work  => true
+  :osei                       | :flash_effect                     => true
+  :dudek                      | :despite_absence                  => true
   _                           | _                                 => false
 }
 
@@ -59,6 +62,8 @@ table tavares_says(fact: Fact) -> (Source, Str) {
   :knows_hand       => (:hearsay, "I’ve never seen him write, but everyone in the building says that Mr. Crane uses green ink.")
   :unrepaired       => (:memory, "Nobody has come and nothing has been done. I emptied the bucket this morning.")
   :ruined_bed       => (:memory, "The leak soaked my mattress and bedding until they grew mold. I had to replace it all.")
+  :why_the_office   => (:memory, "My lease names the office as the place for notices. I watched the receptionist put it in Mr. Crane’s tray.")
+  :despite_work     => (:memory, "I sleep under that ceiling. Every night it’s the same crack and the same stain, and the bucket is fuller.")
   else              => (:nothing, "I’m sorry, I don’t know.")
 }
 
@@ -83,6 +88,7 @@ table osei_says(fact: Fact, is_repeat: Bool) -> (Source, Str) {
   :knows_hand      | _     => (:guess, "I don’t know the writing, but it certainly looks like a landlord’s.")
   :unrepaired      | _     => (:memory, "Not a thing has been done. I was in there yesterday, and it dripped on me.")
   :ruined_bed      | _     => (:memory, "The mattress and bedding were soaked through from the leak. I helped carry them to the curb.")
+  :flash_effect    | _     => (:memory, "It lit the corner, and that’s all. I held the picture up to the ceiling before I got off the chair, and they matched.")
   _                | _     => (:nothing, "That I couldn’t tell you.")
 }
 
@@ -101,16 +107,17 @@ table halloran_says(fact: Fact, is_repeat: Bool) -> (Source, Str) {
 }
 
 table dudek_says(fact: Fact) -> (Source, Str) {
-  :saw_letter     => (:nothing, "Never saw it. That’s after my time.")
-  :knows_room     => (:memory, "I was the super. I’ve been in that room a dozen times, and I painted it.")
-  :photo_subject  => (:memory, "That’s the bedroom ceiling in 3B. I hung that light.")
-  :photo_maker    => (:guess, "Probably Walter. He photographs everything.")
-  :photo_date     => (:guess, "After I left, by the look of it. October, maybe.")
-  :photo_accuracy => (:nothing, "Couldn’t say. I never saw it in that state.")
-  :saw_note       => (:nothing, "I was gone by then, and I never saw this note until today. Now the writing, that’s another matter.")
-  :knows_hand     => (:memory, "I got work orders in this writing every Monday for six years. I stood at the desk and watched them get written.")
-  :note_author    => (:memory, "Victor Crane. That’s his writing, his initials and his green pen.")
-  :unrepaired     => (:hearsay, "The new super tells me that nobody’s been up on that roof.")
-  :ruined_bed     => (:hearsay, "I heard that she had to throw out the bed.")
-  else            => (:nothing, "No idea. You’ve got the wrong guy for that.")
+  :saw_letter      => (:nothing, "Never saw it. That’s after my time.")
+  :knows_room      => (:memory, "I was the super. I’ve been in that room a dozen times, and I painted it.")
+  :photo_subject   => (:memory, "That’s the bedroom ceiling in 3B. I hung that light.")
+  :photo_maker     => (:guess, "Probably Walter. He photographs everything.")
+  :photo_date      => (:guess, "After I left, by the look of it. October, maybe.")
+  :photo_accuracy  => (:nothing, "Couldn’t say. I never saw it in that state.")
+  :saw_note        => (:nothing, "I was gone by then, and I never saw this note until today. Now the writing, that’s another matter.")
+  :knows_hand      => (:memory, "I got work orders in this writing every Monday for six years. I stood at the desk and watched them get written.")
+  :note_author     => (:memory, "Victor Crane. That’s his writing, his initials and his green pen.")
+  :unrepaired      => (:hearsay, "The new super tells me that nobody’s been up on that roof.")
+  :ruined_bed      => (:hearsay, "I heard that she had to throw out the bed.")
+  :despite_absence => (:memory, "I watched him write three hundred work orders. Nobody else makes an N like a broken ladder.")
+  else             => (:nothing, "No idea. You’ve got the wrong guy for that.")
 }

@@ -4,7 +4,7 @@
 import ../case/challenges { Challenge, Ground }
 import ../case/claims { Claim }
 import ../case/exhibits { Exhibit, exhibit_for, required_facts }
-import ../case/facts { Fact, basis_of }
+import ../case/facts { Fact, basis_of, explained_by }
 import ../case/questions { Question }
 import ../case/sources { Source }
 import ../case/testimony { reply }
@@ -13,7 +13,7 @@ import ../words/transcript { speeches }
 import ./cross { pending_challenge }
 import ./findings { supported_claims }
 import ./hearing { Hearing, Move }
-import ./scripts { all_admitted }
+import ./scripts { all_admitted, letter_foundation }
 import ./wandering { Whim, advised_moves, beginnings, moves_for }
 
 data Note { witness: Witness, fact: Fact, source: Source }
@@ -36,6 +36,7 @@ type Clerk {
   postponed: List<Challenge> = [],
   // Those that are left in this turn of his. The first has just been asked.
   turn: List<Challenge> = [],
+  conceded: List<(Witness, Fact)> = [],
 }
 
 fn Clerk.hear(edit self, move: Move) {
@@ -114,6 +115,11 @@ fn Clerk.hear_cross(edit self, ground: Ground?) {
   }
 
   if not is_stopped { @line_count += 1 }
+  if not is_stopped and challenge.response == :concedes {
+    @conceded.push((challenge.witness, challenge.fact))
+    @rule("Shaken", 11)
+    @set_aside_the_unfounded()
+  }
 
   // His next question, or "Nothing further."
   @line_count += 1
@@ -128,6 +134,7 @@ fn Clerk.hear_showing(edit self, exhibit: Exhibit) -> Bool {
 fn Clerk.hear_question(edit self, question: Question) {
   witness = @witness else return
   fact = question.fact
+  if explained_by(fact) is some(shaken) and not @conceded.has((witness, shaken)) { return }
   @line_count += 1
   if @rule_against(witness, question) is some(number) {
     @rule("Sustained", number)
@@ -193,6 +200,10 @@ fn Clerk.strike(edit self, line: Int) {
     else => 9
   })
 
+  @set_aside_the_unfounded()
+}
+
+fn Clerk.set_aside_the_unfounded(edit self) {
   @set_aside = @admitted.filter(it => @set_aside.has(it) or not @has_foundation(it))
 }
 
@@ -206,7 +217,11 @@ fn Clerk.has_said(self, witness: Witness, fact: Fact) -> Bool {
 }
 
 fn Clerk.has_proof(self, fact: Fact) -> Bool {
-  Witness.all.any(who => @has_said(who, fact) and @has_said(who, basis_of(fact) else fact))
+  Witness.all.any(who => {
+    is_clear = not @conceded.has((who, fact))
+      or @notes.any((_, it) => it.witness == who and explained_by(it.fact) == fact)
+    is_clear and @has_said(who, fact) and @has_said(who, basis_of(fact) else fact)
+  })
 }
 
 fn Clerk.has_foundation(self, exhibit: Exhibit) -> Bool {
@@ -284,6 +299,25 @@ test "they agree on every question to every witness, after each strike in a won 
     play_both(edit hearing, edit clerk, :call(witness))
     for exhibit in Exhibit.all { play_both(edit hearing, edit clerk, :show_witness(exhibit)) }
     for question in Question.all { play_both(edit hearing, edit clerk, :ask(question)) }
+  }
+
+  expect supported_claims(hearing.record) == Claim.all
+}
+
+test "they agree on every way to meet his questions, whichever answer was struck first" {
+  set_time_limit(120s)
+  var hearing = Hearing(), clerk = Clerk {}
+  for move in [Move.allow_cross] + letter_foundation + [:offer(:letter)] {
+    play_both(edit hearing, edit clerk, move)
+  }
+
+  for move in [:strike(each(0, 8, 14)), Move.pass] { play_both(edit hearing, edit clerk, move) }
+  for _ in 0..3 {
+    play_both(edit hearing, edit clerk, each([Move.let_go] + Ground.all.map(it => Move.object(it))))
+  }
+
+  for move in advised_moves(hearing, :story, 120) + [:rest] {
+    play_both(edit hearing, edit clerk, move)
   }
 
   expect supported_claims(hearing.record) == Claim.all

@@ -1,19 +1,21 @@
 // The supervising attorney, who has interviewed everyone and so knows whom to call.
 import ../case/exhibits { exhibit_for }
-import ../case/facts { Fact, basis_of }
+import ../case/facts { Fact, basis_of, explanation_of }
 import ../case/questions { Subject, open_question, subjects }
 import ../case/testimony { personally_knows }
 import ../case/witnesses { Witness }
 import ./cross { best_objection, next_challenge, pending_challenge }
 import ./hearing { Move }
 import ./record { Entry, answer_at, is_marked, on_stand, was_admitted, was_shown }
-import ./support { has_attested, is_proved, supporting_lines }
+import ./support { has_attested, is_proved, is_shaken, supporting_lines }
 
 // A good next move, on the `preferred` subject if that still needs work. None means all is done.
 pub fn advise(record: [Entry], preferred: Subject) -> (Subject, Move)? {
   if pending_challenge(record) is some(challenge) {
     return (preferred, best_objection(record, challenge).map(it => Move.object(it)) else :let_go)
   }
+
+  if move_to_mend(record) is some(move) { return (preferred, move) }
 
   // The witness is passed once they have no more to give on the subject.
   if next_challenge(record) is not none and next_move(record, preferred) is none | some(:call(_)) {
@@ -25,6 +27,15 @@ pub fn advise(record: [Entry], preferred: Subject) -> (Subject, Move)? {
   }
 
   none
+}
+
+// A concession is best explained at once, even if another witness could carry its fact.
+fn move_to_mend(record: [Entry]) -> Move? {
+  witness = try on_stand(record)
+  fact = try Fact.all.first_where(
+    it => is_shaken(record, witness, it) and has_attested(record, witness, basis_of(it) else it)
+  )
+  :ask(open_question(try explanation_of(fact)))
 }
 
 fn next_move(record: [Entry], subject: Subject) -> Move? {

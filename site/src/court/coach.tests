@@ -1,8 +1,8 @@
 import ../case/claims { Claim }
 import ./findings { supported_claims }
 import ./hearing { Hearing, Move, replay }
-import ./scripts { receipt_foundation }
-import ./wandering { Whim, beginnings, follow_advice, wander }
+import ./scripts { letter_crossed, receipt_foundation }
+import ./wandering { Whim, advised_moves, beginnings, follow_advice, wander }
 
 test "the advice wins every claim, whatever mess it starts from" (whims: List<Whim>) {
   var hearing = wander(each(beginnings), whims)
@@ -30,4 +30,13 @@ test "the coach won't let an admitted exhibit rest on an answer read from notes"
   hearing = replay(tavares + halloran + [:offer(:receipt), :ask(:receipt_when), :strike(7)])
   receipt = Subject.exhibit(:receipt)
   expect advise(hearing.record, receipt) == (receipt, Move.ask(:receipt_when))
+}
+
+test "the advice passes the witness, meets each question and has each concession explained" {
+  letter = Subject.exhibit(:letter)
+  hearing = replay(letter_crossed[..11])
+  expect advised_moves(hearing, letter, 6) == [
+    :pass, :let_go, :object(:secondhand), :object(:beyond_direct), :ask(:office_reason),
+    :mark(:photograph),
+  ]
 }

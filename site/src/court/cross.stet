@@ -1,7 +1,10 @@
 // Which of Mr. Pruitt's questions are due, and which objections to them are sound (Rule 11).
 import ../case/challenges { Challenge, Ground }
 import ../case/exhibits { exhibit_for }
-import ./record { Entry, on_stand, was_shown }
+import ../case/facts { explained_by }
+import ../case/questions { Question }
+import ../case/witnesses { Witness }
+import ./record { Entry, on_stand, was_shaken, was_shown }
 import ./support { has_attested }
 
 pub fn has_cross(record: [Entry]) -> Bool { record.first() is some(:announced) }
@@ -49,4 +52,10 @@ pub fn is_sound(record: [Entry], challenge: Challenge, ground: Ground) -> Bool {
 // Where two are sound, this is the one under Rule 3, which stops the question for good.
 pub fn best_objection(record: [Entry], challenge: Challenge) -> Ground? {
   Ground.all.first_where(it => is_sound(record, challenge, it))
+}
+
+// A question on redirect is there only for a witness who has made the concession that it mends.
+pub fn is_on_offer(record: [Entry], witness: Witness, question: Question) -> Bool {
+  conceded = explained_by(question.fact) else return true
+  was_shaken(record, witness, conceded)
 }

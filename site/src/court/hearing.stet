@@ -6,7 +6,7 @@ import ../case/facts { basis_of }
 import ../case/questions { Question }
 import ../case/testimony { personally_knows, reply }
 import ../case/witnesses { Witness }
-import ./cross { is_sound, next_challenge, pending_challenge }
+import ./cross { is_on_offer, is_sound, next_challenge, pending_challenge }
 import ./motions { extends, is_target, strikes_as_due }
 import ./procedure { does_no_more, is_asking, is_carried_out, is_in_order }
 import ./record {
@@ -93,7 +93,7 @@ pub fn is_possible(record: [Entry], move: Move) -> Bool {
     :show_opponent(exhibit) => not was_shown(record, exhibit, :opponent)
     :show_witness(exhibit) =>
       on_stand(record) is some(witness) and not was_shown(record, exhibit, :witness(witness))
-    :ask(_) => on_stand(record) is not none
+    :ask(question) => on_stand(record) is some(witness) and is_on_offer(record, witness, question)
     :offer(exhibit) => not was_admitted(record, exhibit)
     :strike(line) => answer_at(record, line) is not none and not is_struck(record, line)
     :rest => next_challenge(record) is none
@@ -245,7 +245,8 @@ fn Hearing.submit(edit self, request: Request) -> Bool {
   ruling is not :sustained(_)
 }
 
-// Puts an entry on the record. An answer that brings an exhibit back gets its ruling at once.
+// Puts an entry on the record. A concession, or an answer that brings an exhibit back, gets its
+// ruling at once.
 fn Hearing.enter(edit self, entry: Entry) {
   proved require entry is not :requested(_) | :ruled(_)
   proved require is_honest(entry) and is_as_given(entry) and is_open_to_attack(entry)

@@ -44,6 +44,7 @@ pub type Ruling =
   | admitted(Exhibit)
   | struck(line: Int, rule: Rule)
   | restored(Exhibit, line: Int)
+  | shaken(Witness, Fact)
 
 pub type Objection =
   | unmarked(Exhibit)
@@ -63,6 +64,7 @@ pub fn Ruling.rule(self) -> Rule {
     :sustained(:no_foundation(exhibit, _)) | :admitted(exhibit) => exhibit.rule
     :struck(_, rule) => rule
     :restored(_, _) => :striking
+    :shaken(_, _) => :cross
   }
 }
 
@@ -106,6 +108,10 @@ pub fn was_admitted(record: [Entry], exhibit: Exhibit) -> Bool {
 
 pub fn is_struck(record: [Entry], line: Int) -> Bool {
   record.any(it => it is :ruled(:struck(struck, _)) and struck == line)
+}
+
+pub fn was_shaken(record: [Entry], witness: Witness, fact: Fact) -> Bool {
+  record.has(:ruled(:shaken(witness, fact)))
 }
 
 pub fn has_rested(record: [Entry]) -> Bool { record.last() is some(:rested) }

@@ -92,7 +92,8 @@ pub spec fn governs(rule: Rule, record: [Entry], ruling: Ruling) -> Bool {
     :receipts => offered is some(:receipt)
     :memory => struck is some(:notes)
     :striking => struck is some(:memory | :nothing) or ruling is :restored(_, _)
-    :findings | :cross => false
+    :findings => false
+    :cross => ruling is :shaken(_, _)
   }
 }
 
@@ -133,6 +134,17 @@ pub fn ruling_due(record: [Entry]) -> Ruling? {
 
   claim if result is some(:restored(_, line)) { line == record.size - 1 }
 
+  // Testimony is shaken just after a concession, and only that witness's on that fact.
+  claim every witness: Witness {
+    every fact: Fact {
+      (result == Ruling.shaken(witness, fact))
+        == (record.last() is some(:replied(challenge))
+          and challenge.response == :concedes
+          and challenge.witness == witness
+          and challenge.fact == fact)
+    }
+  }
+
   // The lawyer is never sent to mend the wrong thing, or to read the wrong rule.
   claim if result is some(:sustained(objection)) {
     record.last() is some(:requested(made)) and has_fault(record, made, objection)
@@ -141,6 +153,10 @@ pub fn ruling_due(record: [Entry]) -> Ruling? {
   claim if result is some(ruling) { governs(ruling.rule(), record, ruling) }
 
   if record.last() is some(:answered(answer)) { return rule_on_answer(record, answer) }
+  if record.last() is some(:replied(challenge)) and challenge.response == :concedes {
+    return :shaken(challenge.witness, challenge.fact)
+  }
+
   some(:requested(request)) = record.last() else return none
   match request {
     :show(exhibit, _) if is_marked(record, exhibit) => none

@@ -44,3 +44,13 @@ pub const receipt_restored_by_notes: List<Move> = [
   :call(:halloran), :show_witness(:receipt), :ask(:books_how_known), :ask(:routine_what),
   :offer(:receipt), :strike(13), :ask(:sale_how_known), :ask(:receipt_when),
 ]
+
+// The letter is admitted at line 19, and Ms. Tavares concedes at line 23. Mr. Pruitt sits down at
+// line 29.
+pub const letter_crossed: List<Move> = [Move.allow_cross]
+  + letter_foundation
+  + [:offer(:letter), :pass, :object(:leading), :object(:secondhand), :object(:beyond_direct)]
+
+// She says again how it was delivered at line 31, and explains at line 35.
+pub const letter_explained: List<Move> =
+  letter_crossed + [:ask(:letter_how_sent), :ask(:office_by_lease), :ask(:office_reason)]

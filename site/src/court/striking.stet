@@ -1,9 +1,10 @@
 // What striking an answer does (Rule 9), with the proof that it does no more and no less.
 import ../case/claims { Claim }
 import ../case/exhibits { Exhibit, required_facts }
-import ../case/facts { Fact, basis_of }
+import ../case/facts { Fact, basis_of, explanation_of }
+import ../case/witnesses { Witness }
 import ./findings { is_supported }
-import ./record { Entry, answer_at, is_struck, was_admitted }
+import ./record { Entry, answer_at, is_struck, was_admitted, was_shaken }
 import ./support { attests, is_in_evidence, is_proved, supports }
 
 // The record as it would be with one more answer struck.
@@ -45,8 +46,24 @@ pub fn fallout(before: [Entry], line: Int) -> Fallout {
 
   after = without(before, line)
   proof leaves_what_is_independent(before, after, [line])
+  compare(before, after)
+}
+
+// What was lost between two states of a record.
+pub fn compare(before: [Entry], after: [Entry]) -> Fallout {
+  claim result.exhibits
+    == Exhibit.all.filter(it => is_in_evidence(before, it) and not is_in_evidence(after, it))
+  claim result.claims
+    == Claim.all.filter(it => is_supported(before, it) and not is_supported(after, it))
+  claim every fact: Fact {
+    result.facts.has(fact) == (is_proved(before, fact) and not is_proved(after, fact))
+  }
+
+  claim every fact: Fact {
+    result.kept.has(fact) == (is_proved(after, fact) and loses_support(before, after, fact))
+  }
+
   weakened = Fact.all.filter(it => loses_support(before, after, it))
-  prove every fact: Fact { weakened.has(fact) == leans_on(before, fact, [line]) }
   Fallout {
     facts: weakened.filter(it => not is_proved(after, it)),
     exhibits: Exhibit.all.filter(
@@ -79,16 +96,21 @@ pub spec fn is_strike_of(before: [Entry], after: [Entry], line: Int) -> Bool {
 }
 
 // Whether a line supports a fact with no help from the `struck` lines: it is another answer, and
-// its witness has said how they know in another answer too.
+// its witness has said how they know, and explained any concession, in other answers too.
 spec fn is_independent(record: [Entry], line: Int, fact: Fact, struck: [Int]) -> Bool {
   answer = answer_at(record, line) else return false
   not struck.has(line)
     and attests(record, line, answer.witness, fact)
-    and if basis_of(fact) is some(basis) {
-      any other in 0..record.size {
-        not struck.has(other) and attests(record, other, answer.witness, basis)
-      }
+    and (if basis_of(fact) is some(basis) { stays_attested(record, answer.witness, basis, struck) })
+    and if was_shaken(record, answer.witness, fact) and explanation_of(fact) is some(explanation) {
+      stays_attested(record, answer.witness, explanation, struck)
     }
+}
+
+spec fn stays_attested(record: [Entry], witness: Witness, fact: Fact, struck: [Int]) -> Bool {
+  any line in 0..record.size {
+    not struck.has(line) and attests(record, line, witness, fact)
+  }
 }
 
 spec fn stays_proved(record: [Entry], fact: Fact, struck: [Int]) -> Bool {
@@ -112,11 +134,17 @@ spec fn stays_supported(record: [Entry], pleaded: Claim, struck: [Int]) -> Bool 
     and if pleaded.testimony is some(fact) { stays_proved(record, fact, struck) }
 }
 
-// Whether `after` has the answers and admissions of `before`, with just these lines struck too.
+// Whether `after` has the answers, admissions and concessions of `before`, with just these lines
+// struck too.
 spec fn is_left_by(before: [Entry], after: [Entry], struck: [Int]) -> Bool {
   (every line: Int { answer_at(after, line) == answer_at(before, line) })
     and (every line: Int {
       is_struck(after, line) == (is_struck(before, line) or struck.has(line))
+    })
+    and (every witness: Witness {
+      every fact: Fact {
+        was_shaken(after, witness, fact) == was_shaken(before, witness, fact)
+      }
     })
     and every exhibit: Exhibit {
       was_admitted(after, exhibit) == was_admitted(before, exhibit)

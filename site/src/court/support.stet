@@ -1,8 +1,8 @@
 // What the record proves. It is worked out afresh from the entries, so it can't go stale.
 import ../case/exhibits { Exhibit, required_facts }
-import ../case/facts { Fact, basis_of }
+import ../case/facts { Fact, basis_of, explanation_of }
 import ../case/witnesses { Witness }
-import ./record { Answer, Entry, answer_at, is_struck, was_admitted }
+import ./record { Answer, Entry, answer_at, is_struck, was_admitted, was_shaken }
 
 // Whether a line has this witness giving this fact at first hand, and hasn't been struck.
 pub fn attests(record: [Entry], line: Int, witness: Witness, fact: Fact) -> Bool {
@@ -23,10 +23,18 @@ pub fn has_attested(record: [Entry], witness: Witness, fact: Fact) -> Bool {
   false
 }
 
-// An answer supports a fact if it stands, and so does the same witness's account of how they know.
+// Whether a witness has made a concession about a fact, and has no explanation of it standing.
+pub fn is_shaken(record: [Entry], witness: Witness, fact: Fact) -> Bool {
+  explanation = explanation_of(fact) else return false
+  was_shaken(record, witness, fact) and not has_attested(record, witness, explanation)
+}
+
+// An answer supports a fact if it stands, and so do the same witness's account of how they know and
+// their explanation of any concession.
 pub fn supports(record: [Entry], line: Int, fact: Fact) -> Bool {
   answer = answer_at(record, line) else return false
   if not attests(record, line, answer.witness, fact) { return false }
+  if is_shaken(record, answer.witness, fact) { return false }
   basis = basis_of(fact) else return true
   has_attested(record, answer.witness, basis)
 }
@@ -70,7 +78,8 @@ pub fn is_in_evidence(record: [Entry], exhibit: Exhibit) -> Bool {
   was_admitted(record, exhibit) and required_facts(exhibit).all(fact => is_proved(record, fact))
 }
 
-// Rules 3, 4 and 9, read straight off the entries. They share no helper with the code, on purpose.
+// Rules 3, 4, 9 and 11, read straight off the entries. They share no helper with the code, on
+// purpose.
 spec fn stands(record: [Entry], line: Int, witness: Witness, fact: Fact) -> Bool {
   0 <= line < record.size
     and record[line] is :answered(answer)
@@ -88,6 +97,10 @@ spec fn counts_for(record: [Entry], line: Int, fact: Fact) -> Bool {
       and if basis_of(fact) is some(basis) {
         any other in 0..record.size { stands(record, other, witness, basis) }
       }
+      and if record.has(:ruled(:shaken(witness, fact)))
+          and explanation_of(fact) is some(explanation) {
+            any other in 0..record.size { stands(record, other, witness, explanation) }
+          }
   }
 }
 
@@ -103,7 +116,7 @@ pub proof fn proves_only_what_it_bears_on(record: [Entry], answer: Answer) {
   spec before = record[..record.size - 1]
   claim every fact: Fact {
     if is_proved(record, fact) and not is_proved(before, fact) {
-      (fact == answer.fact or basis_of(fact) == answer.fact)
+      (fact == answer.fact or basis_of(fact) == answer.fact or explanation_of(fact) == answer.fact)
         and answer.source.is_firsthand()
         and not has_attested(before, answer.witness, answer.fact)
     }

@@ -36,8 +36,10 @@ test "an answer counts again once its witness has explained afresh how they know
 test "support matches a notebook from which struck answers are torn out" (whims: List<Whim>) {
   record = wander(each(beginnings), whims).record
   var notebook = Map<Int, (Witness, Fact)>()
+  var owed = List<(Witness, Fact)>()
   for line, entry in record {
     match entry {
+      :replied(it) if it.response == :concedes => owed.push((it.witness, it.fact))
       :answered(it) if it.source is :memory | :notes => notebook[line] = (it.witness, it.fact)
       :ruled(:struck(struck, _)) => _ = notebook.swap_remove(struck)
       else => {}
@@ -47,7 +49,9 @@ test "support matches a notebook from which struck answers are torn out" (whims:
   for fact in Fact.all {
     var lines = List<Int>()
     for line, (witness, given) in notebook {
-      if given == fact and notebook.values().has((witness, basis_of(fact) else fact)) {
+      is_clear = not owed.has((witness, fact))
+        or notebook.values().has((witness, explanation_of(fact) else panic("it has one")))
+      if given == fact and is_clear and notebook.values().has((witness, basis_of(fact) else fact)) {
         lines.push(line)
       }
     }

@@ -10,6 +10,7 @@ pub fn hint(move: Move) -> Text {
     :show_opponent(exhibit) => "Show the {exhibit.name} to Mr. Pruitt. He’s entitled to a look."
     :show_witness(exhibit) => "Show the {exhibit.name} to the witness before you ask about it."
     :call(witness) => "Call {witness.title}, who has first-hand knowledge that you still need."
+    :ask(question) if question.is_redirect() => "On redirect, have the witness explain {question.fact.clause}. Open with “{question.opening.words}”, and don’t lead."
     :ask(question) => "Establish {question.fact.clause}. Open with “{question.opening.words}”, and keep the answer out of it."
     :offer(exhibit) => "You have every fact. Offer the {exhibit.name}."
     :rest => "That’s everything we came with. Rest your case."

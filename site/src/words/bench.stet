@@ -1,11 +1,13 @@
 // The reasons that the judge gives for a ruling.
 import ../case/challenges { Challenge, Ground }
 import ../case/exhibits { Exhibit, required_facts }
-import ../case/facts { Fact, basis_of }
+import ../case/facts { Fact, basis_of, explained_by }
 import ../case/questions { Question }
 import ../case/rules { Rule }
+import ../case/witnesses { Witness }
 import ../court/record { Audience, Entry, Objection, Ruling, answer_at, marked_exhibits, on_stand }
-import ../court/striking { fallout }
+import ../court/shaking { cost_of_shaking }
+import ../court/striking { Fallout, fallout }
 import ../court/support { supporting_lines }
 import ./phrasing { Setting, name_of }
 import ./prose { line_number, line_numbers, listed }
@@ -17,6 +19,7 @@ pub fn reasons(before: [Entry], ruling: Ruling) -> Text {
     :admitted(exhibit) => why_admitted(before, exhibit)
     :struck(line, rule) => "Line {line_number(line)} {why_struck(before, line, rule)}"
     :restored(exhibit, line) => "With line {line_number(line)}, {name_of(marked_exhibits(before), exhibit)} is back in evidence."
+    :shaken(witness, fact) => why_shaken(before, witness, fact)
   }
 }
 
@@ -69,16 +72,25 @@ fn why_struck(before: [Entry], line: Int, rule: Rule) -> Text {
   }
 }
 
+// The concession is the line before the ruling.
+fn why_shaken(before: [Entry], witness: Witness, fact: Fact) -> Text {
+  concession = line_number(before.size - 1)
+  ruling = "What {witness.title} says to show {fact.clause} counts only once line {concession} is explained."
+  cost = losses(before, cost_of_shaking(before, witness, fact), "Until then")
+  "{ruling} {cost else "Nothing that was shown is lost."}"
+}
+
 // What striking a line costs, and what survives it.
 pub fn consequences(before: [Entry], line: Int) -> Text {
-  effect = fallout(before, line)
+  losses(before, fallout(before, line), "Without it") else "No required fact depends on it."
+}
 
-  // How a witness knows matters only through the facts that rest on it, so just those are named.
-  lost = effect.facts.filter(it => basis_of(it) is not none)
-  kept = effect.kept.filter(it => basis_of(it) is not none)
+fn losses(before: [Entry], effect: Fallout, opening: Str) -> Text? {
+  lost = effect.facts.filter(is_worth_naming)
+  kept = effect.kept.filter(is_worth_naming)
   var sentences = List<Text>()
   if not lost.is_empty() {
-    sentences.push("Without it, nothing shows {clauses(lost, "or")}.")
+    sentences.push("{opening}, nothing shows {clauses(lost, "or")}.")
   }
 
   if not kept.is_empty() {
@@ -89,8 +101,11 @@ pub fn consequences(before: [Entry], line: Int) -> Text {
     sentences.push("{name_of(marked_exhibits(before), exhibit)} is set aside.")
   }
 
-  if sentences.is_empty() { "No required fact depends on it." } else { sentences.join(" ") }
+  if sentences.is_empty() { none } else { sentences.join(" ") }
 }
+
+// How a witness knows, and an explanation, matter only through the facts that rest on them.
+fn is_worth_naming(fact: Fact) -> Bool { basis_of(fact) is not none and explained_by(fact) is none }
 
 pub fn clauses(facts: [Fact], conjunction: Str) -> Text {
   listed(facts.map(fact => "{fact.clause}"), conjunction)

@@ -108,6 +108,7 @@ pub table verdict(ruling: Ruling) -> Str {
   :admitted(_)    => "Admitted"
   :struck(_, _)   => "Struck"
   :restored(_, _) => "Restored"
+  :shaken(_, _)   => "Shaken"
 }
 
 fn opponents_remark(ruling: Ruling) -> Text? {
@@ -120,7 +121,7 @@ fn opponents_remark(ruling: Ruling) -> Text? {
     :sustained(:no_basis(_, _)) => "Objection. How would this witness know?"
     :sustained(:no_foundation(_, _)) => "Objection. Lack of foundation."
     :admitted(exhibit) => concession(exhibit)
-    :struck(_, _) | :restored(_, _) => none
+    :struck(_, _) | :restored(_, _) | :shaken(_, _) => none
   }
 }
 

@@ -1,8 +1,8 @@
 import ../court/findings { supported_claims }
 import ../court/hearing { Move, replay }
 import ../court/scripts {
-  all_admitted, letter_foundation, note_foundation, photo_foundation, receipt_foundation,
-  receipt_restored_by_notes,
+  all_admitted, letter_crossed, letter_explained, letter_foundation, note_foundation,
+  photo_foundation, receipt_foundation, receipt_restored_by_notes,
 }
 import ../court/support { is_in_evidence }
 import ../court/wandering { Whim, beginnings, moves_for, wander }
@@ -190,11 +190,24 @@ test "an objection of yours shares a line with its ruling, and the witness repli
   ]
 }
 
+test "a Shaken ruling says what is lost and set aside, or that nothing is" {
+  expect rulings_from(24, letter_crossed)[0]
+    == "24 Shaken under Rule 11. What Ms. Tavares says to show how the letter was delivered counts only once line 23 is explained. Until then, nothing shows how the letter was delivered. Exhibit 1 is set aside."
+  expect heard([:allow_cross, :call(:tavares), :ask(:room_how_known), :pass], :let_go)[1]
+    == "Judge Amari: Shaken under Rule 11. What Ms. Tavares says to show that no repair was made counts only once line 7 is explained. Nothing that was shown is lost."
+}
+
+test "a strike names the facts that rested on an explanation, and not the explanation" {
+  expect heard(letter_explained, :strike(34))[1]
+    == "Judge Amari: Struck under Rule 9. Line 35 is withdrawn. Without it, nothing shows how the letter was delivered. Exhibit 1 is set aside."
+  expect not heard(letter_explained, :strike(8))[1].contains("office")
+}
+
 test "a reader of the judge's words always knows which exhibits are in evidence" (
   whims: List<Whim>,
 ) {
   set_time_limit(120s)
-  var hearing = replay(all_admitted[..each(0, all_admitted.size)])
+  var hearing = replay(each<List<Move>>([], all_admitted, letter_crossed[..11], letter_explained))
   for whim in whims {
     for move in moves_for(hearing, whim) + [:reopen] { hearing.play(move) }
   }
