@@ -30,7 +30,7 @@ view Page() {
     <TopBar/>
     if session.is_over { <Debrief/> } else { <Room/> }
   } else {
-    <Welcome obstacle={session.obstacle} on.begin={session.begin()}/>
+    <Welcome obstacle={session.obstacle} on.begin={session.begin(value)}/>
   }
   <ReferenceSheet/>
   <dialog.ConfirmDialog/>

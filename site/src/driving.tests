@@ -88,3 +88,14 @@ pub fn admit_note(tab: BrowserTab) {
   ask(tab, "When", "was Exhibit 4 delivered?")
   tab.click("Offer it")
 }
+
+pub fn open_with_cross() -> BrowserTab {
+  tab = open_tab("/")
+  tab.click("Begin with cross-examination")
+  tab
+}
+
+// All that is said at a line of the record, numbered as people count.
+pub fn said_at(tab: BrowserTab, number: Int) -> Text {
+  tab.texts(css("#line-{number - 1} p")).join(" ")
+}

@@ -48,24 +48,32 @@ fn has_no_moves(cover: Cover) -> Bool {
   json.try_decode<List<Move>>(moves.text())?.is_empty() == true
 }
 
-pub type Step = begin | play(Move)
+pub type Step = begin(wants_cross: Bool) | play(Move)
 
+// Cross-examination is saved as the hearing's first move. A page from before there was any then
+// refuses the save, where it would have skipped a new field and replayed a different hearing.
 pub fn Progress.add(edit self, step: Step) {
-  // No step costs a move to a hearing that can be reopened, even if another tab has begun it.
+  // No step costs a move to a hearing that can be reopened, even if another tab has begun it. Nor
+  // does such a hearing gain cross-examination.
   claim if old @obstacle is none {
     @edition == old @edition
       and @obstacle is none
-      and @moves == if step is :play(move) { old @moves + [move] } else { old @moves }
+      and @moves == match step {
+        :play(move) => old @moves + [move]
+        :begin(true) if not old @has_begun and old @moves.is_empty() => [Move.allow_cross]
+        :begin(_) => old @moves
+      }
   }
 
-  claim if step == :begin { @has_begun and @obstacle is none }
-  claim if step == :begin and old @obstacle is not none {
-    @edition == current_edition and @moves.is_empty()
+  claim if step is :begin(_) { @has_begun and @obstacle is none }
+  claim if step is :begin(wants_cross) and old @obstacle is not none {
+    @edition == current_edition and if wants_cross { @moves == [Move.allow_cross] } else { @moves.is_empty() }
   }
 
   match step {
-    :begin => {
+    :begin(wants_cross) => {
       if @obstacle is not none { self = fresh_start }
+      if wants_cross and not @has_begun and @moves.is_empty() { @moves.push(:allow_cross) }
       @has_begun = true
     }
     :play(move) => @moves.push(move)

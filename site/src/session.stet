@@ -3,9 +3,11 @@
 import storage
 import widgets/toasts
 import ./case/questions { Subject }
+import ./court/cross { pending_challenge }
 import ./court/hearing { Move, is_possible, replay }
 import ./court/record { Entry, has_rested, marked_exhibits, on_stand }
 import ./saves { Progress, Step, fresh_start, read_save }
+import ./words/bench { holdup_in }
 
 const first_subject = Subject.exhibit(:letter)
 
@@ -19,6 +21,8 @@ pub live subject = @chosen.value
 pub live entries = replay(@moves).record
 pub live is_over = has_rested(@entries)
 pub live witness = on_stand(@entries)
+pub live challenge = pending_challenge(@entries)
+pub live holdup = holdup_in(@entries)
 pub live marked = marked_exhibits(@entries)
 
 // The first line that the latest move added.
@@ -28,11 +32,11 @@ pub live latest_start = replay(@moves[..max(@moves.size - 1, 0)]).record.size
 fn read_slot(text: Str) -> Progress? { read_save(text) }
 
 // A save that can't be reopened is replaced only once the first screen has said so.
-pub fn begin() {
+pub fn begin(wants_cross: Bool) {
   was_warned = @obstacle is not none
   @progress.read_again()
   if @obstacle is not none and not was_warned { return warn_of_change("nothing was replaced") }
-  save_step(:begin)
+  save_step(:begin(wants_cross))
 }
 
 pub fn start_over(seen: [Entry]) {
@@ -48,11 +52,17 @@ pub fn play(move: Move) { play_on(copy @entries, move) }
 pub fn play_on(seen: [Entry], move: Move) {
   refusal = if move is :strike(_) { "nothing was struck" } else { "that step wasn’t taken" }
   if not check_unchanged(seen, refusal) { return }
-  if not is_possible(@entries, move) { return }
+  if not is_possible(@entries, move) { return explain_refusal(move) }
   save_step(:play(move))
 
   // On a small screen, the response may be out of sight.
   Window.scroll_into_view("exchange")
+}
+
+// On a small screen, the notice beside "Pass the witness" may be out of sight.
+fn explain_refusal(move: Move) {
+  is_leaving = move == :rest or (move is :call(called) and @witness != called)
+  if is_leaving and @holdup is some(reason) { toasts.show(reason) }
 }
 
 // The step is added to whatever is in storage by now, which another tab may have saved.

@@ -2,7 +2,7 @@ import test_tabs { BrowserTab, css, open_blank_tab, open_tab }
 import ./case/exhibits { Exhibit }
 import ./case/questions { Question }
 import ./case/witnesses { Witness }
-import ./court/scripts { letter_foundation, photo_foundation }
+import ./court/scripts { letter_crossed, letter_foundation, photo_foundation }
 import ./driving { ask, heard, open_hearing, resume_hearing, saved_hearing }
 
 with test_tabs
@@ -185,9 +185,13 @@ test "a first visit gets no notice, and nor does a save with no moves" {
 test "a save that can't be reopened isn't replaced by a tab that hasn't given notice of it" {
   set_time_limit(120s)
   (save, notice) = each(lost_saves)
-  steps =
-    each<List<Text>>(["Begin the hearing"], ["Call Mr. Osei"], ["Start over", "Erase the record"])
-  tab = if steps == ["Begin the hearing"] { open_tab("/") } else { open_hearing() }
+  steps = each<List<Text>>(
+    ["Begin the hearing"],
+    ["Begin with cross-examination"],
+    ["Call Mr. Osei"],
+    ["Start over", "Erase the record"],
+  )
+  tab = if steps[0].starts_with("Begin") { open_tab("/") } else { open_hearing() }
   tab.store(:local, "hearing", save, is_heard: false)
   for step in steps { tab.click(step) }
   expect notices(tab) == [notice] and tab.stored(:local, "hearing") == save
@@ -203,6 +207,41 @@ test "beginning in a tab that was left on the first screen joins the hearing hel
   first.click(each("Begin the hearing", "Go to the hearing room"))
   expect first.count(css(".line")) == 16 and second.count(css(".line")) == 16
   expect first.stored(:local, "hearing") == held
+}
+
+test "a tab left on the first screen joins a hearing as it was begun, with or without cross" {
+  set_time_limit(120s)
+  (held, press) = each<(List<Move>, Text)>(
+    ([:call(:osei)], "Begin with cross-examination"),
+    ([], "Begin with cross-examination"),
+    ([:allow_cross], "Begin with cross-examination"),
+    ([:allow_cross], "Begin the hearing"),
+  )
+  first = open_tab("/")
+  first.store(:local, "hearing", saved_hearing(held), is_heard: false)
+  second = open_tab("/")
+  first.click(press)
+  expect first.stored(:local, "hearing") == saved_hearing(held)
+  expect first.count(css(".line")) == held.size
+  expect first.texts(css(".line p")) == second.texts(css(".line p"))
+  expect not first.is_visible("Pass the witness")
+}
+
+test "a hearing with cross-examination can replace a save that can't be reopened" {
+  set_time_limit(120s)
+  tab = open_with(each(lost_saves).0)
+  tab.click("Begin with cross-examination")
+  expect tab.stored(:local, "hearing") == saved_hearing([:allow_cross])
+}
+
+test "a choice made at one of his questions isn't applied to the next, which another tab has reached" {
+  passed = letter_crossed[..12].list()
+  tab = resume_hearing(passed)
+  newer = saved_hearing(passed + [:let_go])
+  tab.store(:local, "hearing", newer, is_heard: false)
+  tab.click(each("Let it go", "Leading"))
+  expect tab.stored(:local, "hearing") == newer
+  expect tab.has_text(css("body"), "The record changed in another tab")
 }
 
 test "a hearing can be begun over such a save, even when the browser can't save it" {

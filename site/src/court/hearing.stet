@@ -89,17 +89,26 @@ pub fn is_possible(record: [Entry], move: Move) -> Bool {
   if pending_challenge(record) is not none { return move is :let_go | :object(_) }
   match move {
     :call(witness) => on_stand(record) != witness and next_challenge(record) is none
-    :mark(exhibit) => not is_marked(record, exhibit)
-    :show_opponent(exhibit) => not was_shown(record, exhibit, :opponent)
-    :show_witness(exhibit) =>
-      on_stand(record) is some(witness) and not was_shown(record, exhibit, :witness(witness))
+    :mark(_) | :show_opponent(_) | :offer(_) => not is_done(record, move)
+    :show_witness(_) => on_stand(record) is not none and not is_done(record, move)
     :ask(question) => on_stand(record) is some(witness) and is_on_offer(record, witness, question)
-    :offer(exhibit) => not was_admitted(record, exhibit)
     :strike(line) => answer_at(record, line) is not none and not is_struck(record, line)
     :rest => next_challenge(record) is none
     :allow_cross => record.is_empty()
     :pass => next_challenge(record) is not none
     :reopen | :let_go | :object(_) => false
+  }
+}
+
+// Whether a move is a step with an exhibit that has already been taken.
+pub fn is_done(record: [Entry], move: Move) -> Bool {
+  match move {
+    :mark(exhibit) => is_marked(record, exhibit)
+    :show_opponent(exhibit) => was_shown(record, exhibit, :opponent)
+    :show_witness(exhibit) =>
+      on_stand(record) is some(witness) and was_shown(record, exhibit, :witness(witness))
+    :offer(exhibit) => was_admitted(record, exhibit)
+    else => false
   }
 }
 

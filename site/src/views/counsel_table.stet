@@ -5,7 +5,7 @@ import widgets/dialog
 import widgets/tabs
 import ../case/exhibits { Exhibit }
 import ../case/questions { Subject, subjects }
-import ../court/hearing { Move, is_possible }
+import ../court/hearing { Move }
 import ../court/support { is_in_evidence, is_proved }
 import ../session
 import ./pictures { ExhibitPicture, StampedExhibit }
@@ -91,12 +91,13 @@ type StepMove = Move where it is not :strike(_)
 
 // A finished step stays focusable, so that someone on a keyboard doesn't lose their place.
 view Step(move: StepMove, children: view()) {
-  live is_done = not is_possible(session.entries, move)
+  live is_done = hearing.is_done(session.entries, move)
+  live is_open = not @is_done and session.challenge is none
 
   <button
     class.done={@is_done}
-    class.brass={move is :offer(_) and not @is_done}
-    aria-disabled={@is_done}
+    class.brass={move is :offer(_) and @is_open}
+    aria-disabled={not @is_open}
     on.click={session.play(move)}
   >
     if @is_done { <Icon name={icons.check}/> }

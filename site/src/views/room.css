@@ -9,7 +9,7 @@ main {
 
 .table { grid-area: table; display: flex; flex-direction: column; overflow: clip }
 .stage { grid-area: stage; display: flex; flex-direction: column; overflow: clip }
-.lectern { grid-area: lectern; display: flex; flex-direction: column; gap: 0.7rem; padding: 0.75rem }
+.lectern { grid-area: lectern; display: flex; flex-direction: column; gap: 0.7rem; padding: 0.75rem; outline: none }
 .notes { grid-area: notes; display: flex; flex-direction: column; gap: 0.3rem; padding: 0.75rem }
 .record { grid-area: record; display: flex; flex-direction: column; min-height: 24rem; overflow: clip }
 

@@ -2,12 +2,12 @@
 // screen readers skip it.
 import ../court/record { Entry }
 import ../session
-import ../words/transcript { verdict }
+import ../words/transcript { outcome, verdict }
 
 pub view Scene() {
   live latest = session.entries[session.latest_start..].list()
   live shout = @latest.filter_map(outcry).last()
-  live ruling = @latest.filter_map(it => if it is :ruled(made) { some(made) } else { none }).last()
+  live ruling = @latest.filter_map(sign_for).last()
 
   <svg class="scene" viewBox="0 0 1200 218" preserveAspectRatio="xMidYMax slice" aria-hidden="true">
     <image href="/room/wall.svg" width="1200" height="220"/>
@@ -25,7 +25,7 @@ pub view Scene() {
     }
     <image
       class="opponent"
-      class.risen={@shout is not none}
+      class.risen={@shout is not none or session.challenge is not none}
       href="/people/opponent.svg"
       x="766"
       y="72"
@@ -43,12 +43,7 @@ pub view Scene() {
       </g>
       if @shout is some(shout) { <Placard x={826} y={150} words={shout} tone="outcry"/> }
       if @ruling is some(ruling) {
-        tone: Literal = if ruling is :admitted(_) | :restored(_, _) | :overruled {
-          "won"
-        } else {
-          "lost"
-        }
-        <Placard x={600} y={176} words={verdict(ruling)} tone={tone}/>
+        <Placard x={600} y={176} words={ruling.words} tone={if ruling.is_won { "won" } else { "lost" }}/>
       }
     </g>
   </svg>
@@ -60,6 +55,16 @@ view Placard(x: Int, y: Int, words: Str, tone: Literal) {
       <rect x="-92" y="-23" width="184" height="46" rx="5"/><text y="8">{words}</text>
     </g>
   </g>
+}
+
+data Sign { words: Text, is_won: Bool }
+
+fn sign_for(entry: Entry) -> Sign? {
+  match entry {
+    :ruled(ruling) => Sign { words: verdict(ruling), is_won: ruling is :admitted(_) | :restored(_, _) | :overruled }
+    :objected(_, _, is_sustained) => Sign { words: outcome(is_sustained), is_won: is_sustained }
+    else => none
+  }
 }
 
 fn outcry(entry: Entry) -> Text? {

@@ -39,6 +39,7 @@ pub view StrikeButton(line: Int) {
   <button
     class="plain"
     aria-label="Strike line {line_number(line)}"
+    disabled={session.challenge is not none}
     on.click={move_to_strike(line)}
   >
     <Icon name={icons.strikethrough}/>

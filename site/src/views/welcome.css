@@ -15,6 +15,10 @@
 .hero .eyebrow { color: var(--brass) }
 .hero button { height: 3rem; padding-inline: 1.4rem; font-size: 1.05rem }
 
+.ways { display: flex; flex-wrap: wrap; gap: 0.6rem }
+.harder { border: 1px solid var(--brass); color: inherit }
+.harder:hover { background: #fff2 }
+
 h1 { margin: 0.6rem 0 1rem; font-size: clamp(2.6rem, 5.4vw, 4.3rem); line-height: 1 }
 
 .lead { max-width: 30rem; margin: 0 0 1.6rem; font: 1.3rem/1.45 var(--font-heading) }

@@ -6,7 +6,8 @@ import ../saves { Obstacle }
 import ./case_file { CaseFile, RuleBook }
 import ./pictures { ExhibitPicture }
 
-pub view Welcome(obstacle: Obstacle?, on.begin) {
+// `on.begin` is told whether the lawyer wants cross-examination.
+pub view Welcome(obstacle: Obstacle?, on.begin: Bool) {
   <main>
     <div class="hero">
       <div class="pitch">
@@ -17,9 +18,12 @@ pub view Welcome(obstacle: Obstacle?, on.begin) {
           "evidence until you ask the right person the right questions."
         </p>
         if obstacle is some(found) { <p class="notice" role="alert">{notice(found)}</p> }
-        <button class="brass" on.click={on.begin()}>
-          "Begin the hearing"<Icon name={icons.arrow_right}/>
-        </button>
+        <div class="ways">
+          <button class="brass" on.click={on.begin(false)}>
+            "Begin the hearing"<Icon name={icons.arrow_right}/>
+          </button>
+          <button class="ghost harder" on.click={on.begin(true)}>"Begin with cross-examination"</button>
+        </div>
       </div>
       <div class="pile" aria-hidden="true">
         for exhibit in Exhibit.all { <div><ExhibitPicture exhibit={exhibit}/></div> }
@@ -43,7 +47,7 @@ pub view Welcome(obstacle: Obstacle?, on.begin) {
         </p>
         <RuleBook/>
       </section>
-      <button class="primary" on.click={on.begin()}>"Go to the hearing room"</button>
+      <button class="primary" on.click={on.begin(false)}>"Go to the hearing room"</button>
     </div>
   </main>
 }

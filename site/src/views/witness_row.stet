@@ -9,6 +9,7 @@ pub view WitnessRow() {
       <button
         aria-label="Call {witness.title}"
         aria-pressed={is_on_stand}
+        aria-disabled={session.holdup is not none and not is_on_stand}
         on.click={session.play(:call(witness))}
       >
         <Portrait witness={witness}/>

@@ -5,6 +5,7 @@ import ../case/facts { Fact, basis_of, explained_by }
 import ../case/questions { Question }
 import ../case/rules { Rule }
 import ../case/witnesses { Witness }
+import ../court/cross { next_challenge, pending_challenge }
 import ../court/record { Audience, Entry, Objection, Ruling, answer_at, marked_exhibits, on_stand }
 import ../court/shaking { cost_of_shaking }
 import ../court/striking { Fallout, fallout }
@@ -33,6 +34,16 @@ pub fn reasons_on_cross(challenge: Challenge, ground: Ground, is_sustained: Bool
     (:beyond_direct, true) => "No answer stands in which {witness} says {clause}."
     (:beyond_direct, false) => "{witness} has said {clause}, and may be asked about it."
   }
+}
+
+// Why the lawyer can't call another witness or rest, if they can't.
+pub fn holdup_in(record: [Entry]) -> Text? {
+  if pending_challenge(record) is not none {
+    return "Mr. Pruitt has asked a question. Let it go or object, before you do anything else."
+  }
+
+  witness = (try next_challenge(record)).witness
+  "Mr. Pruitt has questions for {witness.title}. Pass the witness before you call another or rest."
 }
 
 pub fn audience_name(audience: Audience) -> Text {

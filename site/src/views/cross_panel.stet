@@ -1,0 +1,43 @@
+// The lawyer's part in cross-examination: passing the witness, and meeting each question.
+import ../case/challenges { Challenge, Ground }
+import ../case/witnesses { Witness }
+import ../court/hearing { Move }
+import ../session
+
+pub view PassBar(witness: Witness) {
+  <div class="pass" class.due={session.holdup is not none}>
+    <p role="status">
+      {session.holdup else "Mr. Pruitt has nothing to ask {witness.title} for now."}
+    </p>
+    <button
+      class.brass={session.holdup is not none}
+      disabled={session.holdup is none}
+      on.click={session.play(:pass)}
+    >
+      "Pass the witness"
+    </button>
+  </div>
+}
+
+pub view ObjectionPanel(challenge: Challenge) {
+  <div class="floor" role="group" aria-label="Mr. Pruitt’s question" tabindex="-1" autofocus>
+    <p class="asked"><span class="eyebrow">"Mr. Pruitt asks "</span><q>{challenge.words}</q></p>
+    <p class="muted">"Let it go or make one objection, before you do anything else."</p>
+    <div class="choices">
+      <button class="primary" on.click={meet(event, :let_go)}>"Let it go"</button>
+      <div class="grounds" role="group" aria-label="Objections">
+        <span class="eyebrow">"Or object"</span>
+        for ground in Ground.all {
+          <button on.click={meet(event, :object(ground))}>{ground.label}</button>
+        }
+      </div>
+    </div>
+  </div>
+}
+
+type Reaction = Move where it is :let_go | :object(_)
+
+// The second half of a double click would meet his next question before the lawyer had read it.
+fn meet(click: PointerEvent, move: Reaction) {
+  if click.click_count < 2 { session.play(move) }
+}

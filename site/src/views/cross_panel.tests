@@ -1,0 +1,70 @@
+import test_tabs { css }
+import ../court/hearing { Move }
+import ../court/scripts { letter_crossed }
+import ../driving { ask, heard, open_hearing, open_with_cross, resume_hearing, said_at }
+
+with test_tabs
+
+const letter_admitted: List<Move> = letter_crossed[..11].list()
+
+test "the judge announces cross-examination at line 1, and it lasts until Start over" {
+  tab = open_with_cross()
+  announcement = "Cross-examination is allowed under Rule 11. Counsel, call your first witness."
+  expect heard(tab) == [announcement] and said_at(tab, 1) == "Judge Amari: {announcement}"
+  for step in ["Rest your case", "Reopen the hearing", "Call Mr. Osei"] { tab.click(step) }
+  tab.reload()
+  expect tab.texts(css(".pass p")) == ["Mr. Pruitt has nothing to ask Mr. Osei for now."]
+  expect tab.is_disabled("Pass the witness")
+  for step in ["Start over", "Erase the record", "Begin the hearing", "Call Mr. Osei"] {
+    tab.click(step)
+  }
+
+  expect tab.count(css(".line")) == 1 and not tab.is_visible("Pass the witness")
+}
+
+test "in any other hearing, a witness needn't be passed" {
+  tab = open_hearing()
+  for step in ["Story", "Call Mr. Osei"] { tab.click(step) }
+  ask(tab, "How", "do you know the bedroom in 3B?")
+  tab.click("Call Mr. Dudek")
+  expect heard(tab) == ["The tenant calls Ray Dudek."]
+}
+
+test "while a question is due, the page says why you can't call another witness or rest" {
+  reason =
+    "Mr. Pruitt has questions for Ms. Tavares. Pass the witness before you call another or rest."
+  tab = resume_hearing(letter_admitted)
+  expect tab.texts(css(".pass p")) == [reason]
+  control = each("Call Mr. Osei", "Rest your case")
+  expect tab.attribute(control, "aria-disabled") == "true"
+  tab.focus(control)
+  tab.press("enter")
+  expect tab.count(css(".line")) == 19 and tab.has_text(css("[data-kind]"), reason)
+}
+
+test "at his question, nothing but the four choices can be used, and no step is ticked off" {
+  tab = resume_hearing(letter_admitted)
+  for step in ["Photo", "Pass the witness"] { tab.click(step) }
+  expect tab.texts(css(".floor q")) == ["You never handed the letter to Mr. Crane, did you?"]
+  expect tab.texts(css(".floor button"))
+    == ["Let it go", "Leading", "Guess or hearsay", "Beyond the direct"]
+  expect tab.is_focused(css(".floor")) and tab.count(css(".risen")) == 1
+  expect not tab.is_visible("Ask") and not tab.is_visible("Pass the witness")
+  expect tab.count(css(".steps .done")) == 0 and tab.is_disabled("Strike line 15")
+  for control in ["Mark it", "Offer it", "Call Mr. Osei", "Rest your case"] {
+    expect tab.attribute(control, "aria-disabled") == "true"
+  }
+}
+
+test "the scene shows whether your objection was won" {
+  tab = resume_hearing(letter_admitted + [:pass, :let_go])
+  expect tab.texts(css(".placard.lost")) == ["Shaken"]
+  tab.click("Guess or hearsay")
+  expect tab.texts(css(".placard")) == ["Sustained"] and tab.count(css(".placard.won")) == 1
+}
+
+test "a double click meets one question, and not the next as well" {
+  tab = resume_hearing(letter_admitted + [:pass])
+  tab.double_click(each("Let it go", "Leading"))
+  expect tab.texts(css(".floor q")) == ["The receptionist probably lost it, didn’t she?"]
+}
