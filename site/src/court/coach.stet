@@ -1,5 +1,5 @@
 // The supervising attorney, who has interviewed everyone and so knows whom to call.
-import ../case/exhibits { exhibit_for }
+import ../case/exhibits { Exhibit, exhibit_for }
 import ../case/facts { Fact, basis_of, explanation_of }
 import ../case/questions { Subject, open_question, subjects }
 import ../case/testimony { personally_knows }
@@ -7,7 +7,7 @@ import ../case/witnesses { Witness }
 import ./cross { best_objection, next_challenge, pending_challenge }
 import ./hearing { Move }
 import ./record { Entry, answer_at, is_marked, on_stand, was_admitted, was_shown }
-import ./support { has_attested, is_proved, is_shaken, supporting_lines }
+import ./support { has_attested, is_in_evidence, is_proved, is_shaken, supporting_lines }
 
 // A good next move, on the `preferred` subject if that still needs work. None means all is done.
 pub fn advise(record: [Entry], preferred: Subject) -> (Subject, Move)? {
@@ -27,6 +27,19 @@ pub fn advise(record: [Entry], preferred: Subject) -> (Subject, Move)? {
   }
 
   none
+}
+
+// Whether an exhibit has ever been in evidence with none of Mr. Pruitt's questions left to face.
+pub fn has_secured_an_exhibit(record: [Entry]) -> Bool {
+  for line, entry in record {
+    if entry is not :ruled(:admitted(_) | :restored(_, _)) | :nothing_further { continue }
+    so_far = record[..line + 1]
+    if next_challenge(so_far) is none and Exhibit.all.any(it => is_in_evidence(so_far, it)) {
+      return true
+    }
+  }
+
+  false
 }
 
 // A concession is best explained at once, even if another witness could carry its fact.

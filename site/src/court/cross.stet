@@ -1,7 +1,7 @@
 // Which of Mr. Pruitt's questions are due, and which objections to them are sound (Rule 11).
 import ../case/challenges { Challenge, Ground }
 import ../case/exhibits { exhibit_for }
-import ../case/facts { explained_by }
+import ../case/facts { Fact, explained_by }
 import ../case/questions { Question }
 import ../case/witnesses { Witness }
 import ./record { Entry, on_stand, was_shaken, was_shown }
@@ -58,4 +58,13 @@ pub fn best_objection(record: [Entry], challenge: Challenge) -> Ground? {
 pub fn is_on_offer(record: [Entry], witness: Witness, question: Question) -> Bool {
   conceded = explained_by(question.fact) else return true
   was_shaken(record, witness, conceded)
+}
+
+pub fn redirect_questions(record: [Entry], witness: Witness) -> List<Question> {
+  Question.all.filter(it => it.is_redirect() and is_on_offer(record, witness, it))
+}
+
+// The line at which a witness made a concession about a fact.
+pub fn concession_line(record: [Entry], witness: Witness, fact: Fact) -> Int? {
+  (try record.find(:ruled(:shaken(witness, fact)))) - 1
 }

@@ -55,6 +55,19 @@ pub fn supporting_lines(record: [Entry], fact: Fact) -> List<Int> {
   lines
 }
 
+// The answers on a fact that are waiting for an explanation.
+pub fn shaken_lines(record: [Entry], fact: Fact) -> List<Int> {
+  var lines = List<Int>()
+  for line, entry in record {
+    :answered(answer) = entry else continue
+    if attests(record, line, answer.witness, fact) and is_shaken(record, answer.witness, fact) {
+      lines.push(line)
+    }
+  }
+
+  lines
+}
+
 pub fn is_proved(record: [Entry], fact: Fact) -> Bool {
   claim result == any line in 0..record.size { supports(record, line, fact) }
 

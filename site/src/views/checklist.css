@@ -16,3 +16,4 @@ li {
 
 .proved { color: var(--green) }
 .label { flex: 1 1 8rem; color: var(--foreground) }
+.shaken { color: var(--red); font-size: 0.75rem; font-style: italic; white-space: nowrap }

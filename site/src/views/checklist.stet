@@ -3,7 +3,7 @@ import icons { Icon }
 import ../case/facts { Fact }
 import ../case/questions { Subject }
 import ../court/record { answer_at }
-import ../court/support { is_proved, supporting_lines }
+import ../court/support { is_proved, shaken_lines, supporting_lines }
 import ../session
 import ./record_panel { Citation }
 
@@ -29,7 +29,12 @@ view Group(basis: Fact, facts: [Fact]) {
       <Item class="basis" label={basis.label} lines={accounts}/>
     }
     for fact in facts {
-      <Item class="fact" label={fact.label} lines={supporting_lines(session.entries, fact)}/>
+      <Item
+        class="fact"
+        label={fact.label}
+        lines={supporting_lines(session.entries, fact)}
+        shaken={shaken_lines(session.entries, fact)}
+      />
     }
   </ul>
 }
@@ -38,11 +43,14 @@ fn is_from_the_stand(line: Int) -> Bool {
   answer_at(session.entries, line)?.witness == session.witness
 }
 
-view Item(label: Str, lines: [Int], ...li) {
+view Item(label: Str, lines: [Int], shaken: [Int] = [], ...li) {
   <li class.proved={not lines.is_empty()} ...>
     <Icon name={if lines.is_empty() { icons.circle_dashed } else { icons.circle_check }}/>
     <span class="label">"{label} "</span>
-    if lines.is_empty() { <span class="sr-only">"is missing"</span> }
+    if lines.is_empty() and shaken.is_empty() { <span class="sr-only">"is missing"</span> }
     for line in lines { <Citation line={line}/> }
+    for line in shaken {
+      <span class="shaken"><Citation line={line}/>" shaken"</span>
+    }
   </li>
 }

@@ -1,5 +1,6 @@
 import test_tabs { css }
-import ../driving { admit_letter, ask, heard, introduce_exhibit, open_hearing }
+import ../court/scripts { letter_crossed, letter_explained }
+import ../driving { admit_letter, ask, heard, introduce_exhibit, open_hearing, resume_hearing }
 
 with test_tabs
 
@@ -42,4 +43,20 @@ test "a finished foundation asks nothing of the next witness" {
   admit_letter(tab)
   tab.click("Call Mr. Dudek")
   expect tab.texts(css(".basis")) == ["How the witness knows it line 8"]
+}
+
+test "the checklist and the record show answers as shaken, until they're explained" {
+  tab = resume_hearing(letter_crossed + [:ask(:letter_how_sent), :strike(14)])
+  expect tab.texts(css(".checklist li:not(.proved)")) == ["How it was delivered line 31 shaken"]
+  expect tab.texts(css(".unfounded"))
+    == ["Shaken. This won’t count until the witness explains line 23."]
+  ask(tab, "What", "was your reason for delivering Exhibit 1 the way you did?")
+  expect tab.texts(css(".fact"))[2] == "How it was delivered line 31"
+  expect tab.count(css(".shaken, .unfounded")) == 0
+}
+
+test "an explanation is flagged too, while its witness hasn't said how they know" {
+  tab = resume_hearing(letter_explained + [:strike(8)])
+  expect tab.texts(css("#line-34 .unfounded"))
+    == ["This won’t count until the witness says again how they know."]
 }

@@ -2,13 +2,14 @@
 import json { Json }
 import storage
 import ../case/exhibits { Exhibit }
-import ../court/coach { advise }
+import ../court/coach { advise, has_secured_an_exhibit }
 import ../court/record { was_admitted }
 import ../court/support { is_in_evidence }
 import ../session
 import ../words/advice
 
-// Unless they say otherwise, a lawyer is walked through one exhibit and then left to try alone.
+// Unless they say otherwise, a lawyer is walked through one exhibit, with any cross-examination on
+// it, and then left to try alone.
 type Choice = until_first_exhibit | on | off
 Choice is Json
 
@@ -20,7 +21,7 @@ fn choose(is_on: Bool) {
 
 pub view Hint() {
   live is_wanted = match @choice.value {
-    :until_first_exhibit => admitted_exhibits().is_empty()
+    :until_first_exhibit => not has_secured_an_exhibit(session.entries)
     :on => true
     :off => false
   }

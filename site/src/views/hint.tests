@@ -1,6 +1,6 @@
 import test_tabs { css }
-import ../court/scripts { letter_foundation }
-import ../driving { admit_letter, introduce_exhibit, open_hearing, resume_hearing }
+import ../court/scripts { letter_crossed, letter_foundation }
+import ../driving { admit_letter, ask, introduce_exhibit, open_hearing, resume_hearing }
 
 with test_tabs
 
@@ -46,4 +46,23 @@ test "the supervisor says to move on just when the exhibit in hand is in evidenc
   if each(false, true) { tab.click("Hints from your supervisor") }
   says_done = tab.texts(css(".hint")).any(it => it.contains("done."))
   expect says_done == (tab.texts(css(".stamp")) == ["Admitted"])
+}
+
+test "hints go on until the first exhibit has come through cross-examination and redirect" {
+  tab = resume_hearing(letter_crossed[..11].list())
+  for (words, control) in [
+    ("Pass the witness to Mr. Pruitt.", "Pass the witness"),
+    ("he is allowed to lead. Let it go.", "Let it go"),
+    ("Object to it as a guess or hearsay.", "Guess or hearsay"),
+    ("Object that it’s beyond the direct.", "Beyond the direct"),
+  ] {
+    expect tab.has_text(css(".hint"), words)
+    tab.click(control)
+  }
+
+  expect tab.texts(css(".hint")) == [
+    "On redirect, have the witness explain why the letter went to the office. Open with “What”, and don’t lead.",
+  ]
+  ask(tab, "What", "was your reason for delivering Exhibit 1 the way you did?")
+  expect tab.has_text(css(".hint"), "try it without me")
 }

@@ -1,6 +1,7 @@
 // Puts a question together from an opening and an ending.
 import ../case/questions { Opening, Question, Subject }
 import ../case/witnesses { Witness }
+import ../court/cross { redirect_questions }
 import ../session
 import ../words/phrasing { Setting }
 
@@ -8,7 +9,14 @@ pub view QuestionBuilder(subject: Subject, witness: Witness) {
   var opening: Opening? = none
   var draft: Question? = none
   live setting = Setting { witness, marked: session.marked }
-  live questions = subject.questions()
+  live questions = subject.questions() + redirect_questions(session.entries, witness)
+
+  // A question for redirect is no use with the next witness.
+  task drop_stale_draft {
+    restart on @questions
+
+    if not @questions.any(it => @draft == it) { @draft = none }
+  }
 
   fn open_with(choice: Opening) {
     if @opening != choice { (@opening, @draft) = (choice, none) }

@@ -1,5 +1,6 @@
 import test_tabs { css }
-import ../driving { admit_letter, ask, heard, introduce_exhibit, open_hearing }
+import ../court/scripts { letter_crossed }
+import ../driving { admit_letter, ask, heard, introduce_exhibit, open_hearing, resume_hearing }
 
 with test_tabs
 
@@ -32,4 +33,20 @@ test "a half-built question outlasts a new witness, but not a new opening or sub
   expect not tab.is_disabled("Ask")
   tab.click(each("Who", "Photo"))
   expect tab.is_disabled("Ask")
+}
+
+test "a concession adds two questions for its witness, on any subject, and none for the next" {
+  tab = resume_hearing(copy letter_crossed)
+  tab.click("Story")
+  tab.click("What")
+  expect tab.texts(css("#endings button"))[3..]
+    == ["was your reason for delivering Exhibit 1 the way you did?"]
+  tab.click("Did")
+  leading = "you take Exhibit 1 to the office because the lease says to?"
+  expect tab.texts(css("#endings button")) == ["the leak soak the mattress?", leading]
+  tab.click(leading)
+  expect not tab.is_disabled("Ask")
+  tab.click("Call Mr. Osei")
+  expect tab.texts(css("#endings button")) == ["the leak soak the mattress?"]
+    and tab.is_disabled("Ask")
 }

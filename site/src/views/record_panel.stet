@@ -1,6 +1,8 @@
 // The transcript, with a number on every line.
-import ../court/record { answer_at, is_struck }
-import ../court/support { supports }
+import ../case/facts { basis_of }
+import ../court/cross { concession_line }
+import ../court/record { Answer, answer_at, is_struck }
+import ../court/support { has_attested, is_shaken }
 import ../session
 import ../words/prose { line_number }
 import ../words/transcript { speeches }
@@ -48,7 +50,7 @@ view Line(line: Int) {
           if speech.speaker != :reporter { <b>"{speech.speaker.title()}: "</b> }
           match speech.speaker {
             :reporter => <i>"({speech.words})"</i>
-            :witness(_) => <Testimony line={line}/>
+            :witness(_) if session.entries[line] is :answered(_) => <Testimony line={line}/>
             else => <LinkedWords speech={speech}/>
           }
         </p>
@@ -65,11 +67,17 @@ view Testimony(line: Int) {
   } else {
     {answer.words}
     <StrikeButton line={line}/>
-    if answer.source.is_firsthand() and not supports(session.entries, line, answer.fact) {
-      <small class="unfounded">
-        "This won’t count until the witness says again how they know."
-      </small>
-    }
+    if answer.source.is_firsthand() { <Flaws answer={answer}/> }
+  }
+}
+
+// What keeps a first-hand answer that hasn't been struck from counting.
+view Flaws(answer: Answer) {
+  if basis_of(answer.fact) is some(basis) and not has_attested(session.entries, answer.witness, basis) {
+    <small class="unfounded">"This won’t count until the witness says again how they know."</small>
+  }
+  if is_shaken(session.entries, answer.witness, answer.fact) and concession_line(session.entries, answer.witness, answer.fact) is some(conceded) {
+    <small class="unfounded">"Shaken. This won’t count until the witness explains line {line_number(conceded)}."</small>
   }
 }
 

@@ -11,5 +11,5 @@ button {
   vertical-align: middle;
 }
 
-button:hover { border-color: currentColor; color: var(--red) }
+button:enabled:hover { border-color: currentColor; color: var(--red) }
 button :global(svg) { width: 0.7rem; height: 0.7rem }
