@@ -67,7 +67,8 @@ pub fn Progress.add(edit self, step: Step) {
 
   claim if step is :begin(_) { @has_begun and @obstacle is none }
   claim if step is :begin(wants_cross) and old @obstacle is not none {
-    @edition == current_edition and if wants_cross { @moves == [Move.allow_cross] } else { @moves.is_empty() }
+    @edition == current_edition
+      and if wants_cross { @moves == [Move.allow_cross] } else { @moves.is_empty() }
   }
 
   match step {

@@ -28,10 +28,10 @@ pub table Fact     | label: Str                          | clause: Str {
   ruined_bed       | "What the leak ruined"              | "what the leak ruined"
 
   // These explain a concession on redirect.
-  why_the_office   | "Why it went to the office"         | "why the letter went to the office"
-  despite_work     | "How she knows, despite work"       | "how she knows of the ceiling despite her work"
-  flash_effect     | "What the flash did"                | "what difference the flash made"
-  despite_absence  | "How he can tell, unseen"           | "how he can tell without having seen it written"
+  why_the_office   | "Its explanation on redirect"       | "why the letter went to the office"
+  despite_work     | "Its explanation on redirect"       | "how she knows of the ceiling despite her work"
+  flash_effect     | "Its explanation on redirect"       | "what difference the flash made"
+  despite_absence  | "Its explanation on redirect"       | "how he can tell without having seen it written"
 }
 
 // What a witness has to establish about themselves before they may give a fact (Rule 4).

@@ -2,6 +2,7 @@
 import browser
 import ../case/claims { Claim }
 import ../case/questions { subjects }
+import ../court/cross { has_cross }
 import ../court/findings { supported_claims }
 import ../court/striking { without_all }
 import ../session
@@ -9,6 +10,7 @@ import ../words/prose { line_numbers }
 import ../words/review { printed_transcript }
 import ./claim_card { ClaimCard }
 import ./foundation_card { FoundationCard }
+import ./lapse_table { LapseTable }
 import ./reference { RuleLink }
 import ./setback_table { SetbackTable }
 
@@ -44,6 +46,9 @@ pub view Debrief() {
       </section>
     </div>
     <section><h2>"Where Mr. Pruitt stopped you"</h2><SetbackTable/></section>
+    if has_cross(session.entries) {
+      <section><h2>"Cross-examination and redirect"</h2><LapseTable/></section>
+    }
     <div class="supposition" role="status">
       if not @supposed.is_empty() {
         <p>

@@ -1,7 +1,8 @@
 // One subject in the debrief: its facts, and the answers that support each of them.
-import ../case/facts { Fact }
+import ../case/facts { Fact, explanation_of }
 import ../case/questions { Subject }
-import ../court/record { Entry, answer_at }
+import ../case/witnesses { Witness }
+import ../court/record { Entry, answer_at, was_shaken }
 import ../court/support { is_proved, supporting_lines, supports }
 import ../session
 import ../words/prose { line_number }
@@ -22,7 +23,7 @@ pub view FoundationCard(subject: Subject, imagined: [Entry], edit supposed: List
       </h3>
       <ul>
         for basis in subject.bases() {
-          for fact in [basis] + subject.facts_on(basis) {
+          for fact in [basis] + subject.facts_on(basis).flat_map(with_explanation) {
             lines = supporting_lines(session.entries, fact)
             <li class.dependent={fact != basis} class.unproved={not is_proved(imagined, fact)}>
               <span class="label">"{fact.label} "</span>
@@ -36,6 +37,13 @@ pub view FoundationCard(subject: Subject, imagined: [Entry], edit supposed: List
       </ul>
     </div>
   </article>
+}
+
+// A fact that someone has made a concession about is followed by its explanation.
+fn with_explanation(fact: Fact) -> List<Fact> {
+  explanation = explanation_of(fact) else return [fact]
+  is_conceded = Witness.all.any(it => was_shaken(session.entries, it, fact))
+  if is_conceded { [fact, explanation] } else { [fact] }
 }
 
 view AnswerChip(line: Int, imagined: [Entry], edit supposed: List<Int>) {

@@ -73,11 +73,15 @@ view Testimony(line: Int) {
 
 // What keeps a first-hand answer that hasn't been struck from counting.
 view Flaws(answer: Answer) {
-  if basis_of(answer.fact) is some(basis) and not has_attested(session.entries, answer.witness, basis) {
+  if basis_of(answer.fact) is some(basis)
+      and not has_attested(session.entries, answer.witness, basis) {
     <small class="unfounded">"This won’t count until the witness says again how they know."</small>
   }
-  if is_shaken(session.entries, answer.witness, answer.fact) and concession_line(session.entries, answer.witness, answer.fact) is some(conceded) {
-    <small class="unfounded">"Shaken. This won’t count until the witness explains line {line_number(conceded)}."</small>
+  if is_shaken(session.entries, answer.witness, answer.fact)
+      and concession_line(session.entries, answer.witness, answer.fact) is some(conceded) {
+    <small class="unfounded">
+      "Shaken. This won’t count until the witness explains line {line_number(conceded)}."
+    </small>
   }
 }
 

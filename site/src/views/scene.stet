@@ -43,7 +43,12 @@ pub view Scene() {
       </g>
       if @shout is some(shout) { <Placard x={826} y={150} words={shout} tone="outcry"/> }
       if @ruling is some(ruling) {
-        <Placard x={600} y={176} words={ruling.words} tone={if ruling.is_won { "won" } else { "lost" }}/>
+        <Placard
+          x={600}
+          y={176}
+          words={ruling.words}
+          tone={if ruling.is_won { "won" } else { "lost" }}
+        />
       }
     </g>
   </svg>
@@ -61,7 +66,10 @@ data Sign { words: Text, is_won: Bool }
 
 fn sign_for(entry: Entry) -> Sign? {
   match entry {
-    :ruled(ruling) => Sign { words: verdict(ruling), is_won: ruling is :admitted(_) | :restored(_, _) | :overruled }
+    :ruled(ruling) => Sign {
+      words: verdict(ruling),
+      is_won: ruling is :admitted(_) | :restored(_, _) | :overruled,
+    }
     :objected(_, _, is_sustained) => Sign { words: outcome(is_sustained), is_won: is_sustained }
     else => none
   }

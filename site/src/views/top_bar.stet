@@ -33,7 +33,13 @@ pub view TopBar() {
       <button class="ghost" on.click={start_over()}>"Start over"</button>
       if not session.is_over {
         <button
-          class={if @supported == Claim.all and session.holdup is none { "brass" } else { "ghost outlined" }}
+          class={
+            if @supported == Claim.all and session.holdup is none {
+              "brass"
+            } else {
+              "ghost outlined"
+            }
+          }
           aria-disabled={session.holdup is not none}
           on.click={session.play(:rest)}
         >

@@ -22,7 +22,9 @@ pub view Welcome(obstacle: Obstacle?, on.begin: Bool) {
           <button class="brass" on.click={on.begin(false)}>
             "Begin the hearing"<Icon name={icons.arrow_right}/>
           </button>
-          <button class="ghost harder" on.click={on.begin(true)}>"Begin with cross-examination"</button>
+          <button class="ghost harder" on.click={on.begin(true)}>
+            "Begin with cross-examination"
+          </button>
         </div>
       </div>
       <div class="pile" aria-hidden="true">

@@ -1,0 +1,64 @@
+// What the lawyer should have done differently on cross-examination and redirect.
+import fields
+import ../case/challenges { Challenge, Ground, reply_to }
+import ../case/facts { basis_of, explanation_of }
+import ../case/questions { open_question }
+import ../case/rules { Rule }
+import ../court/cross { best_objection, is_sound }
+import ../court/record { Entry, marked_exhibits }
+import ../court/support { has_attested, is_shaken }
+import ./phrasing { Setting }
+import ./prose { line_number, listed }
+
+pub data Lapse { line_number: Int, kind: Text, said: Text, remedy: Text, rule: Rule }
+pub Lapse is fields.Fields
+
+pub fn lapses(record: [Entry]) -> List<Lapse> {
+  var found = List<Lapse>()
+  for line in 0..record.size {
+    if lapse_at(record, line) is some(lapse) { found.push(lapse) }
+  }
+
+  found
+}
+
+// An objection is judged by the record as it stood then, and a concession as it stands now.
+fn lapse_at(record: [Entry], line: Int) -> Lapse? {
+  before = record[..line]
+  (kind, said, remedy, rule): (Text, Text, Text, Rule) = match record[line] {
+    :challenged(challenge) if record.get(line + 1) is some(:replied(_)) => {
+      ground = try best_objection(before, challenge)
+      ("Missed objection", challenge.words, better_course(before, challenge), ground.rule)
+    }
+    :objected(challenge, ground, false) => (
+      "Lost objection: {ground.label}",
+      challenge.words,
+      better_course(before, challenge),
+      ground.rule,
+    )
+    :replied(challenge)
+      if challenge.response == :concedes and is_shaken(record, challenge.witness, challenge.fact) =>
+        ("Unexplained concession", reply_to(challenge), how_to_mend(record, challenge), :cross)
+    else => return none
+  }
+
+  Lapse { line_number: line_number(line), kind, said, remedy, rule }
+}
+
+fn better_course(before: [Entry], challenge: Challenge) -> Text {
+  sound = Ground.all.filter(it => is_sound(before, challenge, it))
+  if sound.is_empty() { return "Let it go. No objection would have been sustained." }
+  "Object: {listed(sound.map(it => "“{it.label}” under {it.rule.citation()}"), "or")}."
+}
+
+fn how_to_mend(record: [Entry], challenge: Challenge) -> Text {
+  (witness, fact) = (challenge.witness, challenge.fact)
+  setting = Setting { witness, marked: marked_exhibits(record) }
+  explanation = explanation_of(fact) else panic("every concession can be explained")
+  redirect = "“{setting.sentence(open_question(explanation))}”"
+  if basis_of(fact) is some(basis) and not has_attested(record, witness, basis) {
+    return "Ask {witness.title} “{setting.sentence(open_question(basis))}” and then {redirect}"
+  }
+
+  "Ask {witness.title} {redirect}"
+}
