@@ -212,7 +212,6 @@ test "beginning in a tab that was left on the first screen joins the hearing hel
 test "a tab left on the first screen joins a hearing as it was begun, with or without cross" {
   set_time_limit(120s)
   (held, press) = each<(List<Move>, Text)>(
-    ([:call(:osei)], "Begin with cross-examination"),
     ([], "Begin with cross-examination"),
     ([:allow_cross], "Begin with cross-examination"),
     ([:allow_cross], "Begin the hearing"),

@@ -50,7 +50,7 @@ view Item(label: Str, lines: [Int], shaken: [Int] = [], ...li) {
     if lines.is_empty() and shaken.is_empty() { <span class="sr-only">"is missing"</span> }
     for line in lines { <Citation line={line}/> }
     for line in shaken {
-      <span class="shaken"><Citation line={line}/>" shaken"</span>
+      <span class="shaken">" "<Citation line={line}/>" shaken"</span>
     }
   </li>
 }
