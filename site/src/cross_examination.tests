@@ -45,7 +45,7 @@ test "a concession that's left unexplained sets the letter aside, and costs its 
     "You: Objection. Leading.",
     "Judge Amari: Overruled under Rule 11. Counsel may lead on cross-examination.",
     "Ms. Tavares: No, I didn’t. I only got as far as the front desk.",
-    "Judge Amari: Shaken under Rule 11. What Ms. Tavares says to show how the letter was delivered counts only once line 23 is explained. Until then, nothing shows how the letter was delivered. Exhibit 1 is set aside.",
+    "Judge Amari: Shaken under Rule 11. What Ms. Tavares says to show how the letter was delivered counts only once line 23 is explained. As it stands, nothing shows how the letter was delivered. Exhibit 1 is set aside.",
     "Mr. Pruitt: The receptionist probably lost it, didn’t she?",
     "You: Objection. Guess or hearsay.",
     "Judge Amari: Sustained under Rule 3. The question invites a guess or hearsay.",
@@ -201,6 +201,20 @@ test "asking for cross-examination doesn't add it to a hearing that another tab 
   for tab in [first, second] {
     expect tab.texts(css(".line p")) == ["You: The tenant calls Walter Osei."]
     expect not tab.is_visible("Pass the witness")
+  }
+}
+
+test "cross-examination and its debrief fit a phone" {
+  set_time_limit(120s)
+  tab = open_tab("/")
+  tab.resize(360, 740)
+  expect not tab.overflows_horizontally(css("html"))
+  tab.store(:local, "hearing", saved_hearing(letter_crossed[..11].list()))
+  for control in [
+    "Pass the witness", "Leading", "Let it go", "Let it go", "What", "Rest your case",
+  ] {
+    tab.click(control)
+    expect not tab.overflows_horizontally(css("html"))
   }
 }
 

@@ -17,3 +17,7 @@ p { margin: 0 }
 .grounds .eyebrow { margin-right: 0.25rem }
 .grounds button { border: 1px solid var(--edge); background: var(--tile) }
 .grounds button:hover { background: var(--highlight) }
+
+@media (max-width: 32rem) {
+  .grounds .eyebrow { flex-basis: 100% }
+}

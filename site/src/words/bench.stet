@@ -87,7 +87,7 @@ fn why_struck(before: [Entry], line: Int, rule: Rule) -> Text {
 fn why_shaken(before: [Entry], witness: Witness, fact: Fact) -> Text {
   concession = line_number(before.size - 1)
   ruling = "What {witness.title} says to show {fact.clause} counts only once line {concession} is explained."
-  cost = losses(before, cost_of_shaking(before, witness, fact), "Until then")
+  cost = losses(before, cost_of_shaking(before, witness, fact), "As it stands")
   "{ruling} {cost else "Nothing that was shown is lost."}"
 }
 

@@ -192,7 +192,7 @@ test "an objection of yours shares a line with its ruling, and the witness repli
 
 test "a Shaken ruling says what is lost and set aside, or that nothing is" {
   expect rulings_from(24, letter_crossed)[0]
-    == "24 Shaken under Rule 11. What Ms. Tavares says to show how the letter was delivered counts only once line 23 is explained. Until then, nothing shows how the letter was delivered. Exhibit 1 is set aside."
+    == "24 Shaken under Rule 11. What Ms. Tavares says to show how the letter was delivered counts only once line 23 is explained. As it stands, nothing shows how the letter was delivered. Exhibit 1 is set aside."
   expect heard([:allow_cross, :call(:tavares), :ask(:room_how_known), :pass], :let_go)[1]
     == "Judge Amari: Shaken under Rule 11. What Ms. Tavares says to show that no repair was made counts only once line 7 is explained. Nothing that was shown is lost."
 }
