@@ -4,16 +4,18 @@ import codec
 import json
 import random
 import sha256 { Sha256 }
+import ./case/challenges { Challenge, Ground }
 import ./case/claims { Claim }
 import ./case/exhibits { Exhibit, exhibit_for, required_facts }
-import ./case/facts { Fact, basis_of }
+import ./case/facts { Fact, basis_of, explained_by }
 import ./case/questions { Question }
 import ./case/testimony { reply }
 import ./case/witnesses { Witness }
+import ./court/cross { has_cross, pending_challenge }
 import ./court/findings { is_supported }
-import ./court/hearing { Hearing, Move }
+import ./court/hearing { Hearing, Move, replay }
 import ./court/record { Entry, Ruling, answer_at, on_stand }
-import ./court/scripts { all_admitted, receipt_restored_by_notes }
+import ./court/scripts { all_admitted, letter_explained, receipt_restored_by_notes }
 import ./court/support { has_attested, is_in_evidence, is_proved }
 import ./saves { current_edition }
 
@@ -22,24 +24,53 @@ import ./saves { current_edition }
 // code.
 const fingerprints = ["0c37d5366ec91823"]
 
+// Cross-examination came partway through edition 1, and left the other hearings as they were.
+const cross_fingerprints = ["5bb35926982b9b2a"]
+
 test "the same moves give the same lines, kinds of answer and rulings, until the edition changes" {
   set_time_limit(120s)
   var hash = Sha256()
   add_tables(edit hash)
   for script in [all_admitted, receipt_restored_by_notes] { add_every_next_move(edit hash, script) }
-  add_random_hearings(edit hash)
+  add_random_hearings(edit hash, [], 40)
   expect fingerprints.size == current_edition
   expect codec.hex(hash.digest()[..8]) == fingerprints[current_edition - 1]
+}
+
+test "so do the same moves in a hearing with cross-examination" {
+  set_time_limit(120s)
+  var hash = Sha256()
+  add_questions(edit hash, sorted_redirects)
+  for it in sorted_redirects { hash.add(explained_by(it.fact)?.name else "-") }
+  for it in Challenge.all {
+    hash.add("{it.name} {it.witness.name} {it.fact.name} {it.is_secondhand} {it.response.name} ")
+  }
+
+  add_every_next_move(edit hash, letter_explained)
+  add_random_hearings(edit hash, [:allow_cross], 20)
+  expect cross_fingerprints.size == current_edition
+  expect codec.hex(hash.digest()[..8]) == cross_fingerprints[current_edition - 1]
 }
 
 // The order in which the page lists things is no part of an edition.
 const sorted_witnesses = Witness.all.sorted_by(it => it.name)
 const sorted_exhibits = Exhibit.all.sorted_by(it => it.name)
 const sorted_questions = Question.all.filter(it => not it.is_redirect()).sorted_by(it => it.name)
+const sorted_redirects = Question.all.filter(it => it.is_redirect()).sorted_by(it => it.name)
+const reactions = Ground.all.sorted_by(it => it.name).map(it => Move.object(it)) + [Move.let_go]
 
 // Every label in the case, whether or not the hearings below come to depend on it.
 fn add_tables(edit hash: Sha256) {
-  for question in sorted_questions {
+  add_questions(edit hash, sorted_questions)
+  for exhibit in sorted_exhibits { hash.add(names(required_facts(exhibit))) }
+  for pleaded in Claim.all.sorted_by(it => it.name) {
+    hash.add(pleaded.exhibits.map(it => it.name).sorted().join(" "))
+    hash.add(pleaded.testimony?.name else "-")
+  }
+}
+
+fn add_questions(edit hash: Sha256, questions: [Question]) {
+  for question in questions {
     form = match question.form {
       :open => "open"
       :neutral => "neutral"
@@ -53,12 +84,6 @@ fn add_tables(edit hash: Sha256) {
     for witness in sorted_witnesses {
       for is_repeat in [false, true] { hash.add(reply(witness, fact, is_repeat).source.name) }
     }
-  }
-
-  for exhibit in sorted_exhibits { hash.add(names(required_facts(exhibit))) }
-  for pleaded in Claim.all.sorted_by(it => it.name) {
-    hash.add(pleaded.exhibits.map(it => it.name).sorted().join(" "))
-    hash.add(pleaded.testimony?.name else "-")
   }
 }
 
@@ -75,23 +100,32 @@ fn add_every_next_move(edit hash: Sha256, script: [Move]) {
 }
 
 // Each of these keeps mostly to proper questions on one or two exhibits, so that they get in.
-fn add_random_hearings(edit hash: Sha256) {
+fn add_random_hearings(edit hash: Sha256, beginning: [Move], count: Int) {
   var rng = random.new(1)
   for first in sorted_exhibits {
     for second in sorted_exhibits {
       steps = steps_toward(first) + steps_toward(second)
-      for _ in 0..40 { add_random_hearing(edit hash, edit rng, steps) }
+      for _ in 0..count {
+        add_random_hearing(edit hash, edit rng, replay(beginning), steps)
+      }
     }
   }
 }
 
-fn add_random_hearing(edit hash: Sha256, edit rng: random.Rng, steps: List<Move>) {
-  var hearing = Hearing()
+fn add_random_hearing(
+  edit hash: Sha256,
+  edit rng: random.Rng,
+  take hearing: Hearing,
+  steps: List<Move>,
+) {
   for _ in 0..200 {
     choices = match rng.below(20) {
+      _ if pending_challenge(hearing.record) is not none => copy reactions
       0 => every_move(hearing)
       1 => strikes(hearing)
       2..=4 => sorted_witnesses.map(it => Move.call(it))
+      5..=6 if has_cross(hearing.record) => [Move.pass]
+      7..=9 if has_cross(hearing.record) => sorted_redirects.map(it => Move.ask(it))
       else => steps.filter(it => not is_cumulative(hearing.record, it))
     }
 
@@ -125,6 +159,12 @@ fn every_move(hearing: Hearing) -> List<Move> {
     + sorted_exhibits.flat_map(handling)
     + strikes(hearing)
     + [:strike(0), :rest, :reopen]
+    + cross_moves(hearing)
+}
+
+fn cross_moves(hearing: Hearing) -> List<Move> {
+  if not has_cross(hearing.record) { return [] }
+  sorted_redirects.map(it => Move.ask(it)) + reactions + [:pass, :allow_cross]
 }
 
 fn strikes(hearing: Hearing) -> List<Move> {
