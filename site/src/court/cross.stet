@@ -17,6 +17,16 @@ pub fn pending_challenge(record: [Entry]) -> Challenge? {
 
 // The first question that's due for the witness on the stand.
 pub fn next_challenge(record: [Entry]) -> Challenge? {
+  claim (result is none) == every challenge: Challenge {
+    not (has_cross(record) and on_stand(record) == challenge.witness and is_due(record, challenge))
+  }
+
+  claim if result is some(first) {
+    on_stand(record) == first.witness and is_due(record, first) and every other: Challenge {
+      if Int(other) < Int(first) and other.witness == first.witness { not is_due(record, other) }
+    }
+  }
+
   if not has_cross(record) { return none }
   witness = try on_stand(record)
   Challenge.all.first_where(it => it.witness == witness and is_due(record, it))
@@ -67,4 +77,19 @@ pub fn redirect_questions(record: [Entry], witness: Witness) -> List<Question> {
 // The line at which a witness made a concession about a fact.
 pub fn concession_line(record: [Entry], witness: Witness, fact: Fact) -> Int? {
   (try record.find(:ruled(:shaken(witness, fact)))) - 1
+}
+
+// So his motions, as the lawyer rests, can't give him more to ask.
+pub proof fn motions_make_nothing_due(before: [Entry], after: [Entry]) {
+  require after.size >= before.size and after[..before.size] == before
+  require every line in before.size..after.size {
+    after[line] is :requested(:strike(_, _)) | :ruled(:struck(_, _))
+  }
+
+  claim if next_challenge(before) is none { next_challenge(after) is none }
+
+  prove on_stand(after) == on_stand(before)
+  prove every challenge: Challenge {
+    if is_due(after, challenge) { is_due(before, challenge) }
+  }
 }

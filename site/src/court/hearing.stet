@@ -2,12 +2,14 @@
 import json { Json }
 import ../case/challenges { Challenge, Ground }
 import ../case/exhibits { Exhibit, exhibit_for }
-import ../case/facts { basis_of }
+import ../case/facts { basis_of, explained_by }
 import ../case/questions { Question }
 import ../case/testimony { personally_knows, reply }
 import ../case/witnesses { Witness }
-import ./cross { is_on_offer, is_sound, next_challenge, pending_challenge }
-import ./motions { extends, is_target, strikes_as_due }
+import ./cross {
+  is_due, is_on_offer, is_sound, motions_make_nothing_due, next_challenge, pending_challenge,
+}
+import ./motions { extends, is_target, shakes_as_due, strikes_as_due }
 import ./procedure { does_no_more, is_asking, is_carried_out, is_in_order }
 import ./record {
   Answer, Audience, Entry, Request, Ruling, answer_at, has_rested, is_marked, is_struck, on_stand,
@@ -63,11 +65,14 @@ spec fn is_as_given(entry: Entry) -> Bool {
   }
 }
 
-// Notes are read only for an exhibit's own facts, and never for how a witness knows. So the
-// opponent finds every reading by going through the exhibits, and no other answer falls with one.
+// Notes are read only for an exhibit's own facts, and never for how a witness knows or for an
+// explanation. So the opponent finds every reading by going through the exhibits, and no other
+// answer falls with one.
 spec fn is_open_to_attack(entry: Entry) -> Bool {
   if entry is :answered(answer) and answer.source == :notes {
-    exhibit_for(answer.fact) is not none and basis_of(answer.fact) is not none
+    exhibit_for(answer.fact) is not none
+      and basis_of(answer.fact) is not none
+      and explained_by(answer.fact) is none
   }
 }
 
@@ -128,6 +133,9 @@ pub fn Hearing.play(edit self, move: Move) {
     @record == old @record
   }
 
+  // Testimony is shaken just by the concession that the move lets in.
+  claim if is_possible(old @record, move) { shakes_as_due(old @record, move, @record) }
+
   claim if move is :strike(line) and is_possible(old @record, move) {
     is_strike_of(old @record, @record, line)
   }
@@ -139,30 +147,25 @@ pub fn Hearing.play(edit self, move: Move) {
     :show_opponent(exhibit) => @show(exhibit, :opponent)
     :show_witness(exhibit) => @show(exhibit, :witness(@witness()))
     :ask(question) => @ask(@witness(), question)
-    :offer(exhibit) => {
-      @strike_readings(exhibit)
-      _ = @submit(:offer(exhibit))
-    }
-    :strike(line) => _ = @submit(:strike(line, :tenant))
-    :rest => {
-      for exhibit in Exhibit.all { @strike_readings(exhibit) }
-      @enter(:rested)
-    }
+    :offer(exhibit) => @offer(exhibit)
+    :strike(line) => @withdraw(line)
+    :rest => @rest()
     :reopen => @enter(:reopened)
     :allow_cross => @enter(:announced)
-    :pass => {
-      @enter(:passed)
-      @press_on()
-    }
-    :let_go => {
-      @enter(:replied(@challenge()))
-      @press_on()
-    }
-    :object(ground) => {
-      @object(@challenge(), ground)
-      @press_on()
-    }
+    :pass => @pass()
+    :let_go => @let_go(@challenge())
+    :object(ground) => @object(@challenge(), ground)
   }
+}
+
+// All that `play` claims of a move that can be made. Each kind of move proves it for itself, which
+// keeps the proofs short.
+spec fn is_played(before: [Entry], move: Move, after: [Entry]) -> Bool {
+  extends(before, after)
+    and is_carried_out(before, move, after)
+    and does_no_more(before, move, after)
+    and strikes_as_due(before, move, after)
+    and shakes_as_due(before, move, after)
 }
 
 fn Hearing.witness(self) -> Witness { on_stand(@record) else panic("nobody is on the stand") }
@@ -173,14 +176,19 @@ fn Hearing.challenge(self) -> Challenge {
 
 fn Hearing.show(edit self, exhibit: Exhibit, audience: Audience) {
   proved require if audience is :witness(witness) { on_stand(@record) == witness }
+  claim is_played(
+    old @record,
+    if audience == :opponent { :show_opponent(exhibit) } else { :show_witness(exhibit) },
+    @record,
+  )
 
   if @submit(:show(exhibit, audience)) { @enter(:shown(exhibit, audience)) }
 }
 
 fn Hearing.ask(edit self, witness: Witness, question: Question) {
-  proved require on_stand(@record) == witness
+  proved require on_stand(@record) == witness and is_on_offer(@record, witness, question)
   claim is_asking(old @record, witness, question, @record)
-  claim does_no_more(old @record, :ask(question), @record)
+  claim is_played(old @record, :ask(question), @record)
 
   if not @submit(:ask(witness, question)) { return }
   fact = question.fact
@@ -193,10 +201,81 @@ fn Hearing.ask(edit self, witness: Witness, question: Question) {
   if given.source is :hearsay | :guess { _ = @submit(:strike(line, :landlord)) }
 }
 
+fn Hearing.offer(edit self, exhibit: Exhibit) {
+  claim is_played(old @record, :offer(exhibit), @record)
+
+  @strike_readings(exhibit)
+  _ = @submit(:offer(exhibit))
+}
+
+fn Hearing.withdraw(edit self, line: Int) {
+  proved require answer_at(@record, line) is not none and not is_struck(@record, line)
+  claim is_played(old @record, :strike(line), @record)
+  claim is_strike_of(old @record, @record, line)
+
+  _ = @submit(:strike(line, :tenant))
+}
+
+fn Hearing.rest(edit self) {
+  proved require next_challenge(@record) is none
+  claim is_played(old @record, :rest, @record)
+
+  for at, exhibit in Exhibit.all {
+    invariant extends(old @record, @record)
+    invariant every line in old @record.size..@record.size {
+      @record[line] is :requested(:strike(_, :landlord)) | :ruled(:struck(_, _))
+    }
+
+    invariant every line: Int { answer_at(@record, line) == answer_at(old @record, line) }
+
+    // The readings for the exhibits before this one have been struck, and nothing else has.
+    invariant every line: Int {
+      is_struck(@record, line)
+        == (is_struck(old @record, line) or any done: Exhibit {
+          Int(done) < at and is_target(old @record, :offer(done), line)
+        })
+    }
+
+    @strike_readings(exhibit)
+  }
+
+  prove every line: Int {
+    is_struck(@record, line)
+      == (is_struck(old @record, line) or is_target(old @record, :rest, line))
+  }
+
+  proof motions_make_nothing_due(old @record, @record)
+  @enter(:rested)
+}
+
+fn Hearing.pass(edit self) {
+  proved require next_challenge(@record) is not none
+  claim is_played(old @record, :pass, @record)
+
+  @enter(:passed)
+  prove @record == old @record + [Entry.passed]
+  prove on_stand(@record) == on_stand(old @record)
+  prove every challenge: Challenge { is_due(@record, challenge) == is_due(old @record, challenge) }
+  prove next_challenge(@record) == next_challenge(old @record)
+  @press_on()
+}
+
+fn Hearing.let_go(edit self, challenge: Challenge) {
+  proved require pending_challenge(@record) == challenge
+  claim is_played(old @record, :let_go, @record)
+
+  @enter(:replied(challenge))
+  @press_on()
+}
+
 fn Hearing.object(edit self, challenge: Challenge, ground: Ground) {
+  proved require pending_challenge(@record) == challenge
+  claim is_played(old @record, :object(ground), @record)
+
   is_sustained = is_sound(@record, challenge, ground)
   @enter(:objected(challenge, ground, is_sustained))
   if not is_sustained { @enter(:replied(challenge)) }
+  @press_on()
 }
 
 // The opponent asks his next question, or sits down.
@@ -208,7 +287,7 @@ fn Hearing.press_on(edit self) {
 fn Hearing.strike_readings(edit self, exhibit: Exhibit) {
   claim extends(old @record, @record)
   claim every line in old @record.size..@record.size {
-    @record[line] is :requested(:strike(_, :landlord)) | :ruled(_)
+    @record[line] is :requested(:strike(_, :landlord)) | :ruled(:struck(_, _))
   }
 
   claim every line: Int { answer_at(@record, line) == answer_at(old @record, line) }

@@ -2,13 +2,15 @@
 // runs.
 import ../case/exhibits { Exhibit, required_facts }
 import ./hearing { Hearing }
-import ./record { Entry, Ruling, was_admitted }
+import ./record { Entry, Ruling, answer_at, was_admitted }
 import ./rulings { ruling_due }
-import ./striking { stays_in_evidence }
+import ./shaking { survives_shaking, takes_exactly_its_support }
+import ./striking { secondhand_costs_nothing, stays_in_evidence }
 import ./support { is_in_evidence, is_proved }
 
 // Whether the judge's latest word on an exhibit admitted or restored it. A strike sets aside what
-// `fallout` lists, except that one under Rule 3 says nothing about any exhibit.
+// `fallout` lists, except that one under Rule 3 says nothing about any exhibit. A Shaken ruling
+// sets aside what `cost_of_shaking` lists.
 spec fn was_last_let_in(record: [Entry], exhibit: Exhibit) -> Bool {
   entry = record.last() else return false
   before = record[..record.size - 1]
@@ -18,6 +20,9 @@ spec fn was_last_let_in(record: [Entry], exhibit: Exhibit) -> Bool {
       if rule != :knowledge
         and is_in_evidence(before, exhibit)
         and not stays_in_evidence(before, exhibit, [line]) => false
+    :ruled(:shaken(witness, fact))
+      if is_in_evidence(before, exhibit) and not survives_shaking(before, exhibit, witness, fact) =>
+        false
     else => was_last_let_in(before, exhibit)
   }
 }
@@ -41,7 +46,34 @@ proof fn holds_up_to(hearing: Hearing, size: Int, exhibit: Exhibit) {
   holds_up_to(hearing, size - 1, exhibit)
   spec before = hearing.record[..size - 1]
   prove ruling_due(before) == if so_far[size - 1] is :ruled(ruling) { some(ruling) } else { none }
+  prove so_far[..size - 1] == before
   only_some_lines_matter(so_far, exhibit)
+  spec is_in = is_in_evidence(so_far, exhibit)
+  spec was_in = is_in_evidence(before, exhibit)
+  match so_far[size - 1] {
+    :ruled(:restored(named, _)) if named == exhibit => {
+      prove was_in
+      prove is_in and was_last_let_in(so_far, exhibit)
+    }
+    :ruled(:admitted(named)) if named == exhibit => {
+      prove is_in and was_last_let_in(so_far, exhibit)
+    }
+    :ruled(:struck(line, rule)) => {
+      prove was_in == was_last_let_in(before, exhibit)
+      prove if rule == :knowledge { answer_at(before, line)?.source is some(:hearsay | :guess) }
+      secondhand_costs_nothing(before, line, exhibit)
+      prove is_in == was_last_let_in(so_far, exhibit)
+    }
+    :ruled(:shaken(_, _)) => {
+      prove was_in == was_last_let_in(before, exhibit)
+      prove is_in == was_last_let_in(so_far, exhibit)
+    }
+    else => {
+      prove was_in == was_last_let_in(before, exhibit)
+      prove was_last_let_in(so_far, exhibit) == was_in
+      prove is_in == was_in or ruling_due(so_far) == Ruling.restored(exhibit, size - 1)
+    }
+  }
 }
 
 // What the last line does to an exhibit.
@@ -55,7 +87,13 @@ proof fn only_some_lines_matter(record: [Entry], exhibit: Exhibit) {
     :ruled(:admitted(named)) if named == exhibit => is_in
       == every fact in required_facts(exhibit) { is_proved(before, fact) }
     :ruled(:struck(line, _)) => is_in == (was_in and stays_in_evidence(before, exhibit, [line]))
+    :ruled(:shaken(witness, fact)) =>
+      is_in == (was_in and survives_shaking(before, exhibit, witness, fact))
     :answered(_) => if was_in or not was_admitted(before, exhibit) { is_in == was_in }
     else => is_in == was_in
+  }
+
+  if record[record.size - 1] is :ruled(:shaken(witness, fact)) {
+    takes_exactly_its_support(before, record, witness, fact)
   }
 }

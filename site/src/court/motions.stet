@@ -1,12 +1,14 @@
-// Which answers each move has to get struck (Rules 3, 8 and 9), and what follows from that.
-// `Hearing.play` is proved to keep to it, and none of it runs.
+// Which answers each move has to get struck (Rules 3, 8 and 9) or shaken (Rule 11), and what
+// follows from that. `Hearing.play` is proved to keep to it, and none of it runs.
 import ../case/claims { Claim }
 import ../case/exhibits { Exhibit, exhibit_for }
-import ../case/facts { Fact }
+import ../case/facts { Fact, basis_of, explained_by }
+import ../case/witnesses { Witness }
+import ./cross { is_sound, pending_challenge }
 import ./findings { is_supported }
 import ./hearing { Hearing, Move }
-import ./record { Entry, answer_at, is_struck }
-import ./support { is_in_evidence, supports }
+import ./record { Entry, answer_at, is_struck, was_shaken }
+import ./support { has_attested, is_in_evidence, supports }
 
 pub spec fn extends(before: [Entry], after: [Entry]) -> Bool {
   after.size >= before.size and after[..before.size] == before
@@ -33,7 +35,32 @@ pub spec fn strikes_as_due(before: [Entry], move: Move, after: [Entry]) -> Bool 
   }
 }
 
-// The opponent's motions cost just the answers that were read from notes, and nothing besides.
+// Whether a move lets in a question to which this witness makes a concession about this fact.
+pub spec fn draws_concession(record: [Entry], move: Move, witness: Witness, fact: Fact) -> Bool {
+  challenge = pending_challenge(record) else return false
+  challenge.response == :concedes
+    and challenge.witness == witness
+    and challenge.fact == fact
+    and (move == :let_go or (move is :object(ground) and not is_sound(record, challenge, ground)))
+}
+
+pub spec fn shakes_as_due(before: [Entry], move: Move, after: [Entry]) -> Bool {
+  every witness: Witness {
+    every fact: Fact {
+      was_shaken(after, witness, fact)
+        == (was_shaken(before, witness, fact) or draws_concession(before, move, witness, fact))
+    }
+  }
+}
+
+spec fn draws_no_concession(record: [Entry], move: Move) -> Bool {
+  every witness: Witness {
+    every fact: Fact { not draws_concession(record, move, witness, fact) }
+  }
+}
+
+// Apart from the witness's own concession about its fact, the opponent can cost you an answer only
+// if it was read from notes.
 pub proof fn opponent_takes_only_readings(
   before: Hearing,
   move: Move,
@@ -42,14 +69,28 @@ pub proof fn opponent_takes_only_readings(
   fact: Fact,
 ) {
   require extends(before.record, after) and strikes_as_due(before.record, move, after)
+  require shakes_as_due(before.record, move, after)
+  require answer_at(before.record, line) is some(answer)
+    and not draws_concession(before.record, move, answer.witness, fact)
   require move is not :strike(_) and supports(before.record, line, fact)
   claim supports(after, line, fact) == not is_target(before.record, move, line)
   claim if answer_at(before.record, line)?.source == :memory { supports(after, line, fact) }
+
+  prove every witness: Witness {
+    every given: Fact {
+      if (basis_of(given) is none or explained_by(given) is not none)
+          and has_attested(before.record, witness, given) {
+        has_attested(after, witness, given)
+      }
+    }
+  }
 }
 
-// A move that finds no earlier answer to strike costs nothing, however badly it goes.
+// A move that finds no earlier answer to strike and draws no concession costs nothing, however
+// badly it goes.
 pub proof fn nothing_is_lost_without_a_strike(before: [Entry], move: Move, after: [Entry]) {
   require extends(before, after) and strikes_as_due(before, move, after)
+  require shakes_as_due(before, move, after) and draws_no_concession(before, move)
   require every line: Int {
     if is_target(before, move, line) { is_struck(before, line) }
   }

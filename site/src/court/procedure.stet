@@ -5,7 +5,7 @@ import ../case/exhibits { Exhibit }
 import ../case/questions { Question }
 import ../case/testimony { personally_knows }
 import ../case/witnesses { Witness }
-import ./cross { is_sound, next_challenge, pending_challenge }
+import ./cross { is_on_offer, is_sound, next_challenge, pending_challenge }
 import ./hearing { Move }
 import ./motions { is_target }
 import ./record { Answer, Audience, Entry, answer_at, is_marked, is_struck, on_stand }
@@ -18,7 +18,9 @@ pub spec fn is_in_order(before: [Entry], entry: Entry) -> Bool {
     :answered(answer) => is_invited(before, answer)
     :marked(exhibit) => not is_marked(before, exhibit)
     :shown(exhibit, audience) => before.last() == Entry.requested(:show(exhibit, audience))
-    :requested(:ask(witness, _) | :show(_, :witness(witness))) => on_stand(before) == witness
+    :requested(:ask(witness, question)) =>
+      on_stand(before) == witness and is_on_offer(before, witness, question)
+    :requested(:show(_, :witness(witness))) => on_stand(before) == witness
     :requested(:strike(line, party)) => answer_at(before, line) is some(answer)
       and not is_struck(before, line)
       and (party == :tenant or answer.source is :hearsay | :guess | :notes)

@@ -5,7 +5,7 @@ import ../case/facts { Fact, basis_of, explanation_of }
 import ../case/witnesses { Witness }
 import ./findings { is_supported }
 import ./record { Entry, answer_at, is_struck, was_admitted, was_shaken }
-import ./support { attests, is_in_evidence, is_proved, supports }
+import ./support { attests, has_attested, is_in_evidence, is_proved, supports }
 
 // The record as it would be with one more answer struck.
 fn without(record: [Entry], line: Int) -> List<Entry> {
@@ -215,4 +215,24 @@ pub proof fn keeps_independent_exhibits(
     == (is_in_evidence(before, exhibit) and every fact in required_facts(exhibit) {
       any line in 0..before.size { is_independent(before, line, fact, [struck]) }
     })
+}
+
+// Hearsay and guesses support nothing, so no exhibit falls with one.
+pub proof fn secondhand_costs_nothing(record: [Entry], struck: Int, exhibit: Exhibit) {
+  claim if answer_at(record, struck)?.source is some(:hearsay | :guess) {
+    stays_in_evidence(record, exhibit, [struck]) == is_in_evidence(record, exhibit)
+  }
+
+  if answer_at(record, struck)?.source is not some(:hearsay | :guess) { return }
+  prove every witness: Witness {
+    every fact: Fact {
+      stays_attested(record, witness, fact, [struck]) == has_attested(record, witness, fact)
+    }
+  }
+
+  prove every fact: Fact {
+    every line: Int {
+      is_independent(record, line, fact, [struck]) == supports(record, line, fact)
+    }
+  }
 }

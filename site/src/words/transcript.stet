@@ -33,6 +33,13 @@ pub fn speeches(record: [Entry], line: Int) -> List<Speech> {
       and last.words.starts_with("{verdict(ruling)} under {ruling.rule().citation()}.")
   }
 
+  claim if record[line] is :objected(_, ground, is_sustained) {
+    result.last() is some(last)
+      and last.speaker == :judge
+      and last.rule == ground.rule
+      and last.words.starts_with("{outcome(is_sustained)} under {ground.rule.citation()}.")
+  }
+
   before = record[..line]
   marked = marked_exhibits(before)
   (speaker, words): (Speaker, Text) = match record[line] {
