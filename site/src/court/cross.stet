@@ -88,7 +88,6 @@ pub proof fn motions_make_nothing_due(before: [Entry], after: [Entry]) {
 
   claim if next_challenge(before) is none { next_challenge(after) is none }
 
-  prove on_stand(after) == on_stand(before)
   prove every challenge: Challenge {
     if is_due(after, challenge) { is_due(before, challenge) }
   }

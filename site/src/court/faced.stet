@@ -26,6 +26,8 @@ pub proof fn what_counts_has_faced_him(hearing: Hearing, line: Int, challenge: C
       and any other in 0..entries.size { attests(entries, other, challenge.witness, explanation) }
   }
 
+  // Nothing was due as the lawyer rested. Yet the witness had answered on this fact, and so had
+  // seen its exhibit, which leaves only that the question was settled.
   spec before = entries[..entries.size - 1]
   prove is_in_order(before, :rested)
   prove line < before.size and attests(before, line, challenge.witness, challenge.fact)
@@ -67,8 +69,6 @@ pub proof fn objections_get_their_due(hearing: Hearing, line: Int) {
         and ground.rule.number() == 11
     }
   }
-
-  prove is_in_order(before, hearing.record[line])
 }
 
 pub proof fn concessions_are_ruled_on(hearing: Hearing, line: Int) {
@@ -76,9 +76,6 @@ pub proof fn concessions_are_ruled_on(hearing: Hearing, line: Int) {
   claim if hearing.record[line] is :replied(challenge) and challenge.response == :concedes {
     hearing.record.get(line + 1) == Entry.ruled(:shaken(challenge.witness, challenge.fact))
   }
-
-  prove hearing.record[..line + 1].last() == hearing.record[line]
-  prove if line + 1 == hearing.record.size { hearing.record[..line + 1] == hearing.record }
 }
 
 // He asks only where the judge has announced it, and never a question that has had its reply.
@@ -117,7 +114,6 @@ proof fn answers_come_from_the_stand(hearing: Hearing, line: Int) {
   prove asked >= 0 and entries[asked] is :requested(_)
   prove is_in_order(entries[..asked], entries[asked])
   prove on_stand(before) == on_stand(entries[..asked])
-  prove entries[..asked + 1].last() == entries[asked]
   prove ruling_due(entries[..asked + 1]) is not some(:sustained(_))
 }
 
@@ -132,10 +128,6 @@ proof fn nobody_leaves_with_a_question_due(hearing: Hearing, size: Int, challeng
   answers_come_from_the_stand(hearing, size - 1)
   spec before = hearing.record[..size - 1]
   spec entry = hearing.record[size - 1]
-  prove so_far == before + [entry]
-  prove if entry is :called(_) { not is_due(before, challenge) } by {
-    prove is_in_order(before, entry)
-  }
 
   only_the_witness_makes_it_due(before, so_far, entry, challenge)
 }

@@ -221,12 +221,9 @@ fn Hearing.rest(edit self) {
   claim is_played(old @record, :rest, @record)
 
   for at, exhibit in Exhibit.all {
-    invariant extends(old @record, @record)
     invariant every line in old @record.size..@record.size {
       @record[line] is :requested(:strike(_, :landlord)) | :ruled(:struck(_, _))
     }
-
-    invariant every line: Int { answer_at(@record, line) == answer_at(old @record, line) }
 
     // The readings for the exhibits before this one have been struck, and nothing else has.
     invariant every line: Int {
@@ -253,10 +250,7 @@ fn Hearing.pass(edit self) {
   claim is_played(old @record, :pass, @record)
 
   @enter(:passed)
-  prove @record == old @record + [Entry.passed]
-  prove on_stand(@record) == on_stand(old @record)
   prove every challenge: Challenge { is_due(@record, challenge) == is_due(old @record, challenge) }
-  prove next_challenge(@record) == next_challenge(old @record)
   @press_on()
 }
 

@@ -46,33 +46,11 @@ proof fn holds_up_to(hearing: Hearing, size: Int, exhibit: Exhibit) {
   holds_up_to(hearing, size - 1, exhibit)
   spec before = hearing.record[..size - 1]
   prove ruling_due(before) == if so_far[size - 1] is :ruled(ruling) { some(ruling) } else { none }
-  prove so_far[..size - 1] == before
   only_some_lines_matter(so_far, exhibit)
-  spec is_in = is_in_evidence(so_far, exhibit)
-  spec was_in = is_in_evidence(before, exhibit)
-  match so_far[size - 1] {
-    :ruled(:restored(named, _)) if named == exhibit => {
-      prove was_in
-      prove is_in and was_last_let_in(so_far, exhibit)
-    }
-    :ruled(:admitted(named)) if named == exhibit => {
-      prove is_in and was_last_let_in(so_far, exhibit)
-    }
-    :ruled(:struck(line, rule)) => {
-      prove was_in == was_last_let_in(before, exhibit)
-      prove if rule == :knowledge { answer_at(before, line)?.source is some(:hearsay | :guess) }
-      secondhand_costs_nothing(before, line, exhibit)
-      prove is_in == was_last_let_in(so_far, exhibit)
-    }
-    :ruled(:shaken(_, _)) => {
-      prove was_in == was_last_let_in(before, exhibit)
-      prove is_in == was_last_let_in(so_far, exhibit)
-    }
-    else => {
-      prove was_in == was_last_let_in(before, exhibit)
-      prove was_last_let_in(so_far, exhibit) == was_in
-      prove is_in == was_in or ruling_due(so_far) == Ruling.restored(exhibit, size - 1)
-    }
+
+  // A strike under Rule 3 names no exhibit, and needn't.
+  if so_far[size - 1] is :ruled(:struck(line, _)) {
+    secondhand_costs_nothing(before, line, exhibit)
   }
 }
 

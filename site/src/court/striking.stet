@@ -224,11 +224,6 @@ pub proof fn secondhand_costs_nothing(record: [Entry], struck: Int, exhibit: Exh
   }
 
   if answer_at(record, struck)?.source is not some(:hearsay | :guess) { return }
-  prove every witness: Witness {
-    every fact: Fact {
-      stays_attested(record, witness, fact, [struck]) == has_attested(record, witness, fact)
-    }
-  }
 
   prove every fact: Fact {
     every line: Int {
