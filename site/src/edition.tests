@@ -198,6 +198,7 @@ fn outline(entry: Entry) -> Text {
     :requested(:ask(witness, question)) => "ask {witness.name} {question.name}"
     :requested(:offer(exhibit)) => "offer {exhibit.name}"
     :requested(:strike(line, party)) => "strike {line} {party.name}"
+    :requested(:reinstate(line)) => "reinstate {line}"
     :ruled(ruling) => "{ruling_outline(ruling)} under {ruling.rule().number()}"
     :shown(exhibit, _) => "shown {exhibit.name}"
     :answered(answer) => "answered {answer.witness.name} {answer.fact.name} {answer.source.name}"
@@ -224,6 +225,7 @@ fn ruling_outline(ruling: Ruling) -> Text {
     :overruled => "overruled"
     :admitted(exhibit) => "admitted {exhibit.name}"
     :struck(line, _) => "struck {line}"
+    :reinstated(line) => "reinstated {line}"
     :restored(exhibit, line) => "restored {exhibit.name} {line}"
     :shaken(witness, fact) => "shaken {witness.name} {fact.name}"
   }

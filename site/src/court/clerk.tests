@@ -29,8 +29,9 @@ type Clerk {
   admitted: List<Exhibit> = [],
   set_aside: List<Exhibit> = [],
   asked: List<(Witness, Fact)> = [],
-  // The answers that haven't been struck, by their lines.
+  // The answers that aren't struck, by their lines, and those that the lawyer may have back.
   notes: Map<Int, Note> = Map(),
+  withdrawn: Map<Int, Note> = Map(),
   // The questions that Mr. Pruitt may yet ask, and those of them that wait for an answer on direct.
   unasked: List<Challenge> = [],
   postponed: List<Challenge> = [],
@@ -63,7 +64,16 @@ fn Clerk.hear(edit self, move: Move) {
     }
     :ask(question) => @hear_question(question)
     :offer(exhibit) => if not @admitted.has(exhibit) { @hear_offer(exhibit) }
-    :strike(line) => @strike(line)
+    :strike(line) => if @notes.get(line) is some(note) {
+      @withdrawn[line] = note
+      @strike(line)
+    }
+    :reinstate(line) => {
+      @notes[line] = @withdrawn.swap_remove(line) else return
+      @line_count += 1
+      @rule("Reinstated", 9)
+      @restore_the_founded()
+    }
     :rest | :reopen => {
       for exhibit in Exhibit.all { @strike_readings(exhibit) }
       @is_closed = move == :rest
@@ -147,6 +157,10 @@ fn Clerk.hear_question(edit self, question: Question) {
   @notes[@line_count] = Note { witness, fact, source }
   @line_count += 1
   if source is :hearsay | :guess { @strike(@line_count - 1) }
+  @restore_the_founded()
+}
+
+fn Clerk.restore_the_founded(edit self) {
   for exhibit in copy @set_aside {
     if @has_foundation(exhibit) {
       @rule("Restored", 9)
@@ -269,7 +283,7 @@ fn every_move(line_count: Int) -> List<Move> {
     moves += [:mark(it), :show_opponent(it), :show_witness(it), :offer(it)]
   }
 
-  for line in -1..=line_count { moves.push(:strike(line)) }
+  for line in -1..=line_count { moves += [:strike(line), :reinstate(line)] }
   moves + Ground.all.map(it => Move.object(it)) + [:rest, :reopen, :allow_cross, :pass, :let_go]
 }
 
@@ -302,6 +316,22 @@ test "they agree on every question to every witness, after each strike in a won 
   }
 
   expect supported_claims(hearing.record) == Claim.all
+}
+
+test "they agree on striking any two answers of a won hearing, and reinstating them" {
+  set_time_limit(120s)
+  var won = Hearing(), won_clerk = Clerk {}
+  for move in all_admitted { play_both(edit won, edit won_clerk, move) }
+  lines = won_clerk.notes.keys()
+  first = each(lines)
+  for second in lines {
+    var hearing = copy won, clerk = copy won_clerk
+    for move in [Move.strike(first), :strike(second), :reinstate(first), :reinstate(second)] {
+      play_both(edit hearing, edit clerk, move)
+    }
+
+    expect supported_claims(hearing.record) == supported_claims(won.record)
+  }
 }
 
 test "they agree on every way to meet his questions, whichever answer was struck first" {

@@ -12,8 +12,8 @@ import ./cross {
 import ./motions { extends, is_target, shakes_as_due, strikes_as_due }
 import ./procedure { does_no_more, is_asking, is_carried_out, is_in_order }
 import ./record {
-  Answer, Audience, Entry, Request, Ruling, answer_at, has_rested, is_marked, is_struck, on_stand,
-  was_admitted, was_shown,
+  Answer, Audience, Entry, Request, Ruling, answer_at, has_rested, is_marked, is_struck,
+  is_withdrawn, on_stand, was_admitted, was_shown,
 }
 import ./rulings { ruling_due }
 import ./striking { is_strike_of }
@@ -26,6 +26,7 @@ pub type Move =
   | ask(Question)
   | offer(Exhibit)
   | strike(line: Int)
+  | reinstate(line: Int)
   | rest
   | reopen
   | allow_cross
@@ -98,6 +99,7 @@ pub fn is_possible(record: [Entry], move: Move) -> Bool {
     :show_witness(_) => on_stand(record) is not none and not is_done(record, move)
     :ask(question) => on_stand(record) is some(witness) and is_on_offer(record, witness, question)
     :strike(line) => answer_at(record, line) is not none and not is_struck(record, line)
+    :reinstate(line) => is_withdrawn(record, line)
     :rest => next_challenge(record) is none
     :allow_cross => record.is_empty()
     :pass => next_challenge(record) is not none
@@ -149,6 +151,7 @@ pub fn Hearing.play(edit self, move: Move) {
     :ask(question) => @ask(@witness(), question)
     :offer(exhibit) => @offer(exhibit)
     :strike(line) => @withdraw(line)
+    :reinstate(line) => @reinstate(line)
     :rest => @rest()
     :reopen => @enter(:reopened)
     :allow_cross => @enter(:announced)
@@ -214,6 +217,15 @@ fn Hearing.withdraw(edit self, line: Int) {
   claim is_strike_of(old @record, @record, line)
 
   _ = @submit(:strike(line, :tenant))
+}
+
+fn Hearing.reinstate(edit self, line: Int) {
+  proved require is_withdrawn(@record, line)
+  claim is_played(old @record, :reinstate(line), @record)
+
+  @record.push(:requested(:reinstate(line)))
+  @record.push(:ruled(:reinstated(line)))
+  if ruling_due(@record) is some(restoring) { @record.push(:ruled(restoring)) }
 }
 
 fn Hearing.rest(edit self) {
@@ -306,7 +318,7 @@ fn Hearing.strike_readings(edit self, exhibit: Exhibit) {
 
 // Puts a request on the record with its ruling, and returns false if an objection stopped it.
 fn Hearing.submit(edit self, request: Request) -> Bool {
-  proved require is_in_order(@record, :requested(request))
+  proved require request is not :reinstate(_) and is_in_order(@record, :requested(request))
   claim if request is :strike(line, _) and answer_at(old @record, line) is not none {
     is_strike_of(old @record, @record, line)
   }

@@ -26,10 +26,11 @@ pub spec fn is_target(record: [Entry], move: Move, line: Int) -> Bool {
 }
 
 // A move strikes its targets, any hearsay or guess that it has just drawn out, and nothing else.
+// What was struck stays struck, unless the move reinstates it.
 pub spec fn strikes_as_due(before: [Entry], move: Move, after: [Entry]) -> Bool {
   every line: Int {
     is_struck(after, line)
-      == (is_struck(before, line)
+      == ((is_struck(before, line) and move != :reinstate(line))
         or is_target(before, move, line)
         or (line >= before.size and answer_at(after, line)?.source is some(:hearsay | :guess)))
   }

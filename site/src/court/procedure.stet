@@ -8,7 +8,8 @@ import ../case/witnesses { Witness }
 import ./cross { is_on_offer, is_sound, next_challenge, pending_challenge }
 import ./hearing { Move }
 import ./motions { is_target }
-import ./record { Answer, Audience, Entry, answer_at, is_marked, is_struck, on_stand }
+import ./record { Answer, Audience, Entry, answer_at, is_marked, is_struck, is_withdrawn, on_stand }
+import ./reinstating { is_reinstatement_of }
 import ./rulings { is_proper }
 import ./support { attests }
 
@@ -24,6 +25,7 @@ pub spec fn is_in_order(before: [Entry], entry: Entry) -> Bool {
     :requested(:strike(line, party)) => answer_at(before, line) is some(answer)
       and not is_struck(before, line)
       and (party == :tenant or answer.source is :hearsay | :guess | :notes)
+    :requested(:reinstate(line)) => is_withdrawn(before, line)
     :requested(:offer(exhibit)) => are_motions_done(before, :offer(exhibit))
     :rested => are_motions_done(before, :rest) and next_challenge(before) is none
     :called(_) | :nothing_further => next_challenge(before) is none
@@ -72,6 +74,7 @@ spec fn is_authorized(move: Move, entry: Entry) -> Bool {
     :requested(:ask(_, question)) => move == :ask(question)
     :requested(:offer(exhibit)) => move == :offer(exhibit)
     :requested(:strike(line, :tenant)) => move == :strike(line)
+    :requested(:reinstate(line)) => move == :reinstate(line)
     :rested => move == :rest
     :reopened => move == :reopen
     :announced => move == :allow_cross
@@ -96,6 +99,7 @@ pub spec fn is_carried_out(before: [Entry], move: Move, after: [Entry]) -> Bool 
     :offer(exhibit) =>
       after.size >= before.size + 2 and after[after.size - 2] == :requested(:offer(exhibit))
     :strike(line) => after.get(before.size) == Entry.requested(:strike(line, :tenant))
+    :reinstate(line) => is_reinstatement_of(before, after, line)
     :rest => after.last() == Entry.rested
     :reopen => after == before + [Entry.reopened]
     :allow_cross => after == before + [Entry.announced]

@@ -1,5 +1,6 @@
 // The record is a list of entries: everything that was said or done in the room, in order. A line
-// is a position in that list. Nothing is ever erased, so a strike is one more entry.
+// is a position in that list. Nothing is ever erased, so a strike is one more entry, and so is
+// its undoing.
 import ../case/challenges { Challenge, Ground }
 import ../case/exhibits { Exhibit }
 import ../case/facts { Fact }
@@ -35,6 +36,7 @@ pub type Request =
   | ask(Witness, Question)
   | offer(Exhibit)
   | strike(line: Int, party: Party)
+  | reinstate(line: Int)
 
 pub data Answer { witness: Witness, fact: Fact, source: Source, words: Text }
 
@@ -43,6 +45,7 @@ pub type Ruling =
   | overruled
   | admitted(Exhibit)
   | struck(line: Int, rule: Rule)
+  | reinstated(line: Int)
   | restored(Exhibit, line: Int)
   | shaken(Witness, Fact)
 
@@ -63,7 +66,7 @@ pub fn Ruling.rule(self) -> Rule {
     :sustained(:no_basis(_, _)) => :basis
     :sustained(:no_foundation(exhibit, _)) | :admitted(exhibit) => exhibit.rule
     :struck(_, rule) => rule
-    :restored(_, _) => :striking
+    :reinstated(_) | :restored(_, _) => :striking
     :shaken(_, _) => :cross
   }
 }
@@ -106,8 +109,16 @@ pub fn was_admitted(record: [Entry], exhibit: Exhibit) -> Bool {
   record.has(:ruled(:admitted(exhibit)))
 }
 
+// Whether the judge's latest word on a line struck it.
 pub fn is_struck(record: [Entry], line: Int) -> Bool {
-  record.any(it => it is :ruled(:struck(struck, _)) and struck == line)
+  record.last_where(it => it is :ruled(:struck(named, _) | :reinstated(named)) and named == line)
+    is some(:ruled(:struck(_, _)))
+}
+
+// Whether a line stands struck on the lawyer's own motion. The rule that it was struck under
+// doesn't tell, since either side may move against a reading from notes.
+pub fn is_withdrawn(record: [Entry], line: Int) -> Bool {
+  is_struck(record, line) and not record.has(:requested(:strike(line, :landlord)))
 }
 
 pub fn was_shaken(record: [Entry], witness: Witness, fact: Fact) -> Bool {

@@ -6,11 +6,11 @@ import ../case/rules { Rule }
 import ../case/sources { Source }
 import ../case/witnesses { Witness }
 import ./record {
-  Answer, Audience, Entry, Objection, Request, Ruling, answer_at, is_marked, was_admitted,
-  was_shown,
+  Audience, Entry, Objection, Request, Ruling, answer_at, is_marked, was_admitted, was_shown,
 }
 import ./support {
-  has_attested, is_in_evidence, is_proved, missing_facts, proves_only_what_it_bears_on,
+  has_attested, has_just_come_in, is_in_evidence, is_proved, missing_facts,
+  proves_only_what_it_bears_on,
 }
 
 // What the printed rules allow, said without regard to which objection comes first.
@@ -28,7 +28,7 @@ pub spec fn is_proper(record: [Entry], request: Request) -> Bool {
     :offer(exhibit) => is_marked(record, exhibit)
       and was_shown(record, exhibit, :opponent)
       and required_facts(exhibit).all(fact => is_proved(record, fact))
-    :strike(_, _) => true
+    :strike(_, _) | :reinstate(_) => true
   }
 }
 
@@ -37,7 +37,7 @@ spec fn exhibit_in(request: Request) -> Exhibit? {
   match request {
     :show(exhibit, _) | :offer(exhibit) => exhibit
     :ask(_, question) => exhibit_for(question.fact)
-    :strike(_, _) => none
+    :strike(_, _) | :reinstate(_) => none
   }
 }
 
@@ -46,7 +46,7 @@ spec fn audience_of(request: Request) -> Audience? {
   match request {
     :ask(witness, _) => :witness(witness)
     :offer(_) => :opponent
-    :show(_, _) | :strike(_, _) => none
+    :show(_, _) | :strike(_, _) | :reinstate(_) => none
   }
 }
 
@@ -91,15 +91,16 @@ pub spec fn governs(rule: Rule, record: [Entry], ruling: Ruling) -> Bool {
     :photographs => offered is some(:photograph)
     :receipts => offered is some(:receipt)
     :memory => struck is some(:notes)
-    :striking => struck is some(:memory | :nothing) or ruling is :restored(_, _)
+    :striking => struck is some(:memory | :nothing) or ruling is :reinstated(_) | :restored(_, _)
     :findings => false
     :cross => ruling is :shaken(_, _)
   }
 }
 
-// Whether the last entry is an answer that puts a set-aside exhibit back in evidence.
+// Whether the last entry gives or reinstates an answer that puts a set-aside exhibit back in
+// evidence.
 spec fn brings_back(record: [Entry], exhibit: Exhibit) -> Bool {
-  record.last() is some(:answered(_))
+  record.last() is some(:answered(_) | :ruled(:reinstated(_)))
     and was_admitted(record[..record.size - 1], exhibit)
     and not is_in_evidence(record[..record.size - 1], exhibit)
     and is_in_evidence(record, exhibit)
@@ -127,12 +128,18 @@ pub fn ruling_due(record: [Entry]) -> Ruling? {
         and answer_at(record, line) is not none)
   }
 
-  // An exhibit is restored just when the last entry brings it back, and the ruling names that line.
+  // So is a request to reinstate one. Which can be made is left to `is_in_order`.
+  claim every line: Int {
+    (result == Ruling.reinstated(line)) == (record.last() == Entry.requested(:reinstate(line)))
+  }
+
+  // An exhibit is restored just when the last entry brings it back, and the ruling names the
+  // answer.
   claim every exhibit: Exhibit {
     (result is some(:restored(restored, _)) and restored == exhibit) == brings_back(record, exhibit)
   }
 
-  claim if result is some(:restored(_, line)) { line == record.size - 1 }
+  claim if result is some(:restored(_, line)) { has_just_come_in(record, line) }
 
   // Testimony is shaken just after a concession, and only that witness's on that fact.
   claim every witness: Witness {
@@ -152,7 +159,8 @@ pub fn ruling_due(record: [Entry]) -> Ruling? {
 
   claim if result is some(ruling) { governs(ruling.rule(), record, ruling) }
 
-  if record.last() is some(:answered(answer)) { return rule_on_answer(record, answer) }
+  if record.last() is some(:answered(_)) { return rule_on_answer(record, record.size - 1) }
+  if record.last() is some(:ruled(:reinstated(line))) { return rule_on_answer(record, line) }
   if record.last() is some(:replied(challenge)) and challenge.response == :concedes {
     return :shaken(challenge.witness, challenge.fact)
   }
@@ -164,6 +172,7 @@ pub fn ruling_due(record: [Entry]) -> Ruling? {
     :ask(witness, question) => rule_on_question(record, witness, question)
     :offer(exhibit) => rule_on_offer(record, exhibit)
     :strike(line, _) => :struck(line, ground_to_strike((try answer_at(record, line)).source))
+    :reinstate(line) => :reinstated(line)
   }
 }
 
@@ -193,19 +202,19 @@ fn rule_on_offer(record: [Entry], exhibit: Exhibit) -> Ruling {
   if missing.is_empty() { :admitted(exhibit) } else { :sustained(:no_foundation(exhibit, missing)) }
 }
 
-fn rule_on_answer(record: [Entry], answer: Answer) -> Ruling? {
-  proved require record.last() == Entry.answered(answer)
-
-  line = record.size - 1
+// The last entry has given or reinstated the answer at `line`.
+fn rule_on_answer(record: [Entry], line: Int) -> Ruling? {
+  answer = try answer_at(record, line)
+  before = record[..record.size - 1]
 
   // No answer bears on two exhibits, so one ruling is enough.
-  proof proves_only_what_it_bears_on(record, answer)
+  proof proves_only_what_it_bears_on(record, line, answer)
 
   // In a long hearing most answers add nothing, which is quick to see.
   if not answer.source.is_firsthand() { return none }
-  if has_attested(record[..line], answer.witness, answer.fact) { return none }
+  if has_attested(before, answer.witness, answer.fact) { return none }
   for exhibit in Exhibit.all {
-    if not is_in_evidence(record[..line], exhibit) and is_in_evidence(record, exhibit) {
+    if not is_in_evidence(before, exhibit) and is_in_evidence(record, exhibit) {
       return :restored(exhibit, line)
     }
   }

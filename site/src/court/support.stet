@@ -4,7 +4,7 @@ import ../case/facts { Fact, basis_of, explanation_of }
 import ../case/witnesses { Witness }
 import ./record { Answer, Entry, answer_at, is_struck, was_admitted, was_shaken }
 
-// Whether a line has this witness giving this fact at first hand, and hasn't been struck.
+// Whether a line has this witness giving this fact at first hand, and isn't struck.
 pub fn attests(record: [Entry], line: Int, witness: Witness, fact: Fact) -> Bool {
   answer = answer_at(record, line) else return false
   answer.witness == witness
@@ -99,8 +99,10 @@ spec fn stands(record: [Entry], line: Int, witness: Witness, fact: Fact) -> Bool
     and answer.witness == witness
     and answer.fact == fact
     and answer.source is :memory | :notes
-    and every entry in record {
-      if entry is :ruled(:struck(struck, _)) { struck != line }
+    and every at in 0..record.size {
+      if record[at] is :ruled(:struck(struck, _)) and struck == line {
+        any later in at + 1..record.size { record[later] == :ruled(:reinstated(line)) }
+      }
     }
 }
 
@@ -122,9 +124,16 @@ pub proof fn support_follows_the_rules(record: [Entry], line: Int, witness: Witn
   claim supports(record, line, fact) == counts_for(record, line, fact)
 }
 
-// A new answer can prove its own fact, or those that rest on it, and a repeated one proves nothing.
-pub proof fn proves_only_what_it_bears_on(record: [Entry], answer: Answer) {
-  require record.last() == Entry.answered(answer)
+// Whether the last entry gives or reinstates the answer at a line.
+pub spec fn has_just_come_in(record: [Entry], line: Int) -> Bool {
+  answer_at(record, line) is not none
+    and (line == record.size - 1 or record.last() == Entry.ruled(:reinstated(line)))
+}
+
+// A new or reinstated answer can prove its own fact, or those that rest on it, and a repeated one
+// proves nothing.
+pub proof fn proves_only_what_it_bears_on(record: [Entry], line: Int, answer: Answer) {
+  require has_just_come_in(record, line) and answer_at(record, line) == answer
 
   spec before = record[..record.size - 1]
   claim every fact: Fact {

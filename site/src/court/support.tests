@@ -42,6 +42,10 @@ test "support matches a notebook from which struck answers are torn out" (whims:
       :replied(it) if it.response == :concedes => owed.push((it.witness, it.fact))
       :answered(it) if it.source is :memory | :notes => notebook[line] = (it.witness, it.fact)
       :ruled(:struck(struck, _)) => _ = notebook.swap_remove(struck)
+      :ruled(:reinstated(back)) => if record[back] is :answered(it)
+          and it.source is :memory | :notes {
+        notebook[back] = (it.witness, it.fact)
+      }
       else => {}
     }
   }

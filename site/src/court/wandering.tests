@@ -9,6 +9,7 @@ pub type Whim =
   | ask(Question)
   | listen(Subject, u8)
   | strike_answer(u8)
+  | reinstate_answer(u8)
   | face_cross(Ground?, Ground?, Ground?)
 
 // A hearing without cross-examination, and one with it.
@@ -30,6 +31,7 @@ pub fn moves_for(hearing: Hearing, whim: Whim) -> List<Move> {
     :ask(question) => [:ask(question)]
     :listen(subject, count) => advised_moves(hearing, subject, 16 - Int(count % 16))
     :strike_answer(pick) => strike_an_answer(hearing, pick)
+    :reinstate_answer(pick) => reinstate_an_answer(hearing, pick)
     :face_cross(first, second, third) => [:pass, meet(first), meet(second), meet(third)]
   }
 }
@@ -59,4 +61,11 @@ fn strike_an_answer(hearing: Hearing, pick: Int) -> List<Move> {
   }
 
   if lines.is_empty() { [] } else { [:strike(lines[pick % lines.size])] }
+}
+
+// It may pick one that the opponent had struck, or that has been reinstated already.
+fn reinstate_an_answer(hearing: Hearing, pick: Int) -> List<Move> {
+  lines =
+    hearing.record.filter_map(it => if it is :ruled(:struck(line, _)) { some(line) } else { none })
+  if lines.is_empty() { [] } else { [:reinstate(lines[pick % lines.size])] }
 }

@@ -20,6 +20,7 @@ pub fn hint(move: Move) -> Text {
       "The witness can’t know that at first hand. Object to it as a guess or hearsay."
     :object(:beyond_direct) =>
       "This witness has no answer on the record about that. Object that it’s beyond the direct."
-    :strike(_) | :reopen | :allow_cross | :object(:leading) => panic("the coach never advises that")
+    :strike(_) | :reinstate(_) | :reopen | :allow_cross | :object(:leading) =>
+      panic("the coach never advises that")
   }
 }

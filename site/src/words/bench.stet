@@ -19,6 +19,7 @@ pub fn reasons(before: [Entry], ruling: Ruling) -> Text {
     :overruled => "The question follows the words of the rules, and the witness is free to say no."
     :admitted(exhibit) => why_admitted(before, exhibit)
     :struck(line, rule) => "Line {line_number(line)} {why_struck(before, line, rule)}"
+    :reinstated(line) => "Line {line_number(line)} stands."
     :restored(exhibit, line) => "With line {line_number(line)}, {name_of(marked_exhibits(before), exhibit)} is back in evidence."
     :shaken(witness, fact) => why_shaken(before, witness, fact)
   }

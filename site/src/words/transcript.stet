@@ -89,6 +89,7 @@ fn request_speech(before: [Entry], request: Request) -> Speech {
     :ask(witness, question) => Setting { witness, marked }.sentence(question)
     :offer(exhibit) => "Your Honor, I offer {name_of(marked, exhibit)} into evidence."
     :strike(line, :tenant) => "Your Honor, I move to strike the answer at line {line_number(line)}."
+    :reinstate(line) => "Your Honor, I ask that line {line_number(line)} be reinstated."
     :strike(line, :landlord) => {
       answer = answer_at(before, line) else panic("only an answer can be struck")
       "Move to strike line {line_number(line)}. {complaint(answer.source)}"
@@ -114,6 +115,7 @@ pub table verdict(ruling: Ruling) -> Str {
   :overruled      => "Overruled"
   :admitted(_)    => "Admitted"
   :struck(_, _)   => "Struck"
+  :reinstated(_)  => "Reinstated"
   :restored(_, _) => "Restored"
   :shaken(_, _)   => "Shaken"
 }
@@ -128,7 +130,7 @@ fn opponents_remark(ruling: Ruling) -> Text? {
     :sustained(:no_basis(_, _)) => "Objection. How would this witness know?"
     :sustained(:no_foundation(_, _)) => "Objection. Lack of foundation."
     :admitted(exhibit) => concession(exhibit)
-    :struck(_, _) | :restored(_, _) | :shaken(_, _) => none
+    :struck(_, _) | :reinstated(_) | :restored(_, _) | :shaken(_, _) => none
   }
 }
 

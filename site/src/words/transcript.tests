@@ -169,6 +169,16 @@ test "another witness's reading from notes restores the receipt, until you rest"
   expect supported_claims(replay(moves).record).is_empty()
 }
 
+test "a reinstatement takes two lines, and a third if it brings an exhibit back" {
+  said: List<Text> = [
+    "You: Your Honor, I ask that line 14 be reinstated.",
+    "Judge Amari: Reinstated under Rule 9. Line 14 stands.",
+    "Judge Amari: Restored under Rule 9. With line 14, Exhibit 1 is back in evidence.",
+  ]
+  expect heard(letter_admitted + [:strike(13)], :reinstate(13)) == said
+  expect heard(letter_foundation + [:strike(13)], :reinstate(13)) == said[..2]
+}
+
 test "an objection of yours shares a line with its ruling, and the witness replies if it's lost" {
   denial = "Ms. Halloran: Never. The drawer won’t open until one has printed."
   passed = [Move.allow_cross] + receipt_foundation + [:pass]
@@ -212,20 +222,23 @@ test "a reader of the judge's words always knows which exhibits are in evidence"
     for move in moves_for(hearing, whim) + [:reopen] { hearing.play(move) }
   }
 
-  var believed_in = Set<Exhibit>()
+  var believed_in = Set<Exhibit>(), latest_answer = 0
   for line, entry in hearing.record {
     said = speeches(hearing.record, line).last() else panic("every line is spoken")
     so_far = hearing.record[..line + 1]
+    if entry is :answered(_) { latest_answer = line + 1 }
+    if entry is :ruled(:reinstated(back)) { latest_answer = back + 1 }
     for at, exhibit in marked_exhibits(so_far) {
       name = "Exhibit {at + 1}"
       if said.words.contains("The foundation for {name} is")
-          or said.words.contains("With line {line}, {name} is back in evidence.") {
+          or said.words.contains("With line {latest_answer}, {name} is back in evidence.") {
         expect not believed_in.has(exhibit)
         believed_in.add(exhibit)
       }
 
       if said.words.contains("{name} is set aside.") { believed_in.swap_remove(exhibit) }
-      is_about_to_rule = entry is :answered(_) and hearing.record.get(line + 1) is some(:ruled(_))
+      is_about_to_rule = entry is :answered(_) | :ruled(:reinstated(_))
+        and hearing.record.get(line + 1) is some(:ruled(_))
       if not is_about_to_rule {
         expect believed_in.has(exhibit) == is_in_evidence(so_far, exhibit)
       }
