@@ -13,7 +13,7 @@ import ../words/transcript { speeches }
 import ./cross { pending_challenge }
 import ./findings { supported_claims }
 import ./hearing { Hearing, Move }
-import ./scripts { all_admitted, letter_foundation }
+import ./scripts { all_admitted, letter_foundation, letter_sidestepped }
 import ./wandering { Whim, advised_moves, beginnings, moves_for }
 
 data Note { witness: Witness, fact: Fact, source: Source }
@@ -44,6 +44,9 @@ fn Clerk.hear(edit self, move: Move) {
   if @is_closed != (move == :reopen) { return }
   if @turn.is_empty() == (move is :let_go | :object(_)) { return }
   if move is :call(_) | :rest and not @questions_due().is_empty() { return }
+  awaited = Witness.all.filter(it => not @questions_for(it).is_empty())
+  is_recall = move is :call(called) and awaited.has(called)
+  if move is :call(_) | :rest and not awaited.is_empty() and not is_recall { return }
   match move {
     :call(witness) => if @witness != witness {
       @witness = witness
@@ -92,8 +95,9 @@ fn Clerk.hear(edit self, move: Move) {
   }
 }
 
-fn Clerk.questions_due(self) -> List<Challenge> {
-  witness = @witness else return []
+fn Clerk.questions_due(self) -> List<Challenge> { @questions_for(@witness else return []) }
+
+fn Clerk.questions_for(self, witness: Witness) -> List<Challenge> {
   if not @asked.any(it => it.0 == witness) { return [] }
   @unasked
     .filter(it => it.witness == witness)
@@ -348,6 +352,25 @@ test "they agree on every way to meet his questions, whichever answer was struck
 
   for move in advised_moves(hearing, :story, 120) + [:rest] {
     play_both(edit hearing, edit clerk, move)
+  }
+
+  expect supported_claims(hearing.record) == Claim.all
+}
+
+test "they agree on every move, while a witness who has left is awaited and once she is back" {
+  set_time_limit(120s)
+  var hearing = Hearing(), clerk = Clerk {}
+  for move in letter_sidestepped + [:call(each(Witness.osei, Witness.dudek)), :reinstate(14)] {
+    play_both(edit hearing, edit clerk, move)
+  }
+
+  for advised in advised_moves(hearing, :story, 120) + [:rest] {
+    for move in every_move(hearing.record.size) {
+      var other_hearing = copy hearing, other_clerk = copy clerk
+      play_both(edit other_hearing, edit other_clerk, move)
+    }
+
+    play_both(edit hearing, edit clerk, advised)
   }
 
   expect supported_claims(hearing.record) == Claim.all

@@ -4,7 +4,7 @@ import ../case/facts { Fact, basis_of, explanation_of }
 import ../case/questions { Subject, open_question, subjects }
 import ../case/testimony { personally_knows }
 import ../case/witnesses { Witness }
-import ./cross { best_objection, next_challenge, pending_challenge }
+import ./cross { best_objection, next_challenge, pending_challenge, witnesses_due }
 import ./hearing { Move }
 import ./record { Entry, answer_at, is_marked, on_stand, was_admitted, was_shown }
 import ./support { has_attested, is_in_evidence, is_proved, is_shaken, supporting_lines }
@@ -17,9 +17,10 @@ pub fn advise(record: [Entry], preferred: Subject) -> (Subject, Move)? {
 
   if move_to_mend(record) is some(move) { return (preferred, move) }
 
-  // The witness is passed once they have no more to give on the subject.
-  if next_challenge(record) is not none and next_move(record, preferred) is none | some(:call(_)) {
-    return (preferred, :pass)
+  // Once the witness has no more to give on the subject, whatever is due has to be faced.
+  if witnesses_due(record) is [witness, ..]
+      and next_move(record, preferred) is none | some(:call(_)) {
+    return (preferred, if next_challenge(record) is none { :call(witness) } else { :pass })
   }
 
   for subject in [preferred] + subjects {
@@ -34,7 +35,7 @@ pub fn has_secured_an_exhibit(record: [Entry]) -> Bool {
   for line, entry in record {
     if entry is not :ruled(:admitted(_) | :restored(_, _)) | :nothing_further { continue }
     so_far = record[..line + 1]
-    if next_challenge(so_far) is none and Exhibit.all.any(it => is_in_evidence(so_far, it)) {
+    if witnesses_due(so_far).is_empty() and Exhibit.all.any(it => is_in_evidence(so_far, it)) {
       return true
     }
   }

@@ -1,7 +1,7 @@
 import ../case/claims { Claim }
 import ./findings { supported_claims }
 import ./hearing { Hearing, Move, replay }
-import ./scripts { letter_crossed, receipt_foundation }
+import ./scripts { letter_crossed, letter_sidestepped, receipt_foundation }
 import ./wandering { Whim, advised_moves, beginnings, follow_advice, wander }
 
 test "the advice wins every claim, whatever mess it starts from" (whims: List<Whim>) {
@@ -39,4 +39,11 @@ test "the advice passes the witness, meets each question and has each concession
     :pass, :let_go, :object(:secondhand), :object(:beyond_direct), :ask(:office_reason),
     :mark(:photograph),
   ]
+}
+
+test "the advice recalls a witness whose reinstated answer has yet to face its questions" {
+  hearing = replay(letter_sidestepped + [:call(:osei), :reinstate(14)])
+  expect not has_secured_an_exhibit(hearing.record)
+  expect advised_moves(hearing, :exhibit(:letter), 5)
+    == [:call(:tavares), :pass, :let_go, :object(:secondhand), :ask(:office_reason)]
 }

@@ -32,6 +32,24 @@ pub fn next_challenge(record: [Entry]) -> Challenge? {
   Challenge.all.first_where(it => it.witness == witness and is_due(record, it))
 }
 
+// Everyone who has a question due. That can be someone who has left the stand, since a reinstated
+// answer brings back a question that was beyond the direct.
+pub fn witnesses_due(record: [Entry]) -> List<Witness> {
+  claim every witness: Witness {
+    result.has(witness)
+      == (has_cross(record) and any it: Challenge { it.witness == witness and is_due(record, it) })
+  }
+
+  if not has_cross(record) { return [] }
+  Witness.all.filter(who => Challenge.all.any(it => it.witness == who and is_due(record, it)))
+}
+
+// While a question is due, the only call that can be made is to bring its witness back to face it.
+pub fn may_call(record: [Entry], witness: Witness) -> Bool {
+  due = witnesses_due(record)
+  due.is_empty() or (due.has(witness) and next_challenge(record) is none)
+}
+
 pub fn is_due(record: [Entry], challenge: Challenge) -> Bool {
   witness = challenge.witness
   if not record.any(it => it is :answered(answer) and answer.witness == witness) { return false }
@@ -86,7 +104,7 @@ pub proof fn motions_make_nothing_due(before: [Entry], after: [Entry]) {
     after[line] is :requested(:strike(_, _)) | :ruled(:struck(_, _))
   }
 
-  claim if next_challenge(before) is none { next_challenge(after) is none }
+  claim if witnesses_due(before).is_empty() { witnesses_due(after).is_empty() }
 
   prove every challenge: Challenge {
     if is_due(after, challenge) { is_due(before, challenge) }

@@ -50,3 +50,45 @@ test "one that was beyond the direct is due again just while an answer on its fa
   expect asked_in(crossed(answered + [:pass, :let_go, :ask(:bed_what), :pass]))
     == [:neighbors, :neighbors]
 }
+
+// Mr. Osei's answer on the bed is struck from line 5, and the question on it is then beyond the
+// direct.
+const sidestepped: List<Move> = [
+  :call(:osei), :ask(:room_how_known), :ask(:bed_what), :strike(5), :pass, :object(:beyond_direct),
+]
+
+fn ways_on(moves: [Move]) -> List<Move> {
+  record = crossed(moves)
+  (Witness.all.map(it => Move.call(it)) + [:pass, :rest]).filter(it => is_possible(record, it))
+}
+
+test "a reinstated answer brings back a question that was beyond the direct" {
+  expect next_challenge(crossed(sidestepped)) is none
+  expect next_challenge(crossed(sidestepped + [:reinstate(5)])) == :neighbors
+  expect ways_on(sidestepped + [:reinstate(5)]) == [:pass]
+}
+
+test "if its witness has left, they have to be recalled and passed before you call another or rest" {
+  away = sidestepped + [:call(:dudek), :reinstate(5)]
+  expect has_attested(crossed(away), :osei, :ruined_bed)
+  expect ways_on(away) == [:call(:osei)]
+  expect ways_on(away + [:call(:osei)]) == [:pass]
+  expect ways_on(away + [:call(:osei), :pass, :let_go]).has(:rest)
+  expect ways_on(away + [:strike(5)]) == [:call(:tavares), :call(:osei), :call(:halloran), :rest]
+}
+
+test "the witness on the stand is passed first, and two who have left are recalled in either order" {
+  // Ms. Tavares says at line 16 that no repair was made.
+  tavares: List<Move> = [
+    :call(:tavares), :ask(:room_how_known), :ask(:repairs_what), :strike(16), :pass,
+    :object(:beyond_direct),
+  ]
+  expect ways_on(sidestepped + tavares[..2] + [:reinstate(5)]) == [:pass]
+  both = sidestepped + tavares + [:call(:dudek), :reinstate(5), :reinstate(16)]
+  expect ways_on(both) == [:call(:tavares), :call(:osei)]
+  expect ways_on(both + [:call(:osei), :pass, :let_go]) == [:call(:tavares)]
+}
+
+test "nothing can be reinstated while a question of his is waiting" {
+  expect not is_possible(crossed(sidestepped[..5]), :reinstate(5))
+}

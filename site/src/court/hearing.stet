@@ -7,7 +7,8 @@ import ../case/questions { Question }
 import ../case/testimony { personally_knows, reply }
 import ../case/witnesses { Witness }
 import ./cross {
-  is_due, is_on_offer, is_sound, motions_make_nothing_due, next_challenge, pending_challenge,
+  is_due, is_on_offer, is_sound, may_call, motions_make_nothing_due, next_challenge,
+  pending_challenge, witnesses_due,
 }
 import ./motions { extends, is_target, shakes_as_due, strikes_as_due }
 import ./procedure { does_no_more, is_asking, is_carried_out, is_in_order }
@@ -94,13 +95,13 @@ pub fn is_possible(record: [Entry], move: Move) -> Bool {
   if has_rested(record) { return move == :reopen }
   if pending_challenge(record) is not none { return move is :let_go | :object(_) }
   match move {
-    :call(witness) => on_stand(record) != witness and next_challenge(record) is none
+    :call(witness) => on_stand(record) != witness and may_call(record, witness)
     :mark(_) | :show_opponent(_) | :offer(_) => not is_done(record, move)
     :show_witness(_) => on_stand(record) is not none and not is_done(record, move)
     :ask(question) => on_stand(record) is some(witness) and is_on_offer(record, witness, question)
     :strike(line) => answer_at(record, line) is not none and not is_struck(record, line)
     :reinstate(line) => is_withdrawn(record, line)
-    :rest => next_challenge(record) is none
+    :rest => witnesses_due(record).is_empty()
     :allow_cross => record.is_empty()
     :pass => next_challenge(record) is not none
     :reopen | :let_go | :object(_) => false
@@ -229,7 +230,7 @@ fn Hearing.reinstate(edit self, line: Int) {
 }
 
 fn Hearing.rest(edit self) {
-  proved require next_challenge(@record) is none
+  proved require witnesses_due(@record).is_empty()
   claim is_played(old @record, :rest, @record)
 
   for at, exhibit in Exhibit.all {

@@ -5,7 +5,7 @@ import ../case/exhibits { Exhibit }
 import ../case/questions { Question }
 import ../case/testimony { personally_knows }
 import ../case/witnesses { Witness }
-import ./cross { is_on_offer, is_sound, next_challenge, pending_challenge }
+import ./cross { is_on_offer, is_sound, next_challenge, pending_challenge, witnesses_due }
 import ./hearing { Move }
 import ./motions { is_target }
 import ./record { Answer, Audience, Entry, answer_at, is_marked, is_struck, is_withdrawn, on_stand }
@@ -27,8 +27,10 @@ pub spec fn is_in_order(before: [Entry], entry: Entry) -> Bool {
       and (party == :tenant or answer.source is :hearsay | :guess | :notes)
     :requested(:reinstate(line)) => is_withdrawn(before, line)
     :requested(:offer(exhibit)) => are_motions_done(before, :offer(exhibit))
-    :rested => are_motions_done(before, :rest) and next_challenge(before) is none
-    :called(_) | :nothing_further => next_challenge(before) is none
+    :rested => are_motions_done(before, :rest) and witnesses_due(before).is_empty()
+    :called(witness) => next_challenge(before) is none
+      and (witnesses_due(before).is_empty() or witnesses_due(before).has(witness))
+    :nothing_further => next_challenge(before) is none
     :announced => before.is_empty()
     :passed => next_challenge(before) is not none
     :challenged(challenge) => next_challenge(before) == challenge

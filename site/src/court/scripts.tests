@@ -54,3 +54,10 @@ pub const letter_crossed: List<Move> = [Move.allow_cross]
 // She says again how it was delivered at line 31, and explains at line 35.
 pub const letter_explained: List<Move> =
   letter_crossed + [:ask(:letter_how_sent), :ask(:office_by_lease), :ask(:office_reason)]
+
+// The letter is admitted and its delivery is struck from line 15, so that all three questions are
+// beyond the direct. Mr. Pruitt sits down at line 29.
+pub const letter_sidestepped: List<Move> = [Move.allow_cross]
+  + letter_foundation
+  + [:offer(:letter), :strike(14), :pass]
+  + [:object(:beyond_direct), :object(:beyond_direct), :object(:beyond_direct)]

@@ -1,19 +1,17 @@
 // The lawyer's part in cross-examination: passing the witness, and meeting each question.
 import ../case/challenges { Challenge, Ground }
 import ../case/witnesses { Witness }
-import ../court/hearing { Move }
+import ../court/hearing { Move, is_possible }
 import ../session
 
 pub view PassBar(witness: Witness) {
+  live can_pass = is_possible(session.entries, :pass)
+
   <div class="pass" class.due={session.holdup is not none}>
     <p role="status">
       {session.holdup else "Mr. Pruitt has nothing to ask {witness.title} for now."}
     </p>
-    <button
-      class.brass={session.holdup is not none}
-      disabled={session.holdup is none}
-      on.click={session.play(:pass)}
-    >
+    <button class.brass={@can_pass} disabled={not @can_pass} on.click={session.play(:pass)}>
       "Pass the witness"
     </button>
   </div>

@@ -1,6 +1,6 @@
 import test_tabs { css }
 import ../court/hearing { Move }
-import ../court/scripts { letter_crossed }
+import ../court/scripts { letter_crossed, letter_sidestepped }
 import ../driving { ask, heard, open_hearing, open_with_cross, resume_hearing, said_at }
 
 with test_tabs
@@ -40,6 +40,33 @@ test "while a question is due, the page says why you can't call another witness 
   tab.focus(control)
   tab.press("enter")
   expect tab.count(css(".line")) == 19 and tab.has_text(css("[data-kind]"), reason)
+}
+
+test "when a reinstated answer's witness has left, the page and the hints say whom to recall" {
+  tab = resume_hearing(letter_sidestepped + [:call(:osei), :reinstate(14)])
+  reason = "Mr. Pruitt has questions for Ms. Tavares. Recall and pass that witness before you call another or rest."
+  expect tab.texts(css(".pass p")) == [reason] and tab.is_disabled("Pass the witness")
+  expect tab.texts(css(".hint"))
+    == ["Recall Ms. Tavares. Mr. Pruitt may ask about the answer that you reinstated."]
+  control = each("Call Mr. Dudek", "Rest your case")
+  expect tab.attribute(control, "aria-disabled") == "true"
+  tab.focus(control)
+  tab.press("enter")
+  expect tab.count(css(".line")) == 33 and tab.has_text(css("[data-kind]"), reason)
+  expect tab.attribute("Call Ms. Tavares", "aria-disabled") == "false"
+  for step in ["Call Ms. Tavares", "Pass the witness"] { tab.click(step) }
+  expect tab.texts(css(".floor q")) == ["You never handed the letter to Mr. Crane, did you?"]
+}
+
+test "when two such witnesses have left, the page names both" {
+  osei: List<Move> = [
+    :call(:osei), :ask(:room_how_known), :ask(:bed_what), :strike(33), :pass,
+    :object(:beyond_direct),
+  ]
+  tab = resume_hearing(letter_sidestepped + osei + [:call(:dudek), :reinstate(33), :reinstate(14)])
+  expect tab.texts(css(".pass p")) == [
+    "Mr. Pruitt has questions for Ms. Tavares and Mr. Osei. Recall and pass each of them before you call another or rest.",
+  ]
 }
 
 test "at his question, nothing but the four choices can be used, and no step is ticked off" {

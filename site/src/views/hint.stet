@@ -58,7 +58,7 @@ view Note() {
 
   <p class="hint">
     if subject == session.subject {
-      {advice.hint(move)}
+      {advice.hint(session.entries, move)}
     } else {
       "That one’s done. "
       <button class="link" on.click={session.turn_to(subject)}>

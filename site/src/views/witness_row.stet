@@ -1,4 +1,5 @@
 import ../case/witnesses { Witness }
+import ../court/hearing { is_possible }
 import ../session
 import ./pictures { Portrait }
 
@@ -9,7 +10,7 @@ pub view WitnessRow() {
       <button
         aria-label="Call {witness.title}"
         aria-pressed={is_on_stand}
-        aria-disabled={session.holdup is not none and not is_on_stand}
+        aria-disabled={not is_on_stand and not is_possible(session.entries, :call(witness))}
         on.click={session.play(:call(witness))}
       >
         <Portrait witness={witness}/>

@@ -1,14 +1,18 @@
 // What the supervising attorney says.
 import ../case/facts { basis_of }
 import ../case/questions { Question }
+import ../court/cross { witnesses_due }
 import ../court/hearing { Move }
+import ../court/record { Entry }
 
 // A hint names the fact and the opening, and leaves the lawyer to finish the question.
-pub fn hint(move: Move) -> Text {
+pub fn hint(record: [Entry], move: Move) -> Text {
   match move {
     :mark(exhibit) => "Mark the {exhibit.name}, so that the record has a name for it."
     :show_opponent(exhibit) => "Show the {exhibit.name} to Mr. Pruitt. He’s entitled to a look."
     :show_witness(exhibit) => "Show the {exhibit.name} to the witness before you ask about it."
+    :call(witness) if witnesses_due(record).has(witness) =>
+      "Recall {witness.title}. Mr. Pruitt may ask about the answer that you reinstated."
     :call(witness) => "Call {witness.title}, who has first-hand knowledge that you still need."
     :ask(question) if question.is_redirect() => "On redirect, have the witness explain {question.fact.clause}. Open with “{question.opening.words}”, and don’t lead."
     :ask(question) => "Establish {question.fact.clause}. Open with “{question.opening.words}”, and keep the answer out of it."

@@ -5,7 +5,7 @@ import ../case/facts { Fact, basis_of, explained_by }
 import ../case/questions { Question }
 import ../case/rules { Rule }
 import ../case/witnesses { Witness }
-import ../court/cross { next_challenge, pending_challenge }
+import ../court/cross { next_challenge, pending_challenge, witnesses_due }
 import ../court/record { Audience, Entry, Objection, Ruling, answer_at, marked_exhibits, on_stand }
 import ../court/shaking { cost_of_shaking }
 import ../court/striking { Fallout, fallout }
@@ -43,8 +43,14 @@ pub fn holdup_in(record: [Entry]) -> Text? {
     return "Mr. Pruitt has asked a question. Let it go or object, before you do anything else."
   }
 
-  witness = (try next_challenge(record)).witness
-  "Mr. Pruitt has questions for {witness.title}. Pass the witness before you call another or rest."
+  if next_challenge(record) is some(next) {
+    return "Mr. Pruitt has questions for {next.witness.title}. Pass the witness before you call another or rest."
+  }
+
+  absent = witnesses_due(record).map(it => "{it.title}")
+  if absent.is_empty() { return none }
+  whom = if absent.size == 1 { "that witness" } else { "each of them" }
+  "Mr. Pruitt has questions for {listed(absent, "and")}. Recall and pass {whom} before you call another or rest."
 }
 
 pub fn audience_name(audience: Audience) -> Text {
