@@ -9,7 +9,7 @@ import ./views/room { Room }
 import ./views/top_bar { TopBar }
 import ./views/welcome { Welcome }
 
-// Neither can be undone, so no handler strikes an answer or erases the record without a yes.
+// No handler strikes an answer or erases the record without a yes.
 claim before session.play_on(_, move) {
   if move is :strike(_) { dialog.confirm returned true }
 }

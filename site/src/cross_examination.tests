@@ -2,24 +2,17 @@
 import test_tabs { BrowserTab, css, open_tab }
 import ./court/scripts { letter_crossed, letter_explained }
 import ./driving {
-  admit_letter, ask, introduce_exhibit, open_with_cross, resume_hearing, said_at, saved_hearing,
+  admit_letter, ask, introduce_exhibit, line_count, open_with_cross, press, resume_hearing, said_at,
+  saved_hearing, strike,
 }
 
 with test_tabs
 
 const why_the_office = "was your reason for delivering Exhibit 1 the way you did?"
 
-fn press(tab: BrowserTab, controls: [Str]) {
-  for control in controls { tab.click(control) }
-}
-
-fn line_count(tab: BrowserTab) -> Int { tab.count(css(".line")) }
-
 fn is_held(tab: BrowserTab, control: Str) -> Bool {
   tab.attribute(control, "aria-disabled") == "true"
 }
-
-fn strike(tab: BrowserTab, number: Int) { press(tab, ["Strike line {number}", "Move to strike"]) }
 
 // The line, the kind and the rule of each lapse in the debrief.
 fn lapses_listed(tab: BrowserTab) -> List<Text> {

@@ -95,6 +95,16 @@ pub fn open_with_cross() -> BrowserTab {
   tab
 }
 
+pub fn press(tab: BrowserTab, controls: [Str]) {
+  for control in controls { tab.click(control) }
+}
+
+pub fn strike(tab: BrowserTab, number: Int) {
+  press(tab, ["Strike line {number}", "Move to strike"])
+}
+
+pub fn line_count(tab: BrowserTab) -> Int { tab.count(css(".line")) }
+
 // All that is said at a line of the record, numbered as people count.
 pub fn said_at(tab: BrowserTab, number: Int) -> Text {
   tab.texts(css("#line-{number - 1} p")).join(" ")

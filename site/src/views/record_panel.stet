@@ -1,13 +1,13 @@
 // The transcript, with a number on every line.
 import ../case/facts { basis_of }
 import ../court/cross { concession_line }
-import ../court/record { Answer, answer_at, is_struck }
+import ../court/record { Answer, answer_at, is_struck, is_withdrawn }
 import ../court/support { has_attested, is_shaken }
 import ../session
 import ../words/prose { line_number }
 import ../words/transcript { speeches }
 import ./reference { LinkedWords }
-import ./strike_button { StrikeButton }
+import ./strike_button { ReinstateButton, StrikeButton }
 
 // The line that a citation was last followed to. It's highlighted until the record changes.
 var followed: Int? = none
@@ -64,6 +64,7 @@ view Testimony(line: Int) {
 
   if is_struck(session.entries, line) {
     <del>{answer.words}</del>
+    if is_withdrawn(session.entries, line) { <ReinstateButton line={line}/> }
   } else {
     {answer.words}
     <StrikeButton line={line}/>

@@ -68,7 +68,7 @@ fn sign_for(entry: Entry) -> Sign? {
   match entry {
     :ruled(ruling) => Sign {
       words: verdict(ruling),
-      is_won: ruling is :admitted(_) | :restored(_, _) | :overruled,
+      is_won: ruling is :admitted(_) | :reinstated(_) | :restored(_, _) | :overruled,
     }
     :objected(_, _, is_sustained) => Sign { words: outcome(is_sustained), is_won: is_sustained }
     else => none

@@ -12,4 +12,5 @@ button {
 }
 
 button:enabled:hover { border-color: currentColor; color: var(--red) }
+button.reinstate:enabled:hover { color: var(--foreground) }
 button :global(svg) { width: 0.7rem; height: 0.7rem }
