@@ -49,3 +49,8 @@ test "an exhibit's rule names its kind, and lists just the facts that the judge 
   expect listed.split_text(", ").list().sorted()
     == required_facts(exhibit).map(requirement).sorted()
 }
+
+test "reinstating is provided for in Rule 9, and in the two other rules that it bears on" {
+  expect Rule.all.filter(it => wording(it).contains("reinstated")).map(it => it.number())
+    == [8, 9, 11]
+}
