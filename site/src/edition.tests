@@ -15,7 +15,9 @@ import ./court/cross { has_cross, pending_challenge }
 import ./court/findings { is_supported }
 import ./court/hearing { Hearing, Move, replay }
 import ./court/record { Entry, Ruling, answer_at, on_stand }
-import ./court/scripts { all_admitted, letter_explained, receipt_restored_by_notes }
+import ./court/scripts {
+  all_admitted, letter_explained, letter_sidestepped, receipt_restored_by_notes,
+}
 import ./court/support { has_attested, is_in_evidence, is_proved }
 import ./saves { current_edition }
 
@@ -26,6 +28,9 @@ const fingerprints = ["0c37d5366ec91823"]
 
 // Cross-examination came partway through edition 1, and left the other hearings as they were.
 const cross_fingerprints = ["5bb35926982b9b2a"]
+
+// So did reinstating.
+const reinstatement_fingerprints = ["01c7f3850cd9a539"]
 
 test "the same moves give the same lines, kinds of answer and rulings, until the edition changes" {
   set_time_limit(120s)
@@ -50,6 +55,19 @@ test "so do the same moves in a hearing with cross-examination" {
   add_random_hearings(edit hash, [:allow_cross], 20)
   expect cross_fingerprints.size == current_edition
   expect codec.hex(hash.digest()[..8]) == cross_fingerprints[current_edition - 1]
+}
+
+test "so do the same moves in a hearing where answers are reinstated" {
+  set_time_limit(120s)
+  var hash = Sha256()
+  recalled: List<Move> = [:call(:osei), :reinstate(14), :call(:tavares), :pass, :let_go]
+  add_every_next_move(edit hash, letter_sidestepped + recalled)
+  for script in [all_admitted, receipt_restored_by_notes, letter_explained, letter_sidestepped] {
+    add_every_reinstatement(edit hash, replay(script))
+  }
+
+  expect reinstatement_fingerprints.size == current_edition
+  expect codec.hex(hash.digest()[..8]) == reinstatement_fingerprints[current_edition - 1]
 }
 
 // The order in which the page lists things is no part of an edition.
@@ -96,6 +114,27 @@ fn add_every_next_move(edit hash: Sha256, script: [Move]) {
     }
 
     hearing.play(scripted)
+  }
+}
+
+// Any two answers are struck. One is asked for back, and both are after resting.
+fn add_every_reinstatement(edit hash: Sha256, hearing: Hearing) {
+  lines = strikes(hearing).filter_map(it => if it is :strike(line) { some(line) } else { none })
+  for first in lines {
+    for second in lines {
+      var other = copy hearing
+      for move in [
+        Move.strike(first),
+        :strike(second),
+        :reinstate(first),
+        :rest,
+        :reopen,
+        :reinstate(first),
+        :reinstate(second),
+      ] {
+        add_move(edit hash, edit other, move)
+      }
+    }
   }
 }
 
