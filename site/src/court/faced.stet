@@ -32,7 +32,6 @@ pub proof fn what_counts_has_faced_him(hearing: Hearing, line: Int, challenge: C
   prove is_in_order(before, :rested)
   prove line < before.size and attests(before, line, challenge.witness, challenge.fact)
   answers_come_from_the_stand(hearing, line)
-  nobody_leaves_with_a_question_due(hearing, before.size, challenge)
   prove not is_due(before, challenge)
   prove if exhibit_for(challenge.fact) is some(exhibit) {
     was_shown(before, exhibit, :witness(challenge.witness))
@@ -117,11 +116,14 @@ proof fn answers_come_from_the_stand(hearing: Hearing, line: Int) {
   prove ruling_due(entries[..asked + 1]) is not some(:sustained(_))
 }
 
-proof fn nobody_leaves_with_a_question_due(hearing: Hearing, size: Int, challenge: Challenge) {
+// Only a reinstatement can leave a witness to be recalled.
+pub proof fn nobody_leaves_with_a_question_due(hearing: Hearing, size: Int, challenge: Challenge) {
   require has_cross(hearing.record) and 0 <= size <= hearing.record.size
 
   spec so_far = hearing.record[..size]
-  claim if is_due(so_far, challenge) { on_stand(so_far) == challenge.witness }
+  claim if is_due(so_far, challenge) and so_far.all(it => it is not :ruled(:reinstated(_))) {
+    on_stand(so_far) == challenge.witness
+  }
 
   if size == 0 { return }
   nobody_leaves_with_a_question_due(hearing, size - 1, challenge)
@@ -145,6 +147,7 @@ proof fn only_the_witness_makes_it_due(
     match entry {
       :answered(answer) => answer.witness == challenge.witness
       :shown(_, audience) => audience == :witness(challenge.witness)
+      :ruled(:reinstated(line)) => answer_at(before, line)?.witness == challenge.witness
       else => false
     }
   }

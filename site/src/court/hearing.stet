@@ -2,7 +2,7 @@
 import json { Json }
 import ../case/challenges { Challenge, Ground }
 import ../case/exhibits { Exhibit, exhibit_for }
-import ../case/facts { basis_of, explained_by }
+import ../case/facts { Fact, basis_of, explained_by }
 import ../case/questions { Question }
 import ../case/testimony { personally_knows, reply }
 import ../case/witnesses { Witness }
@@ -14,10 +14,11 @@ import ./motions { extends, is_target, shakes_as_due, strikes_as_due }
 import ./procedure { does_no_more, is_asking, is_carried_out, is_in_order }
 import ./record {
   Answer, Audience, Entry, Request, Ruling, answer_at, has_rested, is_marked, is_struck,
-  is_withdrawn, on_stand, was_admitted, was_shown,
+  is_withdrawn, on_stand, was_admitted, was_shaken, was_shown,
 }
-import ./rulings { ruling_due }
+import ./rulings { a_request_proves_nothing, is_proper, ruling_due }
 import ./striking { is_strike_of }
+import ./support { attests }
 
 pub type Move =
   | call(Witness)
@@ -195,6 +196,7 @@ fn Hearing.ask(edit self, witness: Witness, question: Question) {
   claim is_played(old @record, :ask(question), @record)
 
   if not @submit(:ask(witness, question)) { return }
+  prove is_proper(old @record, :ask(witness, question))
   fact = question.fact
   is_repeat =
     @record.any(it => it is :answered(said) and said.witness == witness and said.fact == fact)
@@ -202,7 +204,12 @@ fn Hearing.ask(edit self, witness: Witness, question: Question) {
   line = @record.size
   prove not is_struck(@record, line)
   @enter(:answered(Answer { witness, fact, source: given.source, words: given.words }))
+  prove not is_struck(@record, line)
   if given.source is :hearsay | :guess { _ = @submit(:strike(line, :landlord)) }
+  prove @record[old @record.size] == :requested(:ask(witness, question))
+  prove line == old @record.size + if question.form == :neutral { 2 } else { 1 }
+  prove @record[line] is :answered(_)
+  prove attests(@record, line, witness, fact) == personally_knows(witness, fact)
 }
 
 fn Hearing.offer(edit self, exhibit: Exhibit) {
@@ -326,6 +333,13 @@ fn Hearing.submit(edit self, request: Request) -> Bool {
 
   claim extends(old @record, @record)
   claim every line: Int { answer_at(@record, line) == answer_at(old @record, line) }
+  claim result == is_proper(old @record, request)
+  claim every witness: Witness {
+    every fact: Fact {
+      was_shaken(@record, witness, fact) == was_shaken(old @record, witness, fact)
+    }
+  }
+
   claim every line: Int {
     is_struck(@record, line)
       == (is_struck(old @record, line)
@@ -335,6 +349,7 @@ fn Hearing.submit(edit self, request: Request) -> Bool {
   }
 
   @record.push(:requested(request))
+  proof a_request_proves_nothing(old @record, @record, request)
   ruling = ruling_due(@record) else return true
   @record.push(:ruled(ruling))
   ruling is not :sustained(_)
@@ -346,6 +361,7 @@ fn Hearing.enter(edit self, entry: Entry) {
   proved require entry is not :requested(_) | :ruled(_)
   proved require is_honest(entry) and is_as_given(entry) and is_open_to_attack(entry)
   proved require is_in_order(@record, entry)
+  claim every line: Int { is_struck(@record, line) == is_struck(old @record, line) }
 
   @record.push(entry)
   if ruling_due(@record) is some(ruling) { @record.push(:ruled(ruling)) }

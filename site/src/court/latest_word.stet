@@ -1,11 +1,12 @@
 // Someone who reads only the judge's rulings knows which exhibits are in evidence. None of this
 // runs.
 import ../case/exhibits { Exhibit, required_facts }
+import ../case/facts { Fact }
 import ./hearing { Hearing }
-import ./record { Entry, Ruling, answer_at, was_admitted }
+import ./record { Entry, Ruling, answer_at, is_struck, was_admitted }
 import ./rulings { ruling_due }
 import ./shaking { survives_shaking, takes_exactly_its_support }
-import ./striking { secondhand_costs_nothing, stays_in_evidence }
+import ./striking { leaves_what_is_independent, secondhand_costs_nothing, stays_in_evidence }
 import ./support { is_in_evidence, is_proved }
 
 // Whether the judge's latest word on an exhibit admitted or restored it. A strike sets aside what
@@ -33,12 +34,12 @@ pub proof fn evidence_follows_the_latest_word(hearing: Hearing, exhibit: Exhibit
   holds_up_to(hearing, hearing.record.size, exhibit)
 }
 
-// The two differ only between an answer and the ruling that it calls for.
+// The two differ only between an answer, or its reinstatement, and the ruling that it calls for.
 proof fn holds_up_to(hearing: Hearing, size: Int, exhibit: Exhibit) {
   require 0 <= size <= hearing.record.size
 
   spec so_far = hearing.record[..size]
-  claim if ruling_due(so_far) != Ruling.restored(exhibit, size - 1) {
+  claim if not (ruling_due(so_far) is some(:restored(named, _)) and named == exhibit) {
     is_in_evidence(so_far, exhibit) == was_last_let_in(so_far, exhibit)
   }
 
@@ -67,11 +68,44 @@ proof fn only_some_lines_matter(record: [Entry], exhibit: Exhibit) {
     :ruled(:struck(line, _)) => is_in == (was_in and stays_in_evidence(before, exhibit, [line]))
     :ruled(:shaken(witness, fact)) =>
       is_in == (was_in and survives_shaking(before, exhibit, witness, fact))
-    :answered(_) => if was_in or not was_admitted(before, exhibit) { is_in == was_in }
+    :answered(_) | :ruled(:reinstated(_)) => if was_in or not was_admitted(before, exhibit) {
+      is_in == was_in
+    }
     else => is_in == was_in
   }
 
   if record[record.size - 1] is :ruled(:shaken(witness, fact)) {
     takes_exactly_its_support(before, record, witness, fact)
+    prove if survives_shaking(before, exhibit, witness, fact) { was_in }
+    return
   }
+
+  prove every line: Int {
+    if line != record.size - 1 { answer_at(record, line) == answer_at(before, line) }
+  }
+
+  if record[record.size - 1] is :ruled(:struck(line, _)) {
+    prove every other: Int {
+      is_struck(record, other) == (is_struck(before, other) or other == line)
+    }
+
+    leaves_what_is_independent(before, record, [line])
+    prove every fact: Fact {
+      if is_proved(record, fact) { is_proved(before, fact) }
+    }
+
+    return
+  }
+
+  prove every line: Int {
+    if is_struck(record, line) { is_struck(before, line) }
+  }
+
+  prove every fact: Fact {
+    if is_proved(before, fact) { is_proved(record, fact) }
+  }
+
+  if record[record.size - 1] is :answered(_) | :ruled(:reinstated(_)) { return }
+  prove every line: Int { is_struck(record, line) == is_struck(before, line) }
+  prove every fact: Fact { is_proved(before, fact) == is_proved(record, fact) }
 }

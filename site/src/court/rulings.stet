@@ -6,7 +6,8 @@ import ../case/rules { Rule }
 import ../case/sources { Source }
 import ../case/witnesses { Witness }
 import ./record {
-  Audience, Entry, Objection, Request, Ruling, answer_at, is_marked, was_admitted, was_shown,
+  Audience, Entry, Objection, Request, Ruling, answer_at, is_marked, is_struck, was_admitted,
+  was_shown,
 }
 import ./support {
   has_attested, has_just_come_in, is_in_evidence, is_proved, missing_facts,
@@ -30,6 +31,21 @@ pub spec fn is_proper(record: [Entry], request: Request) -> Bool {
       and required_facts(exhibit).all(fact => is_proved(record, fact))
     :strike(_, _) | :reinstate(_) => true
   }
+}
+
+pub proof fn a_request_proves_nothing(before: [Entry], after: [Entry], request: Request) {
+  require after == before + [Entry.requested(request)]
+  claim is_proper(after, request) == is_proper(before, request)
+
+  prove every line: Int { is_struck(after, line) == is_struck(before, line) }
+  prove every line: Int { answer_at(after, line) == answer_at(before, line) }
+  prove every witness: Witness {
+    every fact: Fact {
+      has_attested(after, witness, fact) == has_attested(before, witness, fact)
+    }
+  }
+
+  prove every fact: Fact { is_proved(after, fact) == is_proved(before, fact) }
 }
 
 // The exhibit that a request shows, asks about or offers.
@@ -202,10 +218,23 @@ fn rule_on_offer(record: [Entry], exhibit: Exhibit) -> Ruling {
   if missing.is_empty() { :admitted(exhibit) } else { :sustained(:no_foundation(exhibit, missing)) }
 }
 
-// The last entry has given or reinstated the answer at `line`.
 fn rule_on_answer(record: [Entry], line: Int) -> Ruling? {
-  answer = try answer_at(record, line)
+  proved require has_just_come_in(record, line)
+  claim result is none | some(:restored(_, _))
+  claim if result is some(:restored(_, named)) { named == line }
+  claim every exhibit: Exhibit {
+    (result == Ruling.restored(exhibit, line)) == brings_back(record, exhibit)
+  }
+
   before = record[..record.size - 1]
+  answer = answer_at(record, line) else {
+    prove every other: Int { answer_at(record, other) == answer_at(before, other) }
+    prove every other: Int {
+      if other != line { is_struck(record, other) == is_struck(before, other) }
+    }
+
+    return none
+  }
 
   // No answer bears on two exhibits, so one ruling is enough.
   proof proves_only_what_it_bears_on(record, line, answer)

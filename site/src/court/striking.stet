@@ -63,6 +63,14 @@ pub fn compare(before: [Entry], after: [Entry]) -> Fallout {
     result.kept.has(fact) == (is_proved(after, fact) and loses_support(before, after, fact))
   }
 
+  prove every fact: Fact {
+    if is_proved(before, fact) and not is_proved(after, fact) { loses_support(before, after, fact) }
+  }
+
+  prove every fact: Fact {
+    if loses_support(before, after, fact) { is_proved(before, fact) }
+  }
+
   weakened = Fact.all.filter(it => loses_support(before, after, it))
   Fallout {
     facts: weakened.filter(it => not is_proved(after, it)),
@@ -97,7 +105,7 @@ pub spec fn is_strike_of(before: [Entry], after: [Entry], line: Int) -> Bool {
 
 // Whether a line supports a fact with no help from the `struck` lines: it is another answer, and
 // its witness has said how they know, and explained any concession, in other answers too.
-spec fn is_independent(record: [Entry], line: Int, fact: Fact, struck: [Int]) -> Bool {
+pub spec fn is_independent(record: [Entry], line: Int, fact: Fact, struck: [Int]) -> Bool {
   answer = answer_at(record, line) else return false
   not struck.has(line)
     and attests(record, line, answer.witness, fact)
@@ -202,6 +210,9 @@ pub proof fn spares_other_witnesses(
 pub proof fn never_helps(before: [Entry], after: [Entry], struck: Int, pleaded: Claim) {
   require is_strike_of(before, after, struck)
   claim if is_supported(after, pleaded) { is_supported(before, pleaded) }
+
+  happens_as_foretold(before, after, struck)
+  leaves_what_is_independent(before, after, [struck])
 }
 
 pub proof fn keeps_independent_exhibits(
@@ -215,6 +226,12 @@ pub proof fn keeps_independent_exhibits(
     == (is_in_evidence(before, exhibit) and every fact in required_facts(exhibit) {
       any line in 0..before.size { is_independent(before, line, fact, [struck]) }
     })
+
+  happens_as_foretold(before, after, struck)
+  leaves_what_is_independent(before, after, [struck])
+  prove every fact: Fact {
+    if stays_proved(before, fact, [struck]) { is_proved(before, fact) }
+  }
 }
 
 // Hearsay and guesses support nothing, so no exhibit falls with one.

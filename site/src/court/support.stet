@@ -126,8 +126,8 @@ pub proof fn support_follows_the_rules(record: [Entry], line: Int, witness: Witn
 
 // Whether the last entry gives or reinstates the answer at a line.
 pub spec fn has_just_come_in(record: [Entry], line: Int) -> Bool {
-  answer_at(record, line) is not none
-    and (line == record.size - 1 or record.last() == Entry.ruled(:reinstated(line)))
+  (record.last() is some(:answered(_)) and line == record.size - 1)
+    or record.last() == Entry.ruled(:reinstated(line))
 }
 
 // A new or reinstated answer can prove its own fact, or those that rest on it, and a repeated one
