@@ -50,6 +50,7 @@ pub proof fn what_counts_has_faced_him(hearing: Hearing, line: Int, challenge: C
       entries.has(:ruled(:shaken(challenge.witness, challenge.fact)))
     }
   } by {
+    // A concession is ruled on at the next line.
     concessions_are_ruled_on(hearing, at)
   }
 }

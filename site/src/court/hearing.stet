@@ -18,7 +18,7 @@ import ./record {
 }
 import ./rulings { a_request_proves_nothing, is_proper, ruling_due }
 import ./striking { is_strike_of }
-import ./support { attests }
+import ./support { attests, has_attested }
 
 pub type Move =
   | call(Witness)
@@ -204,11 +204,8 @@ fn Hearing.ask(edit self, witness: Witness, question: Question) {
   line = @record.size
   prove not is_struck(@record, line)
   @enter(:answered(Answer { witness, fact, source: given.source, words: given.words }))
-  prove not is_struck(@record, line)
   if given.source is :hearsay | :guess { _ = @submit(:strike(line, :landlord)) }
-  prove @record[old @record.size] == :requested(:ask(witness, question))
   prove line == old @record.size + if question.form == :neutral { 2 } else { 1 }
-  prove @record[line] is :answered(_)
   prove attests(@record, line, witness, fact) == personally_knows(witness, fact)
 }
 
@@ -270,7 +267,15 @@ fn Hearing.pass(edit self) {
   claim is_played(old @record, :pass, @record)
 
   @enter(:passed)
+  prove every witness: Witness {
+    every fact: Fact {
+      has_attested(@record, witness, fact) == has_attested(old @record, witness, fact)
+    }
+  }
+
   prove every challenge: Challenge { is_due(@record, challenge) == is_due(old @record, challenge) }
+  prove @record == old @record + [Entry.passed]
+  prove next_challenge(@record) == next_challenge(old @record)
   @press_on()
 }
 

@@ -76,7 +76,6 @@ proof fn only_some_lines_matter(record: [Entry], exhibit: Exhibit) {
 
   if record[record.size - 1] is :ruled(:shaken(witness, fact)) {
     takes_exactly_its_support(before, record, witness, fact)
-    prove if survives_shaking(before, exhibit, witness, fact) { was_in }
     return
   }
 
@@ -85,10 +84,6 @@ proof fn only_some_lines_matter(record: [Entry], exhibit: Exhibit) {
   }
 
   if record[record.size - 1] is :ruled(:struck(line, _)) {
-    prove every other: Int {
-      is_struck(record, other) == (is_struck(before, other) or other == line)
-    }
-
     leaves_what_is_independent(before, record, [line])
     prove every fact: Fact {
       if is_proved(record, fact) { is_proved(before, fact) }

@@ -213,6 +213,13 @@ pub proof fn never_helps(before: [Entry], after: [Entry], struck: Int, pleaded: 
 
   happens_as_foretold(before, after, struck)
   leaves_what_is_independent(before, after, [struck])
+  prove every fact: Fact {
+    if is_proved(after, fact) { is_proved(before, fact) }
+  }
+
+  prove every exhibit: Exhibit {
+    if is_in_evidence(after, exhibit) { is_in_evidence(before, exhibit) }
+  }
 }
 
 pub proof fn keeps_independent_exhibits(
