@@ -60,3 +60,39 @@ README.md names each of these. Each was tried, and could trouble a learner.
   reinstates, it says "Your saved hearing can't be read. Beginning will replace it." Begin doesn't
   replace it, and a reload brings the hearing back. But what's played in the old tab meanwhile is
   lost, with only the notice that changes couldn't be saved.
+
+## 2027-01-08, a second review, of fa3cd41
+
+No new bug was found. The code is the same as in the review above, so its bug is still open.
+
+### What was tried
+
+All of it was on the released page, in Chromium, and was chosen for what that review left out.
+
+- 36 random hearings, 29 with cross-examination: about 5,900 steps, steered so that they reached 32
+  recalls. A new model checked each ruling's verdict, rule and line, the facts that it named as lost
+  or missing, the checklist, and the flags on answers that don't count. In the debrief it checked
+  the supporting lines, supposing, and the tables of points lost and of lapses. Each hearing was
+  then won by doing just what the hints' words said. The model took the questions and the kinds of
+  answer from the case's tables, which were read against their English and the printed rules.
+- Double clicks and double taps, at six window sizes, on Begin, Rest, Reopen, Ask, Pass, the steps
+  with an exhibit and the dialogs' buttons. None pressed a button that took the first one's place.
+- Seven screens and dialogs at eleven sizes, from 320 by 256 to 2560 by 1300, including phones on
+  their sides. Every button could be reached, and nothing scrolled sideways.
+- Cross-examination and the debrief by keyboard, Escape in each dialog, and forced colors.
+- Two tabs with working storage: a move or Start over while the other has a dialog open, moves in
+  both at once, a frozen tab, and one brought back by the Back button. Also storage that's cleared
+  during a hearing, and a malformed saved subject or hints switch.
+- Five questions asked 60 more times each, and one answer struck and reinstated 200 times. Both
+  hearings open in under a second.
+
+### For the owner to decide
+
+- **Should striking a shaken answer be called harmless?** With cross-examination, admit the letter,
+  pass the witness and let all three questions go. Press Strike at line 15, the only answer on how
+  it was delivered. The warning and the judge both say "No required fact depends on it." Have her
+  explain the delivery, and the tally stays at 0 of 5, where without the strike it's 2 of 5.
+  README.md says that a warning holds only for that moment, and Reinstate mends it.
+- **Should a double click on "Offer it" make two offers?** Offer the letter that way before its
+  foundation is complete. The offer and the objection go on the record twice, and the debrief lists
+  two points lost. Strike, Reinstate and the objections all ignore a second click.
