@@ -16,6 +16,9 @@ claim before session.play_on(_, move) {
 
 claim before session.start_over(_) { dialog.confirm returned true }
 
+// No handler saves the hearing without first looking for another tab's save.
+claim before session.save(_) { session.catch_up called }
+
 // Nothing else can write over a hearing. `save_step` only adds to it, and the last two save
 // choices.
 claim never uses Storage.set except [

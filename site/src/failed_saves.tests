@@ -1,5 +1,5 @@
 // What becomes of a hearing when a save fails, and another tab may be saving too.
-import test_tabs { BrowserTab, css, open_tab }
+import test_tabs { BrowserTab, css, open_tab, wait }
 import ./case/witnesses { Witness }
 import ./court/hearing { Move }
 import ./court/scripts { letter_foundation }
@@ -110,6 +110,18 @@ type Rounds = List<Round> where it.size <= 6
 
 test "a tab saves only over the hearing that it last saw, whichever saves fail" (rounds: Rounds) {
   set_time_limit(120s)
+  compare_with_model(rounds)
+}
+
+test "a hearing whose beginning wasn't saved gives way to another edition's save" {
+  set_time_limit(120s)
+  compare_with_model([
+    Round { other: :starts_over, is_heard: true, has_room: false, starts_over: false },
+    Round { other: :runs_another_edition, is_heard: false, has_room: false, starts_over: false },
+  ])
+}
+
+fn compare_with_model(rounds: [Round]) {
   tab = open_hearing()
   var saved = Save.hearing([]), last_seen = Save.hearing([]), shown = Save.hearing([])
   for at, round in rounds {
@@ -148,4 +160,22 @@ test "a tab saves only over the hearing that it last saw, whichever saves fail" 
     expect tab.stored(:local, "hearing") == saved.text() and shown.is_shown_in(tab)
     for _ in 0..tab.count(css(".toast button")) { tab.click(css(".toast:first-child button")) }
   }
+}
+
+test "the notice of what was dropped waits for a lawyer who is in the other tab" {
+  first = open_hearing()
+  call_osei_without_room(first)
+  open_tab("/").click("Call Mr. Dudek")
+  wait(1m)
+  expect first.texts(css(".toast"))
+    == ["The record changed in another tab, so what this tab couldn’t save was dropped. ×"]
+}
+
+test "clearing storage to make room doesn't cost the unsaved moves" {
+  tab = resume_hearing(copy letter_admitted)
+  call_osei_without_room(tab)
+  tab.store(:local, "hearing", none, is_heard: each(true, false))
+  tab.click("Call Mr. Dudek")
+  expect tab.stored(:local, "hearing")
+    == saved_hearing(letter_admitted + [:call(:osei), :call(:dudek)])
 }
