@@ -1,5 +1,6 @@
 // The reasons that the judge gives for a ruling.
 import ../case/challenges { Challenge, Ground }
+import ../case/claims { Claim }
 import ../case/exhibits { Exhibit, required_facts }
 import ../case/facts { Fact, basis_of, explained_by }
 import ../case/questions { Question }
@@ -9,7 +10,7 @@ import ../court/cross { next_challenge, pending_challenge, witnesses_due }
 import ../court/record { Audience, Entry, Objection, Ruling, answer_at, marked_exhibits, on_stand }
 import ../court/shaking { cost_of_shaking }
 import ../court/striking { Fallout, fallout }
-import ../court/support { supporting_lines }
+import ../court/support { attests, supporting_lines }
 import ./phrasing { Setting, name_of }
 import ./prose { line_number, line_numbers, listed }
 
@@ -98,9 +99,24 @@ fn why_shaken(before: [Entry], witness: Witness, fact: Fact) -> Text {
   "{ruling} {cost else "Nothing that was shown is lost."}"
 }
 
+const harmless = "No required fact depends on it."
+
 // What striking a line costs, and what survives it.
 pub fn consequences(before: [Entry], line: Int) -> Text {
-  losses(before, fallout(before, line), "Without it") else "No required fact depends on it."
+  // The lawyer is never told that they can do without an answer that nothing else replaces.
+  claim if is_irreplaceable(before, line) { result != harmless }
+
+  losses(before, fallout(before, line), "Without it") else harmless
+}
+
+// Whether a line is the only unstruck first-hand answer on a fact that an exhibit or a claim needs.
+spec fn is_irreplaceable(record: [Entry], line: Int) -> Bool {
+  answer_at(record, line) is some(answer)
+    and (Exhibit.all.any(it => required_facts(it).has(answer.fact))
+      or Claim.all.any(it => it.testimony == answer.fact))
+    and every other in 0..record.size {
+      (any witness: Witness { attests(record, other, witness, answer.fact) }) == (other == line)
+    }
 }
 
 fn losses(before: [Entry], effect: Fallout, opening: Str) -> Text? {
