@@ -44,6 +44,11 @@ pub fn fallout(before: [Entry], line: Int) -> Fallout {
     result.kept.has(fact) == (stays_proved(before, fact, [line]) and leans_on(before, fact, [line]))
   }
 
+  // An exhibit falls only with one of its facts.
+  claim every exhibit in result.exhibits {
+    any fact in required_facts(exhibit) { result.facts.has(fact) }
+  }
+
   after = without(before, line)
   proof leaves_what_is_independent(before, after, [line])
   compare(before, after)

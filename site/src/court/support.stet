@@ -23,6 +23,28 @@ pub fn has_attested(record: [Entry], witness: Witness, fact: Fact) -> Bool {
   false
 }
 
+// Anyone's unstruck first-hand answers on a fact, whether or not they count.
+pub fn attesting_lines(record: [Entry], fact: Fact) -> List<Int> {
+  claim every line: Int {
+    result.has(line) == any who: Witness { attests(record, line, who, fact) }
+  }
+
+  claim every at in 1..result.size { result[at - 1] < result[at] }
+
+  var lines = List<Int>()
+  for line, entry in record {
+    invariant every other: Int {
+      lines.has(other) == (other < line and any who: Witness { attests(record, other, who, fact) })
+    }
+
+    if entry is :answered(answer) and attests(record, line, answer.witness, fact) {
+      lines.push(line)
+    }
+  }
+
+  lines
+}
+
 // Whether a witness has made a concession about a fact, and has no explanation of it standing.
 pub fn is_shaken(record: [Entry], witness: Witness, fact: Fact) -> Bool {
   explanation = explanation_of(fact) else return false

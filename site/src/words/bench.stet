@@ -10,7 +10,7 @@ import ../court/cross { next_challenge, pending_challenge, witnesses_due }
 import ../court/record { Audience, Entry, Objection, Ruling, answer_at, marked_exhibits, on_stand }
 import ../court/shaking { cost_of_shaking }
 import ../court/striking { Fallout, fallout }
-import ../court/support { attests, supporting_lines }
+import ../court/support { attesting_lines, attests, supporting_lines, supports }
 import ./phrasing { Setting, name_of }
 import ./prose { line_number, line_numbers, listed }
 
@@ -105,8 +105,28 @@ const harmless = "No required fact depends on it."
 pub fn consequences(before: [Entry], line: Int) -> Text {
   // The lawyer is never told that they can do without an answer that nothing else replaces.
   claim if is_irreplaceable(before, line) { result != harmless }
+  claim if is_irreplaceable(before, line)
+      and answer_at(before, line) is some(answer)
+      and not supports(before, line, answer.fact) {
+    result == "It doesn't count at present, but no other answer says {answer.fact.clause}."
+  }
 
-  losses(before, fallout(before, line), "Without it") else harmless
+  fact = answer_at(before, line)?.fact else panic("only an answer can be struck")
+  lines = attesting_lines(before, fact)
+  prove if is_irreplaceable(before, line) {
+    lines.has(line) and lines[0] == line and lines[lines.size - 1] == line
+  }
+
+  if is_worth_naming(fact) and lines == [line] and not supports(before, line, fact) {
+    return "It doesn't count at present, but no other answer says {fact.clause}."
+  }
+
+  effect = fallout(before, line)
+  prove if effect.exhibits is [exhibit, ..] {
+    any lost in required_facts(exhibit) { effect.facts.has(lost) and is_worth_naming(lost) }
+  }
+
+  losses(before, effect, "Without it") else harmless
 }
 
 // Whether a line is the only unstruck first-hand answer on a fact that an exhibit or a claim needs.
@@ -120,6 +140,18 @@ spec fn is_irreplaceable(record: [Entry], line: Int) -> Bool {
 }
 
 fn losses(before: [Entry], effect: Fallout, opening: Str) -> Text? {
+  claim (result is none)
+    == (effect.exhibits.is_empty()
+      and not effect.facts.any(is_worth_naming)
+      and not effect.kept.any(is_worth_naming))
+  claim if result is some(words) {
+    if effect.facts.any(is_worth_naming) {
+      words.starts_with(opening)
+    } else if effect.kept.any(is_worth_naming) {
+      words.starts_with("Other testimony")
+    }
+  }
+
   lost = effect.facts.filter(is_worth_naming)
   kept = effect.kept.filter(is_worth_naming)
   var sentences = List<Text>()
@@ -131,10 +163,15 @@ fn losses(before: [Entry], effect: Fallout, opening: Str) -> Text? {
     sentences.push("Other testimony still shows {clauses(kept, "and")}.")
   }
 
+  spec so_far = sentences
   for exhibit in effect.exhibits {
+    invariant if not so_far.is_empty() { sentences.size > 0 and sentences[0] == so_far[0] }
+
     sentences.push("{name_of(marked_exhibits(before), exhibit)} is set aside.")
   }
 
+  prove if not so_far.is_empty() { sentences[0] == so_far[0] }
+  prove if not sentences.is_empty() { sentences.join(" ").starts_with(sentences[0]) }
   if sentences.is_empty() { none } else { sentences.join(" ") }
 }
 

@@ -1,0 +1,60 @@
+import ../court/hearing { Move, replay }
+import ../court/record { is_struck }
+import ../court/scripts {
+  all_admitted, letter_crossed, letter_explained, letter_foundation, photo_foundation,
+}
+import ../court/wandering { Whim, moves_for }
+import ../case/questions { subjects }
+
+// The fact that a line gives, if it's an unstruck first-hand answer.
+fn fact_given(record: [Entry], line: Int) -> Fact? {
+  :answered(answer) = record[line] else return none
+  if answer.source is :memory | :notes and not is_struck(record, line) { answer.fact } else { none }
+}
+
+test "a strike is said not to count at present just when nothing else gives its fact" (
+  whims: List<Whim>,
+) {
+  set_time_limit(120s)
+  var hearing = replay(each<List<Move>>(all_admitted, letter_crossed, letter_explained))
+  for whim in whims {
+    for move in moves_for(hearing, whim) + [:reopen] { hearing.play(move) }
+  }
+
+  record = hearing.record
+  for line, entry in record {
+    :answered(answer) = entry else continue
+    if is_struck(record, line) { continue }
+    var given = List<Int>()
+    for other in 0..record.size {
+      if fact_given(record, other) == answer.fact { given.push(other) }
+    }
+
+    is_needed = subjects.any(it => it.facts().has(answer.fact))
+    expect consequences(record, line).starts_with("It doesn't count")
+      == (is_needed and given == [line] and not supports(record, line, answer.fact))
+  }
+}
+
+// Ms. Tavares's answers are at lines 10 to 16, and Mr. Osei says who wrote the letter at line 23.
+const corroborated: List<Move> = letter_foundation
+  + [:call(:osei), :show_witness(:letter), :ask(:letter_how_known), :ask(:letter_who)]
+
+test "another witness's answer gives the fact, whether or not it counts" {
+  struck = each<List<Move>>([:strike(7)], [:strike(7), :strike(20)])
+  expect consequences(replay(corroborated + struck).record, 11) == harmless
+}
+
+test "a witness who couldn't say gives no fact, and leaves another's answer the only one" {
+  dudek: List<Move> = [
+    :call(:dudek), :show_witness(:photograph), :ask(:room_how_known), :ask(:photo_compare),
+  ]
+  record = replay(photo_foundation + dudek + [:strike(7)]).record
+  expect consequences(record, 22) == harmless
+  expect consequences(record, 15)
+    == "It doesn't count at present, but no other answer says that the photograph is fair and accurate."
+}
+
+test "striking an explanation that doesn't count is harmless at that moment" {
+  expect consequences(replay(letter_explained + [:strike(8)]).record, 34) == harmless
+}
