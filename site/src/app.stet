@@ -16,6 +16,11 @@ claim before session.play_on(_, move) {
 
 claim before session.start_over(_) { dialog.confirm returned true }
 
+// No button makes a move, or begins a hearing, on the second half of a double click.
+claim before session.save_step(_) {
+  any session.is_fresh(click) returned true { click.click_count <= 1 }
+}
+
 // No handler saves the hearing without first looking for another tab's save.
 claim before session.save(_) { session.catch_up called }
 

@@ -43,6 +43,10 @@ fn progress_in(text: Str?) -> Progress { read_save(text else return fresh_start)
 // Given none, the slot would keep a copy of a save that the lawyer has chosen to replace.
 fn read_slot(text: Str) -> Progress? { read_save(text) }
 
+// Whether a click is a press of its own. The second half of a double click would repeat a move, or
+// make one on a record or a button that the lawyer hadn't yet seen. A key's press has no count.
+pub fn is_fresh(click: PointerEvent) -> Bool { click.click_count < 2 }
+
 // A save that can't be reopened is replaced only once the first screen has said so.
 pub fn begin(wants_cross: Bool) {
   seen = copy @stored

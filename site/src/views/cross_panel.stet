@@ -37,5 +37,5 @@ type Reaction = Move where it is :let_go | :object(_)
 
 // The second half of a double click would meet his next question before the lawyer had read it.
 fn meet(click: PointerEvent, move: Reaction) {
-  if click.click_count < 2 { session.play(move) }
+  if session.is_fresh(click) { session.play(move) }
 }

@@ -36,16 +36,12 @@ fn cost_of_striking(record: [Entry], line: Int) -> Text {
   }
 }
 
-// Each of these buttons takes the other's place, and the record may scroll as it does. So the
-// second half of a double click would land on one that the lawyer hadn't chosen.
-fn is_fresh(click: PointerEvent) -> Bool { click.click_count < 2 }
-
 pub view StrikeButton(line: Int) {
   <button
     class="plain"
     aria-label="Strike line {line_number(line)}"
     disabled={session.challenge is not none}
-    on.click={if is_fresh(event) { move_to_strike(line) }}
+    on.click={if session.is_fresh(event) { move_to_strike(line) }}
   >
     <Icon name={icons.strikethrough}/>
     "Strike"
@@ -57,7 +53,7 @@ pub view ReinstateButton(line: Int) {
     class="plain reinstate"
     aria-label="Reinstate line {line_number(line)}"
     disabled={session.challenge is not none}
-    on.click={if is_fresh(event) { session.play(:reinstate(line)) }}
+    on.click={if session.is_fresh(event) { session.play(:reinstate(line)) }}
   >
     <Icon name={icons.undo_2}/>
     "Reinstate"
