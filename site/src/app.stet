@@ -38,7 +38,7 @@ view Page() {
     <TopBar/>
     if session.is_over { <Debrief/> } else { <Room/> }
   } else {
-    <Welcome obstacle={session.obstacle} on.begin={session.begin(value)}/>
+    <Welcome obstacle={session.obstacle}/>
   }
   <ReferenceSheet/>
   <dialog.ConfirmDialog/>

@@ -48,7 +48,8 @@ fn read_slot(text: Str) -> Progress? { read_save(text) }
 pub fn is_fresh(click: PointerEvent) -> Bool { click.click_count < 2 }
 
 // A save that can't be reopened is replaced only once the first screen has said so.
-pub fn begin(wants_cross: Bool) {
+pub fn begin(click: PointerEvent, wants_cross: Bool) {
+  if not is_fresh(click) { return }
   seen = copy @stored
   catch_up()
   if @obstacle is not none and @stored != seen { return warn_of_change("nothing was replaced") }
@@ -63,7 +64,9 @@ pub fn start_over(seen: [Entry]) {
 
 pub fn turn_to(next: Subject) { @chosen.set(next) }
 
-pub fn play(move: Move) { play_on(copy @entries, move) }
+pub fn play(click: PointerEvent, move: Move) {
+  if is_fresh(click) { play_on(copy @entries, move) }
+}
 
 pub fn play_on(seen: [Entry], move: Move) {
   refusal = if move is :strike(_) { "nothing was struck" } else { "that step wasn’t taken" }

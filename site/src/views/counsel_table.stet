@@ -98,7 +98,7 @@ view Step(move: StepMove, children: view()) {
     class.done={@is_done}
     class.brass={move is :offer(_) and @is_open}
     aria-disabled={not @is_open}
-    on.click={session.play(move)}
+    on.click={session.play(event, move)}
   >
     if @is_done { <Icon name={icons.check}/> }
     children()

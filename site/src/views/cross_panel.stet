@@ -1,7 +1,7 @@
 // The lawyer's part in cross-examination: passing the witness, and meeting each question.
 import ../case/challenges { Challenge, Ground }
 import ../case/witnesses { Witness }
-import ../court/hearing { Move, is_possible }
+import ../court/hearing { is_possible }
 import ../session
 
 pub view PassBar(witness: Witness) {
@@ -11,7 +11,7 @@ pub view PassBar(witness: Witness) {
     <p role="status">
       {session.holdup else "Mr. Pruitt has nothing to ask {witness.title} for now."}
     </p>
-    <button class.brass={@can_pass} disabled={not @can_pass} on.click={session.play(:pass)}>
+    <button class.brass={@can_pass} disabled={not @can_pass} on.click={session.play(event, :pass)}>
       "Pass the witness"
     </button>
   </div>
@@ -22,20 +22,13 @@ pub view ObjectionPanel(challenge: Challenge) {
     <p class="asked"><span class="eyebrow">"Mr. Pruitt asks "</span><q>{challenge.words}</q></p>
     <p class="muted">"Let it go or make one objection, before you do anything else."</p>
     <div class="choices">
-      <button class="primary" on.click={meet(event, :let_go)}>"Let it go"</button>
+      <button class="primary" on.click={session.play(event, :let_go)}>"Let it go"</button>
       <div class="grounds" role="group" aria-label="Objections">
         <span class="eyebrow">"Or object"</span>
         for ground in Ground.all {
-          <button on.click={meet(event, :object(ground))}>{ground.label}</button>
+          <button on.click={session.play(event, :object(ground))}>{ground.label}</button>
         }
       </div>
     </div>
   </div>
-}
-
-type Reaction = Move where it is :let_go | :object(_)
-
-// The second half of a double click would meet his next question before the lawyer had read it.
-fn meet(click: PointerEvent, move: Reaction) {
-  if session.is_fresh(click) { session.play(move) }
 }

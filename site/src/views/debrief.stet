@@ -75,7 +75,7 @@ view Finding() {
       </p>
     </div>
     <div class="actions">
-      <button class="primary" on.click={session.play(:reopen)}>"Reopen the hearing"</button>
+      <button class="primary" on.click={session.play(event, :reopen)}>"Reopen the hearing"</button>
       <button on.click={download_transcript()}>"Download the transcript"</button>
     </div>
   </header>

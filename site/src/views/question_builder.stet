@@ -23,11 +23,11 @@ pub view QuestionBuilder(subject: Subject, witness: Witness) {
     Window.scroll_into_view("endings")
   }
 
-  fn ask() {
+  fn ask(click: PointerEvent) {
     question = @draft else return
     (@opening, @draft) = (none, none)
     Window.focus("openings")
-    session.play(:ask(question))
+    session.play(click, :ask(question))
   }
 
   <div class="builder">
@@ -45,7 +45,7 @@ pub view QuestionBuilder(subject: Subject, witness: Witness) {
           <span class="blank">"and then an ending"</span>
         }
       </p>
-      <button class="primary" disabled={@draft is none} on.click={ask()}>"Ask"</button>
+      <button class="primary" disabled={@draft is none} on.click={ask(event)}>"Ask"</button>
     </div>
     <div id="openings" class="tiles openings" role="group" aria-label="Openings" tabindex="-1">
       for choice in Opening.all if @questions.any(it => it.opening == choice) {

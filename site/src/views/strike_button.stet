@@ -53,7 +53,7 @@ pub view ReinstateButton(line: Int) {
     class="plain reinstate"
     aria-label="Reinstate line {line_number(line)}"
     disabled={session.challenge is not none}
-    on.click={if session.is_fresh(event) { session.play(:reinstate(line)) }}
+    on.click={session.play(event, :reinstate(line))}
   >
     <Icon name={icons.undo_2}/>
     "Reinstate"

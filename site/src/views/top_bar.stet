@@ -41,7 +41,7 @@ pub view TopBar() {
             }
           }
           aria-disabled={session.holdup is not none}
-          on.click={session.play(:rest)}
+          on.click={session.play(event, :rest)}
         >
           "Rest your case"
         </button>

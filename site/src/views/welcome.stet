@@ -3,11 +3,11 @@ import icons { Icon }
 import ../case/exhibits { Exhibit }
 import ../case/rules { caveat }
 import ../saves { Obstacle }
+import ../session
 import ./case_file { CaseFile, RuleBook }
 import ./pictures { ExhibitPicture }
 
-// `on.begin` is told whether the lawyer wants cross-examination.
-pub view Welcome(obstacle: Obstacle?, on.begin: Bool) {
+pub view Welcome(obstacle: Obstacle?) {
   <main>
     <div class="hero">
       <div class="pitch">
@@ -19,10 +19,10 @@ pub view Welcome(obstacle: Obstacle?, on.begin: Bool) {
         </p>
         if obstacle is some(found) { <p class="notice" role="alert">{notice(found)}</p> }
         <div class="ways">
-          <button class="brass" on.click={on.begin(false)}>
+          <button class="brass" on.click={session.begin(event, wants_cross: false)}>
             "Begin the hearing"<Icon name={icons.arrow_right}/>
           </button>
-          <button class="ghost harder" on.click={on.begin(true)}>
+          <button class="ghost harder" on.click={session.begin(event, wants_cross: true)}>
             "Begin with cross-examination"
           </button>
         </div>
@@ -49,7 +49,9 @@ pub view Welcome(obstacle: Obstacle?, on.begin: Bool) {
         </p>
         <RuleBook/>
       </section>
-      <button class="primary" on.click={on.begin(false)}>"Go to the hearing room"</button>
+      <button class="primary" on.click={session.begin(event, wants_cross: false)}>
+        "Go to the hearing room"
+      </button>
     </div>
   </main>
 }

@@ -11,7 +11,7 @@ pub view WitnessRow() {
         aria-label="Call {witness.title}"
         aria-pressed={is_on_stand}
         aria-disabled={not is_on_stand and not is_possible(session.entries, :call(witness))}
-        on.click={session.play(:call(witness))}
+        on.click={session.play(event, :call(witness))}
       >
         <Portrait witness={witness}/>
         <span>
