@@ -216,3 +216,28 @@ test "with cross-examination too, pressing things at random never breaks the pag
   tab = resume_hearing(letter_crossed[..12].list())
   expect tab.run_random_steps(80) succeeds
 }
+
+test "an explanation that doesn't count is a lapse, until the witness says again how they know" {
+  set_time_limit(120s)
+  all_clear = "You missed no objection, lost none, and left no concession unexplained."
+  tab = open_with_cross()
+  admit_letter(tab)
+  press(tab, ["Pass the witness", "Let it go", "Guess or hearsay", "Beyond the direct"])
+  ask(tab, "What", why_the_office)
+  expect said_at(tab, 30).contains("My lease names the office")
+  strike(tab, 9)
+  tab.click("Rest your case")
+  expect not tab.is_visible(all_clear)
+  expect tab.texts(css(".lapses tbody td")) == [
+    "22",
+    "Explanation doesn't count No, I didn’t. I only got as far as the front desk.",
+    "Ask Ms. Tavares “How do you recognize Exhibit 1?”",
+    "Rule 4",
+  ]
+  tab.click("Reopen the hearing")
+  ask(tab, "How", "do you recognize Exhibit 1?")
+  expect said_at(tab, 36).contains("Exhibit 1 is back in evidence.")
+  tab.click("Rest your case")
+  expect tab.texts(css(".score")) == ["Admitted evidence supports 2 of 5 claims"]
+  expect tab.is_visible(all_clear)
+}
