@@ -5,8 +5,8 @@ import ../case/facts { basis_of, explanation_of }
 import ../case/questions { open_question }
 import ../case/rules { Rule }
 import ../court/cross { best_objection, is_sound }
-import ../court/record { Entry, marked_exhibits }
-import ../court/support { has_attested, is_shaken }
+import ../court/record { Entry, answer_at, marked_exhibits, was_shaken }
+import ../court/support { has_attested, is_shaken, supports }
 import ./phrasing { Setting }
 import ./prose { line_number, listed }
 
@@ -14,12 +14,30 @@ pub data Lapse { line_number: Int, kind: Text, said: Text, remedy: Text, rule: R
 pub Lapse is fields.Fields
 
 pub fn lapses(record: [Entry]) -> List<Lapse> {
+  // A concession is listed just when it has no explanation that counts. So an empty list, which is
+  // the debrief's all-clear, means that each of them has one.
+  claim every line in 0..record.size {
+    if record[line] is :replied(challenge) and is_conceded(record, challenge) {
+      result.any(it => it.line_number == line + 1) == not is_explained(record, challenge)
+    }
+  }
+
   var found = List<Lapse>()
   for line in 0..record.size {
     if lapse_at(record, line) is some(lapse) { found.push(lapse) }
   }
 
   found
+}
+
+spec fn is_conceded(record: [Entry], challenge: Challenge) -> Bool {
+  challenge.response == :concedes and was_shaken(record, challenge.witness, challenge.fact)
+}
+
+spec fn is_explained(record: [Entry], challenge: Challenge) -> Bool {
+  explanation_of(challenge.fact) is some(explanation) and any line in 0..record.size {
+    answer_at(record, line)?.witness == challenge.witness and supports(record, line, explanation)
+  }
 }
 
 // An objection is judged by the record as it stood then, and a concession as it stands now.
