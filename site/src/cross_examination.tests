@@ -236,7 +236,9 @@ test "an explanation that doesn't count is a lapse, until the witness says again
   ]
   tab.click("Reopen the hearing")
   ask(tab, "How", "do you recognize Exhibit 1?")
-  expect said_at(tab, 36).contains("Exhibit 1 is back in evidence.")
+  expect said_at(tab, 36) == "You: How do you recognize Exhibit 1?"
+  expect said_at(tab, 38)
+    == "Judge Amari: Restored under Rule 9. With line 37, Exhibit 1 is back in evidence."
   tab.click("Rest your case")
   expect tab.texts(css(".score")) == ["Admitted evidence supports 2 of 5 claims"]
   expect tab.is_visible(all_clear)

@@ -1,4 +1,4 @@
-// The objections that the lawyer missed or lost, and the concessions that they left unexplained.
+// The objections that the lawyer missed or lost, and the concessions that still need explaining.
 import extra/data_table
 import ../session
 import ../words/lapses { lapses }

@@ -54,9 +54,14 @@ fn lapse_at(record: [Entry], line: Int) -> Lapse? {
       better_course(before, challenge),
       ground.rule,
     )
-    :replied(challenge)
-      if challenge.response == :concedes and is_shaken(record, challenge.witness, challenge.fact) =>
-        ("Unexplained concession", reply_to(challenge), how_to_mend(record, challenge), :cross)
+    :replied(challenge) if challenge.response == :concedes => {
+      mending = try how_to_mend(record, challenge)
+      if is_shaken(record, challenge.witness, challenge.fact) {
+        ("Unexplained concession", reply_to(challenge), mending, :cross)
+      } else {
+        ("Explanation doesn't count", reply_to(challenge), mending, :basis)
+      }
+    }
     else => return none
   }
 
@@ -69,14 +74,14 @@ fn better_course(before: [Entry], challenge: Challenge) -> Text {
   "Object: {listed(sound.map(it => "“{it.label}” under {it.rule.citation()}"), "or")}."
 }
 
-fn how_to_mend(record: [Entry], challenge: Challenge) -> Text {
-  (witness, fact) = (challenge.witness, challenge.fact)
+// The questions that would give a concession an explanation that counts, or none if it has one.
+fn how_to_mend(record: [Entry], challenge: Challenge) -> Text? {
+  witness = challenge.witness
+  explanation = explanation_of(challenge.fact) else panic("every concession can be explained")
+  basis = basis_of(explanation) else panic("every explanation needs a basis")
+  missing = [basis, explanation].filter(it => not has_attested(record, witness, it))
+  if missing.is_empty() { return none }
   setting = Setting { witness, marked: marked_exhibits(record) }
-  explanation = explanation_of(fact) else panic("every concession can be explained")
-  redirect = "“{setting.sentence(open_question(explanation))}”"
-  if basis_of(fact) is some(basis) and not has_attested(record, witness, basis) {
-    return "Ask {witness.title} “{setting.sentence(open_question(basis))}” and then {redirect}"
-  }
-
-  "Ask {witness.title} {redirect}"
+  questions = missing.map(it => "“{setting.sentence(open_question(it))}”")
+  "Ask {witness.title} {questions.join(" and then ")}"
 }

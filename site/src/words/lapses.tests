@@ -38,6 +38,15 @@ test "if Rule 4 would stop the question that mends a concession, the one before 
     == "23 Unexplained concession, Rule 11. Ask Ms. Tavares “How do you recognize Exhibit 1?” and then “What was your reason for delivering Exhibit 1 the way you did?”"
 }
 
+test "an explanation that doesn't count needs only the question on how its own witness knows" {
+  unfounded = letter_explained + [:strike(8)]
+  lapse = "23 Explanation doesn't count, Rule 4. Ask Ms. Tavares “How do you recognize Exhibit 1?”"
+  osei: List<Move> = [:call(:osei), :show_witness(:letter), :ask(:letter_how_known)]
+  expect listed_for(unfounded + each([], osei))[1..] == [lapse]
+  expect listed_for(unfounded + [:reinstate(8)]) == listed_for(letter_explained)
+  expect listed_for(unfounded + [:strike(34)]) == listed_for(letter_crossed + [:strike(8)])
+}
+
 test "someone who follows the hints has no lapse" {
   var hearing = replay([:allow_cross])
   follow_advice(edit hearing, each(subjects), 120)
