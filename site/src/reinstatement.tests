@@ -150,3 +150,15 @@ test "nothing is reinstated in a newer hearing that this tab hasn't heard of" {
   expect tab.stored(:local, "hearing") == newer
   expect tab.has_text(css("body"), "The record changed in another tab")
 }
+
+test "a reinstated reading that Mr. Pruitt strikes as you rest is a point lost under Rule 8" {
+  tab = resume_hearing(copy photo_foundation)
+  strike(tab, 14)
+  press(tab, ["Reinstate line 14", "Rest your case"])
+  expect tab.texts(css(".setbacks tbody td")) == [
+    "14",
+    "One moment, I have it on a card. Here we are: ‘October 9.’",
+    "Line 14 was read from notes. Without it, nothing shows when the photograph was taken.",
+    "Rule 8",
+  ]
+}
