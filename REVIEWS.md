@@ -1,5 +1,8 @@
 # Reviews
 
+Nothing below is still open. The bug has been fixed, and README.md has the owner's decision on each
+question.
+
 ## 2027-01-08, of e2c45eb
 
 One bug, which needs full storage and two tabs. None was found in the rulings or the findings.
