@@ -144,6 +144,8 @@ fn losses(before: [Entry], effect: Fallout, opening: Str) -> Text? {
     == (effect.exhibits.is_empty()
       and not effect.facts.any(is_worth_naming)
       and not effect.kept.any(is_worth_naming))
+
+  // How the words begin tells a loss from `harmless`.
   claim if result is some(words) {
     if effect.facts.any(is_worth_naming) {
       words.starts_with(opening)
