@@ -243,3 +243,19 @@ test "an explanation that doesn't count is a lapse, until the witness says again
   expect tab.texts(css(".score")) == ["Admitted evidence supports 2 of 5 claims"]
   expect tab.is_visible(all_clear)
 }
+
+test "an explanation about the repairs stops counting with her account of the bedroom" {
+  set_time_limit(120s)
+  tab = open_with_cross()
+  press(tab, ["Story", "Call Ms. Tavares"])
+  ask(tab, "How", "do you know the bedroom in 3B?")
+  ask(tab, "What", "repairs, if any, have been made to the ceiling?")
+  press(tab, ["Pass the witness", "Let it go"])
+  ask(tab, "How", "can you tell about repairs, when you are out all day?")
+  strike(tab, 4)
+  expect said_at(tab, 15).ends_with("Without it, nothing shows that no repair was made.")
+  tab.click("Rest your case")
+  expect lapses_listed(tab) == ["9 Explanation doesn't count, Rule 4"]
+  expect tab.texts(css(".lapses tbody td"))[2]
+    == "Ask Ms. Tavares “How do you know the bedroom in 3B?”"
+}

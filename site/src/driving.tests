@@ -89,6 +89,20 @@ pub fn admit_note(tab: BrowserTab) {
   tab.click("Offer it")
 }
 
+pub fn admit_every_exhibit(tab: BrowserTab) {
+  admit_letter(tab)
+  admit_photograph(tab)
+  admit_receipt(tab)
+  admit_note(tab)
+}
+
+// With the story in hand, this draws out the testimony that the claims need.
+pub fn tell_story(tab: BrowserTab) {
+  ask(tab, "How", "do you know the bedroom in 3B?")
+  ask(tab, "What", "repairs, if any, have been made to the ceiling?")
+  ask(tab, "What", "happened to the bed?")
+}
+
 pub fn open_with_cross() -> BrowserTab {
   tab = open_tab("/")
   tab.click("Begin with cross-examination")

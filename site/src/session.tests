@@ -3,7 +3,7 @@ import ./case/exhibits { Exhibit }
 import ./case/questions { Question }
 import ./case/witnesses { Witness }
 import ./court/scripts { letter_crossed, letter_foundation, photo_foundation }
-import ./driving { ask, heard, open_hearing, resume_hearing, saved_hearing }
+import ./driving { ask, heard, line_count, open_hearing, press, resume_hearing, saved_hearing }
 
 with test_tabs
 
@@ -48,6 +48,24 @@ test "a yes covers only the record that the lawyer was asked about" {
   open_tab("/").click("Offer it")
   tab.click(yes)
   expect tab.stored(:local, "hearing") == saved_hearing(letter_foundation + [:offer(:letter)])
+}
+
+test "nothing is erased if another tab has changed the record meanwhile" {
+  first = open_hearing()
+  press(first, ["Call Mr. Osei", "Start over"])
+  second = open_tab("/")
+  second.click("Call Mr. Dudek")
+  first.click("Erase the record")
+  expect first.is_visible("The record changed in another tab, so nothing was erased.")
+  expect line_count(first) == 2 and line_count(second) == 2
+}
+
+test "the subject in hand outlasts a reload" {
+  tab = open_hearing()
+  press(tab, ["Receipt", "Mark it"])
+  tab.reload()
+  expect tab.texts(css(`[aria-selected="true"]`)) == ["Receipt"]
+  expect tab.texts(css(".sticker")) == ["Exhibit 1"]
 }
 
 test "once the hearing is replaced, nothing that was picked from the old one still shows" {

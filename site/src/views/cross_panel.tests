@@ -1,7 +1,10 @@
 import test_tabs { css }
 import ../court/hearing { Move }
 import ../court/scripts { letter_crossed, letter_sidestepped }
-import ../driving { ask, heard, open_hearing, open_with_cross, resume_hearing, said_at }
+import ../driving {
+  admit_letter, ask, heard, line_count, open_hearing, open_with_cross, press, resume_hearing,
+  said_at,
+}
 
 with test_tabs
 
@@ -81,6 +84,15 @@ test "at his question, nothing but the four choices can be used, and no step is 
   for control in ["Mark it", "Offer it", "Call Mr. Osei", "Rest your case"] {
     expect tab.attribute(control, "aria-disabled") == "true"
   }
+}
+
+test "trying to rest at his question adds no line, and brings a notice of why" {
+  tab = open_with_cross()
+  admit_letter(tab)
+  press(tab, ["Pass the witness", "Rest your case"])
+  expect line_count(tab) == 21
+  expect tab.texts(css(".toast"))
+    == ["Mr. Pruitt has asked a question. Let it go or object, before you do anything else. ×"]
 }
 
 test "the scene shows whether your objection was won" {

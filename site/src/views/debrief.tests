@@ -1,6 +1,8 @@
 import test_tabs { css }
 import ../court/scripts { letter_foundation, note_foundation }
-import ../driving { admit_letter, ask, open_hearing, resume_hearing, saved_hearing }
+import ../driving {
+  admit_letter, admit_photograph, ask, open_hearing, resume_hearing, saved_hearing,
+}
 
 with test_tabs
 
@@ -9,6 +11,28 @@ test "resting at once supports nothing" {
   tab.click("Rest your case")
   expect tab.texts(css(".score")) == ["Admitted evidence supports 0 of 5 claims"]
   expect tab.count(css(".claim.supported")) == 0 and tab.count(css(".answer")) == 0
+}
+
+test "the judge's closing remark goes by how many claims are supported" {
+  set_time_limit(120s)
+  opening = "“I make these findings under Rule 10."
+  tab = open_hearing()
+  tab.click("Rest your case")
+  expect tab.texts(css(".remark")) == [
+    "{opening} Your client may well be right, counsel, but I can go only by what is in evidence.”",
+  ]
+  tab.click("Reopen the hearing")
+  admit_letter(tab)
+  tab.click("Rest your case")
+  expect tab.texts(css(".score")) == ["Admitted evidence supports 2 of 5 claims"]
+  expect tab.texts(css(".remark"))
+    == ["{opening} You have made a start. The rest of your client’s story has yet to be proved.”"]
+  tab.click("Reopen the hearing")
+  admit_photograph(tab)
+  tab.click("Rest your case")
+  expect tab.texts(css(".score")) == ["Admitted evidence supports 3 of 5 claims"]
+  expect tab.texts(css(".remark"))
+    == ["{opening} You have most of it, counsel. Look at what is missing, and ask to reopen.”"]
 }
 
 test "the debrief says why each claim is or isn't supported" {

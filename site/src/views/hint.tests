@@ -1,6 +1,9 @@
 import test_tabs { css }
 import ../court/scripts { letter_crossed, letter_foundation }
-import ../driving { admit_letter, ask, introduce_exhibit, open_hearing, resume_hearing }
+import ../driving {
+  admit_every_exhibit, admit_letter, ask, introduce_exhibit, open_hearing, resume_hearing,
+  tell_story,
+}
 
 with test_tabs
 
@@ -28,6 +31,17 @@ test "hints stop after the first exhibit, and can be asked for again" {
   tab.click("Hints from your supervisor")
   tab.click("Turn to the photograph.")
   expect tab.has_text(css(".hint"), "Mark the photograph")
+}
+
+test "once every exhibit is in, the hints turn to the story, and then say to rest" {
+  set_time_limit(120s)
+  tab = open_hearing()
+  admit_every_exhibit(tab)
+  tab.click("Hints from your supervisor")
+  expect tab.texts(css(".hint")) == ["That one’s done. Turn to the story."]
+  tab.click("Turn to the story.")
+  tell_story(tab)
+  expect tab.texts(css(".hint")) == ["That’s everything we came with. Rest your case."]
 }
 
 test "the supervisor doesn't praise an exhibit that has been set aside" {

@@ -2,7 +2,10 @@ import test_tabs { css, open_tab }
 import ../court/scripts {
   letter_foundation, note_foundation, photo_foundation, receipt_restored_by_notes,
 }
-import ../driving { admit_letter, ask, heard, open_hearing, resume_hearing, saved_hearing }
+import ../driving {
+  admit_every_exhibit, admit_letter, ask, heard, open_hearing, resume_hearing, saved_hearing,
+  tell_story,
+}
 
 with test_tabs
 
@@ -75,6 +78,18 @@ test "the warning leaves out a claim that another exhibit carries, and so does t
   tab.click("Move to strike")
   expect tab.texts(css(".tally")) == ["1 of 5 claims"]
   expect tab.attribute(css(".pip.won"), "data-tip") == "The landlord knew about the leak"
+}
+
+test "the warning counts a claim that loses its testimony, though no exhibit is set aside" {
+  set_time_limit(120s)
+  tab = open_hearing()
+  admit_every_exhibit(tab)
+  tab.click("Story")
+  tell_story(tab)
+  tab.click("Strike line 95")
+  expect tab.is_visible(
+    "Without it, nothing shows what the leak ruined. That would cost you 1 claim."
+  )
 }
 
 test "the warning doesn't give away that the other testimony was read from notes" {
