@@ -1,6 +1,6 @@
 // Whole examinations under Rule 11, made by pressing the page's controls.
 import test_tabs { BrowserTab, css, open_tab }
-import ./court/scripts { letter_crossed, letter_explained }
+import ./court/scripts { letter_before_cross, letter_challenged, letter_crossed, letter_explained }
 import ./driving {
   admit_letter, ask, introduce_exhibit, line_count, open_with_cross, press, resume_hearing, said_at,
   saved_hearing, strike,
@@ -62,7 +62,7 @@ test "a concession that's left unexplained sets the letter aside, and costs its 
 
 test "an open question on redirect restores the letter, and its claims rest on the explanation" {
   set_time_limit(120s)
-  tab = resume_hearing(copy letter_crossed)
+  tab = resume_hearing(letter_crossed)
   ask(tab, "How", "was Exhibit 1 delivered?")
   expect said_at(tab, 31).contains("I carried it") and line_count(tab) == 31
   ask(tab, "Did", "you take Exhibit 1 to the office because the lease says to?")
@@ -83,7 +83,7 @@ test "an open question on redirect restores the letter, and its claims rest on t
 
 test "an explanation can be struck and given again, and proves nothing alone" {
   set_time_limit(120s)
-  tab = resume_hearing(copy letter_explained)
+  tab = resume_hearing(letter_explained)
   expect not tab.is_visible("Strike line 23")
   tab.click("Strike line 35")
   expect tab.has_text(css("dialog"), "Exhibit 1 is set aside. That would cost you 2 claims.")
@@ -100,7 +100,7 @@ test "an explanation can be struck and given again, and proves nothing alone" {
 
 test "questions that were beyond the direct come back once the fact is given again" {
   set_time_limit(120s)
-  tab = resume_hearing(letter_crossed[..11].list())
+  tab = resume_hearing(letter_before_cross)
   strike(tab, 15)
   press(tab, ["Pass the witness", "Beyond the direct", "Beyond the direct", "Beyond the direct"])
   for number in [24, 26, 28] {
@@ -202,7 +202,7 @@ test "cross-examination and its debrief fit a phone" {
   tab = open_tab("/")
   tab.resize(360, 740)
   expect not tab.overflows_horizontally(css("html"))
-  tab.store(:local, "hearing", saved_hearing(letter_crossed[..11].list()))
+  tab.store(:local, "hearing", saved_hearing(letter_before_cross))
   for control in [
     "Pass the witness", "Leading", "Let it go", "Let it go", "What", "Rest your case",
   ] {
@@ -213,7 +213,7 @@ test "cross-examination and its debrief fit a phone" {
 
 test "with cross-examination too, pressing things at random never breaks the page" {
   set_time_limit(120s)
-  tab = resume_hearing(letter_crossed[..12].list())
+  tab = resume_hearing(letter_challenged)
   expect tab.run_random_steps(80) succeeds
 }
 

@@ -29,7 +29,7 @@ test "an unmarked exhibit is shown to the witness once for a double click, and f
 }
 
 test "the second half of a double click doesn't make the move that was called off for the first" {
-  tab = resume_hearing(copy letter_foundation)
+  tab = resume_hearing(letter_foundation)
   newer = saved_hearing(photo_foundation)
   tab.store(:local, "hearing", newer, is_heard: false)
   tab.double_click("Call Mr. Dudek")

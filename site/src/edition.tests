@@ -16,7 +16,7 @@ import ./court/findings { is_supported }
 import ./court/hearing { Hearing, Move, replay }
 import ./court/record { Entry, Ruling, answer_at, on_stand }
 import ./court/scripts {
-  all_admitted, letter_explained, letter_sidestepped, receipt_restored_by_notes,
+  all_admitted, at_line, letter_explained, letter_sidestepped, receipt_restored_by_notes,
 }
 import ./court/support { has_attested, is_in_evidence, is_proved }
 import ./saves { current_edition }
@@ -60,7 +60,7 @@ test "so do the same moves in a hearing with cross-examination" {
 test "so do the same moves in a hearing where answers are reinstated" {
   set_time_limit(120s)
   var hash = Sha256()
-  recalled: List<Move> = [:call(:osei), :reinstate(14), :call(:tavares), :pass, :let_go]
+  recalled: List<Move> = [:call(:osei), :reinstate(at_line(15)), :call(:tavares), :pass, :let_go]
   add_every_next_move(edit hash, letter_sidestepped + recalled)
   for script in [all_admitted, receipt_restored_by_notes, letter_explained, letter_sidestepped] {
     add_every_reinstatement(edit hash, replay(script))
@@ -197,7 +197,7 @@ fn every_move(hearing: Hearing) -> List<Move> {
     + sorted_questions.map(it => Move.ask(it))
     + sorted_exhibits.flat_map(handling)
     + strikes(hearing)
-    + [:strike(0), :rest, :reopen]
+    + [:strike(at_line(1)), :rest, :reopen]
     + cross_moves(hearing)
 }
 

@@ -2,13 +2,11 @@
 import test_tabs { BrowserTab, css, open_tab, wait }
 import ./case/witnesses { Witness }
 import ./court/hearing { Move }
-import ./court/scripts { letter_foundation }
+import ./court/scripts { letter_admitted }
 import ./driving { line_count, open_hearing, press, resume_hearing, said_at, saved_hearing, strike }
 import ./saves { current_edition }
 
 with test_tabs
-
-const letter_admitted: List<Move> = letter_foundation + [:offer(:letter)]
 
 fn call_osei_without_room(tab: BrowserTab) {
   tab.set_storage_full(true)
@@ -23,7 +21,7 @@ fn tells_of_change(tab: BrowserTab) -> Bool {
 
 test "after a failed save, the hearing that another tab has changed wins" {
   set_time_limit(120s)
-  first = resume_hearing(copy letter_admitted)
+  first = resume_hearing(letter_admitted)
   second = open_tab("/")
   call_osei_without_room(first)
   second.click("Call Mr. Dudek")
@@ -42,7 +40,7 @@ test "after a failed save, the hearing that another tab has changed wins" {
 test "a strike or Start over that was chosen on the unsaved record is called off" {
   set_time_limit(120s)
   (control, yes) = each(("Strike line 14", "Move to strike"), ("Start over", "Erase the record"))
-  tab = resume_hearing(copy letter_admitted)
+  tab = resume_hearing(letter_admitted)
   call_osei_without_room(tab)
   tab.click(control)
   newer = saved_hearing(letter_admitted + [:call(:dudek)])
@@ -54,7 +52,7 @@ test "a strike or Start over that was chosen on the unsaved record is called off
 
 test "if the other tab has changed nothing, the unsaved move is saved with the next" {
   set_time_limit(120s)
-  first = resume_hearing(copy letter_admitted)
+  first = resume_hearing(letter_admitted)
   second = open_tab("/")
   call_osei_without_room(first)
   strike(first, 14)
@@ -172,7 +170,7 @@ test "the notice of what was dropped waits for a lawyer who is in the other tab"
 }
 
 test "clearing storage to make room doesn't cost the unsaved moves" {
-  tab = resume_hearing(copy letter_admitted)
+  tab = resume_hearing(letter_admitted)
   call_osei_without_room(tab)
   tab.store(:local, "hearing", none, is_heard: each(true, false))
   tab.click("Call Mr. Dudek")

@@ -1,9 +1,9 @@
 // Striking answers and having them back under Rule 9, by pressing the page's controls.
 import test_tabs { BrowserTab, css }
-import ./court/scripts { letter_foundation, letter_sidestepped, photo_foundation }
+import ./court/scripts { at_line, letter_foundation, letter_nearly_sidestepped, photo_foundation }
 import ./driving {
-  admit_letter, ask, heard, introduce_exhibit, line_count, open_hearing, open_with_cross, press,
-  resume_hearing, said_at, saved_hearing, strike,
+  admit_letter, ask, heard, line_count, open_hearing, open_with_cross, press, resume_hearing,
+  said_at, saved_hearing, strike,
 }
 
 with test_tabs
@@ -79,7 +79,7 @@ test "a reinstated answer carries its fact alone, and can be struck and reinstat
 
 test "an exhibit that was never admitted still has to be offered" {
   set_time_limit(120s)
-  tab = resume_hearing(copy letter_foundation)
+  tab = resume_hearing(letter_foundation)
   strike(tab, 14)
   press(tab, ["Offer it", "Reinstate line 14"])
   expect said_at(tab, 22) == reinstated(14) and line_count(tab) == 22
@@ -120,13 +120,13 @@ test "a reinstated answer is still shaken, and a reinstated explanation restores
 }
 
 test "a reading loses its button once it's Mr. Pruitt who has had it struck" {
-  tab = resume_hearing(photo_foundation + [:strike(13)])
+  tab = resume_hearing(photo_foundation + [:strike(at_line(14))])
   press(tab, ["Reinstate line 14", "Rest your case", "Reopen the hearing"])
   expect tab.count(css("#line-13 del")) == 1 and tab.count(css(".reinstate")) == 0
 }
 
 test "the button waits while a question of his does, and is gone while you have rested" {
-  tab = resume_hearing(letter_sidestepped[..15].list())
+  tab = resume_hearing(letter_nearly_sidestepped)
   expect tab.is_disabled("Reinstate line 15")
   tab.click("Beyond the direct")
   expect not tab.is_disabled("Reinstate line 15")
@@ -137,14 +137,14 @@ test "the button waits while a question of his does, and is gone while you have 
 }
 
 test "a double click reinstates one answer, and doesn't go on to strike it" {
-  tab = resume_hearing(letter_foundation + [:strike(11), :strike(13)])
+  tab = resume_hearing(letter_foundation + [:strike(at_line(12)), :strike(at_line(14))])
   tab.double_click("Reinstate line 14")
   expect line_count(tab) == 22 and tab.count(css("dialog")) == 0
 }
 
 test "nothing is reinstated in a newer hearing that this tab hasn't heard of" {
-  tab = resume_hearing(letter_foundation + [:strike(13)])
-  newer = saved_hearing(photo_foundation + [:strike(13)])
+  tab = resume_hearing(letter_foundation + [:strike(at_line(14))])
+  newer = saved_hearing(photo_foundation + [:strike(at_line(14))])
   tab.store(:local, "hearing", newer, is_heard: false)
   tab.click("Reinstate line 14")
   expect tab.stored(:local, "hearing") == newer
@@ -152,7 +152,7 @@ test "nothing is reinstated in a newer hearing that this tab hasn't heard of" {
 }
 
 test "a reinstated reading that Mr. Pruitt strikes as you rest is a point lost under Rule 8" {
-  tab = resume_hearing(copy photo_foundation)
+  tab = resume_hearing(photo_foundation)
   strike(tab, 14)
   press(tab, ["Reinstate line 14", "Rest your case"])
   expect tab.texts(css(".setbacks tbody td")) == [

@@ -2,7 +2,7 @@ import test_tabs { BrowserTab, css, open_blank_tab, open_tab }
 import ./case/exhibits { Exhibit }
 import ./case/questions { Question }
 import ./case/witnesses { Witness }
-import ./court/scripts { letter_crossed, letter_foundation, photo_foundation }
+import ./court/scripts { letter_admitted, letter_challenged, letter_foundation, photo_foundation }
 import ./driving { ask, heard, line_count, open_hearing, press, resume_hearing, saved_hearing }
 
 with test_tabs
@@ -47,7 +47,7 @@ test "a yes covers only the record that the lawyer was asked about" {
   tab.click(control)
   open_tab("/").click("Offer it")
   tab.click(yes)
-  expect tab.stored(:local, "hearing") == saved_hearing(letter_foundation + [:offer(:letter)])
+  expect tab.stored(:local, "hearing") == saved_hearing(letter_admitted)
 }
 
 test "nothing is erased if another tab has changed the record meanwhile" {
@@ -252,9 +252,8 @@ test "a hearing with cross-examination can replace a save that can't be reopened
 }
 
 test "a choice made at one of his questions isn't applied to the next, which another tab has reached" {
-  passed = letter_crossed[..12].list()
-  tab = resume_hearing(passed)
-  newer = saved_hearing(passed + [:let_go])
+  tab = resume_hearing(letter_challenged)
+  newer = saved_hearing(letter_challenged + [:let_go])
   tab.store(:local, "hearing", newer, is_heard: false)
   tab.click(each("Let it go", "Leading"))
   expect tab.stored(:local, "hearing") == newer

@@ -1,7 +1,6 @@
 // What is said on striking an answer that doesn't count at present.
 import test_tabs { BrowserTab }
-import ./court/hearing { Move }
-import ./court/scripts { letter_foundation, photo_foundation }
+import ./court/scripts { letter_admitted, letter_before_cross, photo_foundation }
 import ./driving { ask, line_count, press, resume_hearing, said_at, strike }
 
 with test_tabs
@@ -11,7 +10,7 @@ const only_on_delivery =
 
 // Her answer on the delivery, at line 15, is shaken.
 fn concede_delivery() -> BrowserTab {
-  tab = resume_hearing([Move.allow_cross] + letter_foundation + [:offer(:letter)])
+  tab = resume_hearing(letter_before_cross)
   press(tab, ["Pass the witness", "Let it go", "Let it go", "Let it go"])
   tab
 }
@@ -35,13 +34,13 @@ test "of two shaken answers on a fact, just the second to be struck is the only 
 }
 
 test "the same is said of an answer whose witness's account of how they know is struck" {
-  tab = resume_hearing(letter_foundation + [:offer(:letter)])
+  tab = resume_hearing(letter_admitted)
   for number in [8, 14] { strike(tab, number) }
   expect said_at(tab, 22).ends_with("withdrawn. {only_on_delivery}")
 }
 
 test "the judge says it on Mr. Pruitt's motion too" {
-  tab = resume_hearing(copy photo_foundation)
+  tab = resume_hearing(photo_foundation)
   strike(tab, 8)
   press(tab, ["Photo", "Offer it"])
   expect said_at(tab, 20)

@@ -13,7 +13,7 @@ import ../words/transcript { speeches }
 import ./cross { pending_challenge }
 import ./findings { supported_claims }
 import ./hearing { Hearing, Move }
-import ./scripts { all_admitted, letter_foundation, letter_sidestepped }
+import ./scripts { all_admitted, at_line, letter_before_cross, letter_sidestepped }
 import ./wandering { Whim, advised_moves, beginnings, moves_for }
 
 data Note { witness: Witness, fact: Fact, source: Source }
@@ -341,11 +341,12 @@ test "they agree on striking any two answers of a won hearing, and reinstating t
 test "they agree on every way to meet his questions, whichever answer was struck first" {
   set_time_limit(120s)
   var hearing = Hearing(), clerk = Clerk {}
-  for move in [Move.allow_cross] + letter_foundation + [:offer(:letter)] {
+  for move in letter_before_cross { play_both(edit hearing, edit clerk, move) }
+
+  for move in [:strike(at_line(each(1, 9, 15))), Move.pass] {
     play_both(edit hearing, edit clerk, move)
   }
 
-  for move in [:strike(each(0, 8, 14)), Move.pass] { play_both(edit hearing, edit clerk, move) }
   for _ in 0..3 {
     play_both(edit hearing, edit clerk, each([Move.let_go] + Ground.all.map(it => Move.object(it))))
   }
@@ -360,7 +361,8 @@ test "they agree on every way to meet his questions, whichever answer was struck
 test "they agree on every move, while a witness who has left is awaited and once she is back" {
   set_time_limit(120s)
   var hearing = Hearing(), clerk = Clerk {}
-  for move in letter_sidestepped + [:call(each(Witness.osei, Witness.dudek)), :reinstate(14)] {
+  for move in letter_sidestepped
+      + [:call(each(Witness.osei, Witness.dudek)), :reinstate(at_line(15))] {
     play_both(edit hearing, edit clerk, move)
   }
 

@@ -1,7 +1,7 @@
 import ../case/claims { Claim }
 import ./findings { supported_claims }
 import ./hearing { Hearing, Move, replay }
-import ./scripts { letter_crossed, letter_sidestepped, receipt_foundation }
+import ./scripts { at_line, letter_before_cross, letter_sidestepped, receipt_leaning_on_notes }
 import ./wandering { Whim, advised_moves, beginnings, follow_advice, wander }
 
 test "the advice wins every claim, whatever mess it starts from" (whims: List<Whim>) {
@@ -22,19 +22,14 @@ test "the advice stays with the chosen exhibit, and calls whoever knows the most
 }
 
 test "the coach won't let an admitted exhibit rest on an answer read from notes" {
-  tavares: List<Move> = [
-    :call(:tavares), :mark(:receipt), :show_witness(:receipt), :ask(:sale_how_known),
-    :ask(:receipt_when),
-  ]
-  halloran = receipt_foundation.filter(it => it != :ask(:receipt_when))
-  hearing = replay(tavares + halloran + [:offer(:receipt), :ask(:receipt_when), :strike(7)])
+  hearing = replay(receipt_leaning_on_notes)
   receipt = Subject.exhibit(:receipt)
   expect advise(hearing.record, receipt) == (receipt, Move.ask(:receipt_when))
 }
 
 test "the advice passes the witness, meets each question and has each concession explained" {
   letter = Subject.exhibit(:letter)
-  hearing = replay(letter_crossed[..11])
+  hearing = replay(letter_before_cross)
   expect advised_moves(hearing, letter, 6) == [
     :pass, :let_go, :object(:secondhand), :object(:beyond_direct), :ask(:office_reason),
     :mark(:photograph),
@@ -42,7 +37,7 @@ test "the advice passes the witness, meets each question and has each concession
 }
 
 test "the advice recalls a witness whose reinstated answer has yet to face its questions" {
-  hearing = replay(letter_sidestepped + [:call(:osei), :reinstate(14)])
+  hearing = replay(letter_sidestepped + [:call(:osei), :reinstate(at_line(15))])
   expect not has_secured_an_exhibit(hearing.record)
   expect advised_moves(hearing, :exhibit(:letter), 5)
     == [:call(:tavares), :pass, :let_go, :object(:secondhand), :ask(:office_reason)]

@@ -1,9 +1,9 @@
 import ./hearing { Move, replay }
-import ./scripts { letter_foundation, note_foundation }
+import ./scripts { at_line, letter_admitted, letter_foundation, note_foundation }
 
 test "a foundation supports nothing until the exhibit is offered" {
   expect supported_claims(replay(letter_foundation).record).is_empty()
-  expect supported_claims(replay(letter_foundation + [:offer(:letter)]).record) == [:asked, :knew]
+  expect supported_claims(replay(letter_admitted).record) == [:asked, :knew]
 }
 
 test "the note shows that he knew, but his refusal needs testimony too" {
@@ -16,5 +16,5 @@ test "the note shows that he knew, but his refusal needs testimony too" {
 
 test "when the letter is set aside, the note still shows that he knew" {
   both = letter_foundation + note_foundation + [:offer(:letter), :offer(:note)]
-  expect supported_claims(replay(both + [:strike(11)]).record) == [:knew]
+  expect supported_claims(replay(both + [:strike(at_line(12))]).record) == [:knew]
 }

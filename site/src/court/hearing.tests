@@ -1,5 +1,8 @@
 import ./record { Ruling }
-import ./scripts { letter_foundation, photo_foundation, receipt_foundation }
+import ./scripts {
+  at_line, letter_admitted, letter_foundation, photo_foundation, receipt_foundation,
+  receipt_leaning_on_notes, short_of,
+}
 import ./support { is_in_evidence, is_proved }
 
 fn rulings_on(moves: [Move]) -> List<Ruling> {
@@ -7,12 +10,12 @@ fn rulings_on(moves: [Move]) -> List<Ruling> {
 }
 
 test "a complete foundation gets the letter in, with no objection" {
-  expect rulings_on(letter_foundation + [:offer(:letter)]) == [:admitted(:letter)]
+  expect rulings_on(letter_admitted) == [:admitted(:letter)]
 }
 
 test "leaving out any one step keeps the letter out" {
   var moves = copy letter_foundation
-  _ = moves.remove(each(0..9))
+  _ = moves.remove(each(0..moves.size))
   expect not is_in_evidence(replay(moves + [:offer(:letter)]).record, :letter)
 }
 
@@ -32,7 +35,7 @@ test "an improper question gets no answer" {
 }
 
 test "a question in the words of a rule is answered over the objection" {
-  moves = photo_foundation[..5] + [Move.ask(:photo_fair)]
+  moves = short_of(photo_foundation, :ask(:photo_what)) + [:ask(:photo_fair)]
   expect rulings_on(moves) == [:overruled]
   expect is_proved(replay(moves).record, :photo_accuracy)
 }
@@ -42,13 +45,13 @@ test "hearsay is struck at once" {
     :call(:tavares), :mark(:photograph), :show_witness(:photograph), :ask(:room_how_known),
     :ask(:photo_who),
   ]
-  expect rulings_on(moves) == [:struck(7, :knowledge)]
+  expect rulings_on(moves) == [:struck(at_line(8), :knowledge)]
 }
 
 test "an answer read from notes is struck at the offer, and can be given again" {
   moves = photo_foundation + [:offer(:photograph), :ask(:photo_when), :offer(:photograph)]
   expect rulings_on(moves) == [
-    :struck(13, :memory),
+    :struck(at_line(14), :memory),
     :sustained(:no_foundation(:photograph, [:photo_date])),
     :admitted(:photograph),
   ]
@@ -59,33 +62,26 @@ test "a second witness saves the receipt from the same motion" {
     :call(:tavares), :show_witness(:receipt), :ask(:sale_how_known), :ask(:receipt_when),
   ]
   moves = receipt_foundation + tavares + [:offer(:receipt)]
-  expect rulings_on(moves) == [:struck(13, :memory), :admitted(:receipt)]
+  expect rulings_on(moves) == [:struck(at_line(14), :memory), :admitted(:receipt)]
 }
 
 test "resting doesn't get an answer read from notes past the opponent" {
-  expect rulings_on(photo_foundation + [:rest]) == [:struck(13, :memory)]
-  expect rulings_on(receipt_foundation + [:rest]) == [:struck(13, :memory)]
+  expect rulings_on(photo_foundation + [:rest]) == [:struck(at_line(14), :memory)]
+  expect rulings_on(receipt_foundation + [:rest]) == [:struck(at_line(14), :memory)]
   expect rulings_on(photo_foundation + receipt_foundation + [:rest, :reopen, :rest])
-    == [:struck(13, :memory), :struck(29, :memory)]
+    == [:struck(at_line(14), :memory), :struck(at_line(30), :memory)]
 }
 
 test "a receipt that has come to lean on the sticky note is set aside before the findings" {
-  // At line 7, Ms. Tavares says from memory when the receipt was made.
-  tavares: List<Move> = [
-    :call(:tavares), :mark(:receipt), :show_witness(:receipt), :ask(:sale_how_known),
-    :ask(:receipt_when),
-  ]
-  halloran = receipt_foundation.filter(it => it != :ask(:receipt_when))
-  moves = tavares + halloran + [:offer(:receipt), :ask(:receipt_when), :strike(7)]
-  expect is_in_evidence(replay(moves).record, :receipt)
-  expect not is_in_evidence(replay(moves + [:rest]).record, :receipt)
+  expect is_in_evidence(replay(receipt_leaning_on_notes).record, :receipt)
+  expect not is_in_evidence(replay(receipt_leaning_on_notes + [:rest]).record, :receipt)
 }
 
 test "a move that can't be made changes nothing" {
   move = each(
     Move.mark(:letter),
     Move.call(:tavares),
-    Move.strike(0),
+    Move.strike(at_line(1)),
     Move.strike(-1),
     Move.strike(99),
     Move.reopen,

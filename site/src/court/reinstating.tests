@@ -2,7 +2,7 @@ import ../case/exhibits { Exhibit }
 import ./findings { supported_claims }
 import ./hearing { Move, is_possible, replay }
 import ./record { is_struck }
-import ./scripts { letter_foundation, photo_foundation }
+import ./scripts { at_line, letter_foundation, photo_foundation }
 import ./standing { standing_of }
 import ./support { is_proved }
 import ./wandering { Whim, beginnings, wander }
@@ -25,16 +25,18 @@ fn lines_to_reinstate(moves: [Move]) -> List<Int> {
 }
 
 test "only an answer that stands struck can be reinstated, and not while you have rested" {
-  struck = letter_foundation + [:strike(13)]
-  expect lines_to_reinstate(struck) == [13]
-  expect lines_to_reinstate(struck + [:reinstate(13)]) == []
-  expect lines_to_reinstate(struck + [:reinstate(13), :strike(13), :strike(7)]) == [7, 13]
+  struck = letter_foundation + [:strike(at_line(14))]
+  expect lines_to_reinstate(struck) == [at_line(14)]
+  expect lines_to_reinstate(struck + [:reinstate(at_line(14))]) == []
+  expect lines_to_reinstate(
+    struck + [:reinstate(at_line(14)), :strike(at_line(14)), :strike(at_line(8))]
+  ) == [8, 14].map(at_line)
   expect lines_to_reinstate(struck + [:rest]) == []
-  expect lines_to_reinstate(struck + [:rest, :reopen]) == [13]
+  expect lines_to_reinstate(struck + [:rest, :reopen]) == [at_line(14)]
 }
 
 test "a reading that you struck can be reinstated, until the opponent has it struck" {
-  reinstated = photo_foundation + [:strike(13), :reinstate(13)]
+  reinstated = photo_foundation + [:strike(at_line(14)), :reinstate(at_line(14))]
   expect is_proved(replay(reinstated).record, :photo_date)
   attacked = reinstated + each<List<Move>>([:offer(:photograph)], [:rest, :reopen])
   expect not is_proved(replay(attacked).record, :photo_date)

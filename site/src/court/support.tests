@@ -1,5 +1,6 @@
 import ../case/sources { Source }
 import ./record { Answer }
+import ./scripts { at_line }
 import ./wandering { Whim, beginnings, wander }
 
 fn said(witness: Witness, fact: Fact, source: Source = :memory) -> Entry {
@@ -10,7 +11,7 @@ test "a fact needs its own witness's account of how they know" {
   borrowed = [said(:tavares, :knows_room), said(:osei, :photo_subject)]
   own = [said(:osei, :knows_room), said(:osei, :photo_subject)]
   expect not is_proved(borrowed, :photo_subject)
-  expect supporting_lines(own, :photo_subject) == [1]
+  expect supporting_lines(own, :photo_subject) == [at_line(2)]
 }
 
 test "hearsay, a guess and “I don't know” prove nothing" {
@@ -27,7 +28,7 @@ test "hearsay, a guess and “I don't know” prove nothing" {
 
 test "an answer counts again once its witness has explained afresh how they know" {
   var record: List<Entry> = [said(:osei, :knows_room), said(:osei, :photo_maker)]
-  record.push(:ruled(:struck(0, :striking)))
+  record.push(:ruled(:struck(at_line(1), :striking)))
   expect missing_facts(record, :photograph).size == 4
   record.push(said(:osei, :knows_room))
   expect missing_facts(record, :photograph) == [:photo_subject, :photo_date, :photo_accuracy]

@@ -1,5 +1,5 @@
 import test_tabs { css }
-import ../court/scripts { letter_crossed, letter_explained }
+import ../court/scripts { at_line, letter_crossed, letter_explained }
 import ../driving { admit_letter, ask, heard, introduce_exhibit, open_hearing, resume_hearing }
 
 with test_tabs
@@ -46,7 +46,7 @@ test "a finished foundation asks nothing of the next witness" {
 }
 
 test "the checklist and the record show answers as shaken, until they're explained" {
-  tab = resume_hearing(letter_crossed + [:ask(:letter_how_sent), :strike(14)])
+  tab = resume_hearing(letter_crossed + [:ask(:letter_how_sent), :strike(at_line(15))])
   expect tab.texts(css(".checklist li:not(.proved)")) == ["How it was delivered line 31 shaken"]
   expect tab.texts(css(".unfounded"))
     == ["Shaken. This won’t count until the witness explains line 23."]
@@ -56,7 +56,7 @@ test "the checklist and the record show answers as shaken, until they're explain
 }
 
 test "an explanation is flagged too, while its witness hasn't said how they know" {
-  tab = resume_hearing(letter_explained + [:strike(8)])
+  tab = resume_hearing(letter_explained + [:strike(at_line(9))])
   expect tab.texts(css("#line-34 .unfounded"))
     == ["This won’t count until the witness says again how they know."]
 }

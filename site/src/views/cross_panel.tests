@@ -1,14 +1,12 @@
 import test_tabs { css }
 import ../court/hearing { Move }
-import ../court/scripts { letter_crossed, letter_sidestepped }
+import ../court/scripts { at_line, letter_before_cross, letter_challenged, letter_sidestepped }
 import ../driving {
   admit_letter, ask, heard, line_count, open_hearing, open_with_cross, press, resume_hearing,
   said_at,
 }
 
 with test_tabs
-
-const letter_admitted: List<Move> = letter_crossed[..11].list()
 
 test "the judge announces cross-examination at line 1, and it lasts until Start over" {
   tab = open_with_cross()
@@ -36,7 +34,7 @@ test "in any other hearing, a witness needn't be passed" {
 test "while a question is due, the page says why you can't call another witness or rest" {
   reason =
     "Mr. Pruitt has questions for Ms. Tavares. Pass the witness before you call another or rest."
-  tab = resume_hearing(letter_admitted)
+  tab = resume_hearing(letter_before_cross)
   expect tab.texts(css(".pass p")) == [reason]
   control = each("Call Mr. Osei", "Rest your case")
   expect tab.attribute(control, "aria-disabled") == "true"
@@ -46,7 +44,7 @@ test "while a question is due, the page says why you can't call another witness 
 }
 
 test "when a reinstated answer's witness has left, the page and the hints say whom to recall" {
-  tab = resume_hearing(letter_sidestepped + [:call(:osei), :reinstate(14)])
+  tab = resume_hearing(letter_sidestepped + [:call(:osei), :reinstate(at_line(15))])
   reason = "Mr. Pruitt has questions for Ms. Tavares. Recall and pass that witness before you call another or rest."
   expect tab.texts(css(".pass p")) == [reason] and tab.is_disabled("Pass the witness")
   expect tab.texts(css(".hint"))
@@ -63,17 +61,19 @@ test "when a reinstated answer's witness has left, the page and the hints say wh
 
 test "when two such witnesses have left, the page names both" {
   osei: List<Move> = [
-    :call(:osei), :ask(:room_how_known), :ask(:bed_what), :strike(33), :pass,
+    :call(:osei), :ask(:room_how_known), :ask(:bed_what), :strike(at_line(34)), :pass,
     :object(:beyond_direct),
   ]
-  tab = resume_hearing(letter_sidestepped + osei + [:call(:dudek), :reinstate(33), :reinstate(14)])
+  tab = resume_hearing(
+    letter_sidestepped + osei + [:call(:dudek), :reinstate(at_line(34)), :reinstate(at_line(15))]
+  )
   expect tab.texts(css(".pass p")) == [
     "Mr. Pruitt has questions for Ms. Tavares and Mr. Osei. Recall and pass each of them before you call another or rest.",
   ]
 }
 
 test "at his question, nothing but the four choices can be used, and no step is ticked off" {
-  tab = resume_hearing(letter_admitted)
+  tab = resume_hearing(letter_before_cross)
   for step in ["Photo", "Pass the witness"] { tab.click(step) }
   expect tab.texts(css(".floor q")) == ["You never handed the letter to Mr. Crane, did you?"]
   expect tab.texts(css(".floor button"))
@@ -96,14 +96,14 @@ test "trying to rest at his question adds no line, and brings a notice of why" {
 }
 
 test "the scene shows whether your objection was won" {
-  tab = resume_hearing(letter_admitted + [:pass, :let_go])
+  tab = resume_hearing(letter_challenged + [:let_go])
   expect tab.texts(css(".placard.lost")) == ["Shaken"]
   tab.click("Guess or hearsay")
   expect tab.texts(css(".placard")) == ["Sustained"] and tab.count(css(".placard.won")) == 1
 }
 
 test "a double click meets one question, and not the next as well" {
-  tab = resume_hearing(letter_admitted + [:pass])
+  tab = resume_hearing(letter_challenged)
   tab.double_click(each("Let it go", "Leading"))
   expect tab.texts(css(".floor q")) == ["The receptionist probably lost it, didn’t she?"]
 }

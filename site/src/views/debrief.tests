@@ -1,5 +1,5 @@
 import test_tabs { css }
-import ../court/scripts { letter_foundation, note_foundation }
+import ../court/scripts { letter_admitted, note_foundation }
 import ../driving {
   admit_letter, admit_photograph, ask, open_hearing, resume_hearing, saved_hearing,
 }
@@ -89,7 +89,7 @@ test "supposing an answer struck shows what would fall, and leaves the record al
 }
 
 test "a line that was supposed struck in one hearing isn't in the next" {
-  tab = resume_hearing(letter_foundation + [:offer(:letter), :rest])
+  tab = resume_hearing(letter_admitted + [:rest])
   tab.click("Suppose line 12 were struck")
   tab.store(:local, "hearing", saved_hearing(note_foundation + [:offer(:note), :rest]))
   expect tab.texts(css(".claim.supported h3")) == ["The landlord knew about the leak"]

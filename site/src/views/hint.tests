@@ -1,5 +1,5 @@
 import test_tabs { css }
-import ../court/scripts { letter_crossed, letter_foundation }
+import ../court/scripts { at_line, letter_admitted, letter_before_cross, letter_foundation }
 import ../driving {
   admit_every_exhibit, admit_letter, ask, introduce_exhibit, open_hearing, resume_hearing,
   tell_story,
@@ -45,7 +45,7 @@ test "once every exhibit is in, the hints turn to the story, and then say to res
 }
 
 test "the supervisor doesn't praise an exhibit that has been set aside" {
-  tab = resume_hearing(letter_foundation + [:offer(:letter), :strike(11)])
+  tab = resume_hearing(letter_admitted + [:strike(at_line(12))])
   expect tab.texts(css(".stamp")) == ["Set aside"]
   expect tab.texts(css(".hint")) == []
 }
@@ -54,8 +54,8 @@ test "the supervisor says to move on just when the exhibit in hand is in evidenc
   set_time_limit(120s)
 
   // Who wrote it is said twice, so the letter survives the loss of either answer.
-  moves =
-    letter_foundation + [:ask(:letter_who), :offer(:letter), :strike(each(7, 9, 11, 13, 15, 17))]
+  moves = letter_foundation
+    + [:ask(:letter_who), :offer(:letter), :strike(at_line(each(8, 10, 12, 14, 16, 18)))]
   tab = resume_hearing(moves)
   if each(false, true) { tab.click("Hints from your supervisor") }
   says_done = tab.texts(css(".hint")).any(it => it.contains("done."))
@@ -63,7 +63,7 @@ test "the supervisor says to move on just when the exhibit in hand is in evidenc
 }
 
 test "hints go on until the first exhibit has come through cross-examination and redirect" {
-  tab = resume_hearing(letter_crossed[..11].list())
+  tab = resume_hearing(letter_before_cross)
   for (words, control) in [
     ("Pass the witness to Mr. Pruitt.", "Pass the witness"),
     ("he is allowed to lead. Let it go.", "Let it go"),

@@ -36,7 +36,7 @@ test "a half-built question outlasts a new witness, but not a new opening or sub
 }
 
 test "a concession adds two questions for its witness, on any subject, and none for the next" {
-  tab = resume_hearing(copy letter_crossed)
+  tab = resume_hearing(letter_crossed)
   tab.click("Story")
   tab.click("What")
   expect tab.texts(css("#endings button"))[3..]

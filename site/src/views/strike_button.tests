@@ -1,6 +1,7 @@
 import test_tabs { css, open_tab }
 import ../court/scripts {
-  letter_foundation, note_foundation, photo_foundation, receipt_restored_by_notes,
+  at_line, letter_admitted, letter_foundation, note_foundation, photo_foundation,
+  receipt_restored_by_notes,
 }
 import ../driving {
   admit_every_exhibit, admit_letter, ask, heard, open_hearing, resume_hearing, saved_hearing,
@@ -26,7 +27,7 @@ test "striking the only proof of a fact sets the exhibit aside until it's proved
 }
 
 test "an exhibit's return shows in the exchange, the record and the transcript, and costs no point" {
-  tab = resume_hearing(letter_foundation + [:offer(:letter), :strike(15)])
+  tab = resume_hearing(letter_admitted + [:strike(at_line(16))])
   ruling = "Restored under Rule 9. With line 22, Exhibit 1 is back in evidence."
   ask(tab, "When", "was Exhibit 1 delivered?")
   expect heard(tab) == ["When was Exhibit 1 delivered?", "October 12, on my lunch break.", ruling]

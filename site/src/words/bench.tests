@@ -1,9 +1,9 @@
 import ../court/hearing { Move, replay }
 import ../court/record { is_struck }
 import ../court/scripts {
-  all_admitted, letter_crossed, letter_explained, letter_foundation, photo_foundation,
+  all_admitted, at_line, letter_corroborated, letter_crossed, letter_explained, photo_foundation,
 }
-import ../court/wandering { Whim, moves_for }
+import ../court/wandering { Whim, wander }
 import ../case/questions { subjects }
 
 // The fact that a line gives, if it's an unstruck first-hand answer.
@@ -16,12 +16,7 @@ test "a strike is said not to count at present just when nothing else gives its 
   whims: List<Whim>,
 ) {
   set_time_limit(120s)
-  var hearing = replay(each<List<Move>>(all_admitted, letter_crossed, letter_explained))
-  for whim in whims {
-    for move in moves_for(hearing, whim) + [:reopen] { hearing.play(move) }
-  }
-
-  record = hearing.record
+  record = wander(each<List<Move>>(all_admitted, letter_crossed, letter_explained), whims).record
   for line, entry in record {
     :answered(answer) = entry else continue
     if is_struck(record, line) { continue }
@@ -36,25 +31,22 @@ test "a strike is said not to count at present just when nothing else gives its 
   }
 }
 
-// Ms. Tavares's answers are at lines 10 to 16, and Mr. Osei says who wrote the letter at line 23.
-const corroborated: List<Move> = letter_foundation
-  + [:call(:osei), :show_witness(:letter), :ask(:letter_how_known), :ask(:letter_who)]
-
 test "another witness's answer gives the fact, whether or not it counts" {
-  struck = each<List<Move>>([:strike(7)], [:strike(7), :strike(20)])
-  expect consequences(replay(corroborated + struck).record, 11) == harmless
+  struck = each<List<Move>>([:strike(at_line(8))], [:strike(at_line(8)), :strike(at_line(21))])
+  expect consequences(replay(letter_corroborated + struck).record, at_line(12)) == harmless
 }
 
 test "a witness who couldn't say gives no fact, and leaves another's answer the only one" {
   dudek: List<Move> = [
     :call(:dudek), :show_witness(:photograph), :ask(:room_how_known), :ask(:photo_compare),
   ]
-  record = replay(photo_foundation + dudek + [:strike(7)]).record
-  expect consequences(record, 22) == harmless
-  expect consequences(record, 15)
+  record = replay(photo_foundation + dudek + [:strike(at_line(8))]).record
+  expect consequences(record, at_line(23)) == harmless
+  expect consequences(record, at_line(16))
     == "It doesn't count at present, but no other answer says that the photograph is fair and accurate."
 }
 
 test "striking an explanation that doesn't count is harmless at that moment" {
-  expect consequences(replay(letter_explained + [:strike(8)]).record, 34) == harmless
+  expect consequences(replay(letter_explained + [:strike(at_line(9))]).record, at_line(35))
+    == harmless
 }

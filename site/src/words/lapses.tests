@@ -1,6 +1,8 @@
 import ../case/questions { subjects }
 import ../court/hearing { Move, replay }
-import ../court/scripts { letter_crossed, letter_explained, receipt_foundation }
+import ../court/scripts {
+  at_line, letter_challenged, letter_crossed, letter_explained, receipt_foundation,
+}
 import ../court/wandering { follow_advice }
 
 fn listed_for(moves: [Move]) -> List<Text> {
@@ -21,30 +23,31 @@ test "where two objections were sound, a miss or a loss names both, and either w
 
 test "an objection is judged by the record at the time" {
   let_go = [Move.allow_cross] + receipt_foundation + [:pass, :let_go]
-  expect listed_for(let_go + [:strike(18)]) == []
+  expect listed_for(let_go + [:strike(at_line(19))]) == []
   expect listed_for(osei_passed + [:let_go, :ask(:bed_what)]) == listed_for(osei_passed + [:let_go])
 }
 
 test "a concession is listed just while it has no explanation, and no other reply is" {
   expect listed_for(letter_explained).size == 1
-  expect listed_for(letter_explained + [:strike(34)]) == listed_for(letter_crossed)
-  expect listed_for(letter_crossed[..12] + [Move.let_go, :let_go, :object(:beyond_direct)])
+  expect listed_for(letter_explained + [:strike(at_line(35))]) == listed_for(letter_crossed)
+  expect listed_for(letter_challenged + [:let_go, :let_go, :object(:beyond_direct)])
       .map(it => it.cut(',').0)
     == ["22 Unexplained concession", "24 Missed objection"]
 }
 
 test "if Rule 4 would stop the question that mends a concession, the one before it is given too" {
-  expect listed_for(letter_crossed + [:strike(8)])[1]
+  expect listed_for(letter_crossed + [:strike(at_line(9))])[1]
     == "23 Unexplained concession, Rule 11. Ask Ms. Tavares “How do you recognize Exhibit 1?” and then “What was your reason for delivering Exhibit 1 the way you did?”"
 }
 
 test "an explanation that doesn't count needs only the question on how its own witness knows" {
-  unfounded = letter_explained + [:strike(8)]
+  unfounded = letter_explained + [:strike(at_line(9))]
   lapse = "23 Explanation doesn't count, Rule 4. Ask Ms. Tavares “How do you recognize Exhibit 1?”"
   osei: List<Move> = [:call(:osei), :show_witness(:letter), :ask(:letter_how_known)]
   expect listed_for(unfounded + each([], osei))[1..] == [lapse]
-  expect listed_for(unfounded + [:reinstate(8)]) == listed_for(letter_explained)
-  expect listed_for(unfounded + [:strike(34)]) == listed_for(letter_crossed + [:strike(8)])
+  expect listed_for(unfounded + [:reinstate(at_line(9))]) == listed_for(letter_explained)
+  expect listed_for(unfounded + [:strike(at_line(35))])
+    == listed_for(letter_crossed + [:strike(at_line(9))])
 }
 
 test "someone who follows the hints has no lapse" {

@@ -1,9 +1,9 @@
 import ../court/hearing { Move, replay }
-import ../court/scripts { letter_foundation }
+import ../court/scripts { letter_admitted, letter_foundation }
 import ../court/wandering { Whim, beginnings, wander }
 
 test "the printed transcript has every speech, and then the findings" {
-  lines = printed_transcript(replay(letter_foundation + [:offer(:letter), :rest]).record).lines()
+  lines = printed_transcript(replay(letter_admitted + [:rest]).record).lines()
   expect lines[3] == "   1  You: The tenant calls Noemi Tavares."
   expect lines[22..] == [
     "  19  You: The tenant rests, Your Honor.",
