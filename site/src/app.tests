@@ -1,8 +1,8 @@
 import test_tabs { css, open_tab, wait }
 import ./court/scripts { letter_foundation }
 import ./driving {
-  admit_letter, admit_note, admit_photograph, admit_receipt, ask, heard, open_hearing,
-  resume_hearing,
+  admit_letter, admit_note, admit_photograph, admit_receipt, heard, open_hearing, press,
+  resume_hearing, tell_story,
 }
 
 with test_tabs
@@ -23,8 +23,7 @@ test "the first screen prints the rules, and what each claim needs" {
 test "a witness who is called takes the stand, and is still there after a reload" {
   tab = open_hearing()
   expect tab.count(css(".scene .witness")) == 0
-  tab.click("Call Ms. Tavares")
-  tab.click("Call Mr. Osei")
+  press(tab, ["Call Ms. Tavares", "Call Mr. Osei"])
   tab.reload()
   expect heard(tab) == ["The tenant calls Walter Osei."]
   expect tab.attribute(css(".scene .witness"), "href") == "/people/osei.svg"
@@ -49,9 +48,7 @@ test "a whole hearing can be won on a phone, and nothing runs off its screen" {
   expect not tab.overflows_horizontally(css("html"))
   admit_note(tab)
   tab.click("Story")
-  ask(tab, "How", "do you know the bedroom in 3B?")
-  ask(tab, "What", "repairs, if any, have been made to the ceiling?")
-  ask(tab, "What", "happened to the bed?")
+  tell_story(tab)
   tab.click("Rest your case")
   expect tab.texts(css(".score")) == ["Admitted evidence supports 5 of 5 claims"]
   expect tab.has_text(css(".remark"), "call a roofer")

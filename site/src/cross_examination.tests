@@ -2,17 +2,11 @@
 import test_tabs { BrowserTab, css, open_tab }
 import ./court/scripts { letter_before_cross, letter_challenged, letter_crossed, letter_explained }
 import ./driving {
-  admit_letter, ask, introduce_exhibit, line_count, open_with_cross, press, resume_hearing, said_at,
-  saved_hearing, strike,
+  admit_letter, ask, introduce_exhibit, is_held, line_count, open_with_cross, press, resume_hearing,
+  said_at, saved_hearing, strike, why_the_office,
 }
 
 with test_tabs
-
-const why_the_office = "was your reason for delivering Exhibit 1 the way you did?"
-
-fn is_held(tab: BrowserTab, control: Str) -> Bool {
-  tab.attribute(control, "aria-disabled") == "true"
-}
 
 // The line, the kind and the rule of each lapse in the debrief.
 fn lapses_listed(tab: BrowserTab) -> List<Text> {

@@ -1,12 +1,19 @@
-// Steps that the page tests share.
+// Steps that the page tests share. They number lines from 1, as the page does.
 import json
 import test_tabs { BrowserTab, css, open_tab }
 import ./court/hearing { Move }
+import ./court/scripts { at_line }
 import ./saves { current_edition }
 
 pub fn open_hearing() -> BrowserTab {
   tab = open_tab("/")
   tab.click("Begin the hearing")
+  tab
+}
+
+pub fn open_with_cross() -> BrowserTab {
+  tab = open_tab("/")
+  tab.click("Begin with cross-examination")
   tab
 }
 
@@ -21,19 +28,40 @@ pub fn saved_hearing(moves: List<Move>) -> Text {
   "\{\"edition\":{current_edition}," + `"has_begun":true,"moves":` + json.encode(moves) + "}"
 }
 
+pub fn press(tab: BrowserTab, controls: [Str]) {
+  for control in controls { tab.click(control) }
+}
+
+pub fn ask(tab: BrowserTab, opening: Str, ending: Str) { press(tab, [opening, ending, "Ask"]) }
+
+pub fn strike(tab: BrowserTab, number: Int) {
+  press(tab, ["Strike line {number}", "Move to strike"])
+}
+
+pub fn line_count(tab: BrowserTab) -> Int { tab.count(css(".line")) }
+
+// What matches a selector within one line of the record.
+pub fn in_line(number: Int, selector: Str) -> Text { css("#line-{at_line(number)} {selector}") }
+
+// All that is said at a line of the record.
+pub fn said_at(tab: BrowserTab, number: Int) -> Text { tab.texts(in_line(number, "p")).join(" ") }
+
 // The words of the latest exchange.
 pub fn heard(tab: BrowserTab) -> List<Text> { tab.texts(css(".exchange .words")) }
 
-pub fn ask(tab: BrowserTab, opening: Str, ending: Str) {
-  tab.click(opening)
-  tab.click(ending)
-  tab.click("Ask")
+// Whether a control can be focused and pressed, but says that it will do nothing.
+pub fn is_held(tab: BrowserTab, control: Str) -> Bool {
+  tab.attribute(control, "aria-disabled") == "true"
+}
+
+pub fn tells_of_change(tab: BrowserTab) -> Bool {
+  tab.has_text(css("body"), "The record changed in another tab")
 }
 
 // Calls a witness, marks the exhibit in hand and shows it round. That takes six lines.
 pub fn introduce_exhibit(tab: BrowserTab, witness: Str) {
   tab.click("Call {witness}")
-  for step in ["Mark it", "Show Mr. Pruitt", "Show the witness"] { tab.click(step) }
+  press(tab, ["Mark it", "Show Mr. Pruitt", "Show the witness"])
 }
 
 // At the start of a hearing, this puts answers at lines 8, 10, 12, 14 and 16.
@@ -80,8 +108,7 @@ pub fn admit_note(tab: BrowserTab) {
   introduce_exhibit(tab, "Mr. Dudek")
   ask(tab, "How", "do you know the handwriting on Exhibit 4, if you do?")
   ask(tab, "Who", "wrote Exhibit 4?")
-  tab.click("Call Ms. Tavares")
-  tab.click("Show the witness")
+  press(tab, ["Call Ms. Tavares", "Show the witness"])
   ask(tab, "How", "do you recognize Exhibit 4?")
   ask(tab, "What", "is Exhibit 4?")
   ask(tab, "How", "was Exhibit 4 delivered?")
@@ -103,23 +130,12 @@ pub fn tell_story(tab: BrowserTab) {
   ask(tab, "What", "happened to the bed?")
 }
 
-pub fn open_with_cross() -> BrowserTab {
-  tab = open_tab("/")
-  tab.click("Begin with cross-examination")
-  tab
+// After `admit_letter`, Mr. Osei says how he knows it at line 23, and who wrote it at line 25.
+pub fn corroborate_letter(tab: BrowserTab) {
+  press(tab, ["Call Mr. Osei", "Show the witness"])
+  ask(tab, "How", "do you recognize Exhibit 1?")
+  ask(tab, "Who", "wrote Exhibit 1?")
 }
 
-pub fn press(tab: BrowserTab, controls: [Str]) {
-  for control in controls { tab.click(control) }
-}
-
-pub fn strike(tab: BrowserTab, number: Int) {
-  press(tab, ["Strike line {number}", "Move to strike"])
-}
-
-pub fn line_count(tab: BrowserTab) -> Int { tab.count(css(".line")) }
-
-// All that is said at a line of the record, numbered as people count.
-pub fn said_at(tab: BrowserTab, number: Int) -> Text {
-  tab.texts(css("#line-{number - 1} p")).join(" ")
-}
+// The ending of the open question that explains Ms. Tavares's concession about the letter.
+pub const why_the_office = "was your reason for delivering Exhibit 1 the way you did?"

@@ -3,7 +3,9 @@ import test_tabs { BrowserTab, css, open_tab, wait }
 import ./case/witnesses { Witness }
 import ./court/hearing { Move }
 import ./court/scripts { letter_admitted }
-import ./driving { line_count, open_hearing, press, resume_hearing, said_at, saved_hearing, strike }
+import ./driving {
+  line_count, open_hearing, press, resume_hearing, said_at, saved_hearing, strike, tells_of_change,
+}
 import ./saves { current_edition }
 
 with test_tabs
@@ -13,10 +15,6 @@ fn call_osei_without_room(tab: BrowserTab) {
   tab.click("Call Mr. Osei")
   expect tab.has_text(css("body"), "Your changes couldn't be saved on this device.")
   tab.set_storage_full(false)
-}
-
-fn tells_of_change(tab: BrowserTab) -> Bool {
-  tab.has_text(css("body"), "The record changed in another tab")
 }
 
 test "after a failed save, the hearing that another tab has changed wins" {

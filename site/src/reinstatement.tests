@@ -2,8 +2,8 @@
 import test_tabs { BrowserTab, css }
 import ./court/scripts { at_line, letter_foundation, letter_nearly_sidestepped, photo_foundation }
 import ./driving {
-  admit_letter, ask, heard, line_count, open_hearing, open_with_cross, press, resume_hearing,
-  said_at, saved_hearing, strike,
+  admit_letter, ask, heard, in_line, line_count, open_hearing, open_with_cross, press,
+  resume_hearing, said_at, saved_hearing, strike, tells_of_change, why_the_office,
 }
 
 with test_tabs
@@ -26,7 +26,7 @@ test "one press reinstates an answer and restores its exhibit, and its claims re
   strike(tab, 14)
   motion = whole_record(tab)[18..].list()
   expect said_at(tab, 20).ends_with("Exhibit 1 is set aside.")
-  expect tab.texts(css(".reinstate")) == ["Reinstate"] and tab.count(css("#line-13 del")) == 1
+  expect tab.texts(css(".reinstate")) == ["Reinstate"] and tab.count(in_line(14, "del")) == 1
   tab.click("Reinstate line 14")
   expect said_at(tab, 21) == "You: Your Honor, I ask that line 14 be reinstated."
   expect said_at(tab, 22) == reinstated(14) and said_at(tab, 23) == restored_with(14)
@@ -109,8 +109,8 @@ test "a reinstated answer is still shaken, and a reinstated explanation restores
   strike(tab, 15)
   tab.click("Reinstate line 15")
   expect said_at(tab, 33) == reinstated(15) and line_count(tab) == 33
-  expect tab.has_text(css("#line-14 .unfounded"), "Shaken.")
-  ask(tab, "What", "was your reason for delivering Exhibit 1 the way you did?")
+  expect tab.has_text(in_line(15, ".unfounded"), "Shaken.")
+  ask(tab, "What", why_the_office)
   strike(tab, 35)
   expect said_at(tab, 38).ends_with("Exhibit 1 is set aside.")
   tab.click("Reinstate line 35")
@@ -122,7 +122,7 @@ test "a reinstated answer is still shaken, and a reinstated explanation restores
 test "a reading loses its button once it's Mr. Pruitt who has had it struck" {
   tab = resume_hearing(photo_foundation + [:strike(at_line(14))])
   press(tab, ["Reinstate line 14", "Rest your case", "Reopen the hearing"])
-  expect tab.count(css("#line-13 del")) == 1 and tab.count(css(".reinstate")) == 0
+  expect tab.count(in_line(14, "del")) == 1 and tab.count(css(".reinstate")) == 0
 }
 
 test "the button waits while a question of his does, and is gone while you have rested" {
@@ -148,7 +148,7 @@ test "nothing is reinstated in a newer hearing that this tab hasn't heard of" {
   tab.store(:local, "hearing", newer, is_heard: false)
   tab.click("Reinstate line 14")
   expect tab.stored(:local, "hearing") == newer
-  expect tab.has_text(css("body"), "The record changed in another tab")
+  expect tells_of_change(tab)
 }
 
 test "a reinstated reading that Mr. Pruitt strikes as you rest is a point lost under Rule 8" {

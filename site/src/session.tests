@@ -3,7 +3,9 @@ import ./case/exhibits { Exhibit }
 import ./case/questions { Question }
 import ./case/witnesses { Witness }
 import ./court/scripts { letter_admitted, letter_challenged, letter_foundation, photo_foundation }
-import ./driving { ask, heard, line_count, open_hearing, press, resume_hearing, saved_hearing }
+import ./driving {
+  ask, heard, line_count, open_hearing, press, resume_hearing, saved_hearing, tells_of_change,
+}
 
 with test_tabs
 
@@ -14,7 +16,7 @@ test "two tabs share one hearing, and a move that both make is made once" {
   second.click("Call Mr. Osei")
   second.click("Mark it")
   expect heard(first) == ["The letter is marked as Exhibit 1."]
-  expect first.count(css(".line")) == 2 and second.count(css(".line")) == 2
+  expect line_count(first) == 2 and line_count(second) == 2
 }
 
 test "no control changes a hearing that the lawyer hasn't seen" {
@@ -34,9 +36,9 @@ test "no control changes a hearing that the lawyer hasn't seen" {
   tab = resume_hearing(letter_foundation + ending)
   newer = saved_hearing(photo_foundation + ending)
   tab.store(:local, "hearing", newer, is_heard: false)
-  for step in steps { tab.click(step) }
+  press(tab, steps)
   expect tab.stored(:local, "hearing") == newer
-  expect tab.has_text(css("body"), "The record changed in another tab")
+  expect tells_of_change(tab)
   expect tab.count(css(`[data-tip*="with my own camera"]`)) == 1
     or tab.has_text(css(".lines"), "with my own camera")
 }
@@ -87,7 +89,7 @@ test "once the hearing is replaced, nothing that was picked from the old one sti
 test "moves that couldn't be saved are kept, and are saved once there's room" {
   tab = open_hearing()
   tab.set_storage_full(true)
-  for step in ["Call Mr. Osei", "Mark it", "Show Mr. Pruitt"] { tab.click(step) }
+  press(tab, ["Call Mr. Osei", "Mark it", "Show Mr. Pruitt"])
   tab.set_storage_full(false)
   tab.click("Call Mr. Dudek")
   expect tab.stored(:local, "hearing")
@@ -95,9 +97,7 @@ test "moves that couldn't be saved are kept, and are saved once there's room" {
 }
 
 test "saved moves that couldn't have been made are passed over" {
-  tab = open_tab("/")
-  saved: List<Move> = [:ask(:letter_who), :strike(-3), :show_witness(:note), :call(:dudek)]
-  tab.store(:local, "hearing", saved_hearing(saved))
+  tab = resume_hearing([:ask(:letter_who), :strike(-3), :show_witness(:note), :call(:dudek)])
   expect tab.texts(css(".line p")) == ["You: The tenant calls Ray Dudek."]
 }
 
@@ -183,12 +183,11 @@ test "a save that can't be reopened gets a notice, and is untouched until the la
   }
 
   tab.click(each("Begin the hearing", "Go to the hearing room"))
-  expect tab.is_visible("Call Ms. Tavares") and tab.count(css(".line")) == 0
+  expect tab.is_visible("Call Ms. Tavares") and line_count(tab) == 0
   tab.click("Call Mr. Dudek")
   tab.reload()
   expect tab.texts(css(".line p")) == ["You: The tenant calls Ray Dudek."] and notices(tab) == []
-  tab.click("Start over")
-  tab.click("Erase the record")
+  press(tab, ["Start over", "Erase the record"])
   expect tab.is_visible("Begin the hearing") and notices(tab) == []
 }
 
@@ -211,9 +210,9 @@ test "a save that can't be reopened isn't replaced by a tab that hasn't given no
   )
   tab = if steps[0].starts_with("Begin") { open_tab("/") } else { open_hearing() }
   tab.store(:local, "hearing", save, is_heard: false)
-  for step in steps { tab.click(step) }
+  press(tab, steps)
   expect notices(tab) == [notice] and tab.stored(:local, "hearing") == save
-  expect tab.has_text(css("body"), "The record changed in another tab")
+  expect tells_of_change(tab)
 }
 
 test "beginning in a tab that was left on the first screen joins the hearing held in another" {
@@ -223,13 +222,13 @@ test "beginning in a tab that was left on the first screen joins the hearing hel
   first.store(:local, "hearing", held, is_heard: false)
   second = open_tab("/")
   first.click(each("Begin the hearing", "Go to the hearing room"))
-  expect first.count(css(".line")) == 16 and second.count(css(".line")) == 16
+  expect line_count(first) == 16 and line_count(second) == 16
   expect first.stored(:local, "hearing") == held
 }
 
 test "a tab left on the first screen joins a hearing as it was begun, with or without cross" {
   set_time_limit(120s)
-  (held, press) = each<(List<Move>, Text)>(
+  (held, control) = each<(List<Move>, Text)>(
     ([], "Begin with cross-examination"),
     ([:allow_cross], "Begin with cross-examination"),
     ([:allow_cross], "Begin the hearing"),
@@ -237,9 +236,9 @@ test "a tab left on the first screen joins a hearing as it was begun, with or wi
   first = open_tab("/")
   first.store(:local, "hearing", saved_hearing(held), is_heard: false)
   second = open_tab("/")
-  first.click(press)
+  first.click(control)
   expect first.stored(:local, "hearing") == saved_hearing(held)
-  expect first.count(css(".line")) == held.size
+  expect line_count(first) == held.size
   expect first.texts(css(".line p")) == second.texts(css(".line p"))
   expect not first.is_visible("Pass the witness")
 }
@@ -257,14 +256,14 @@ test "a choice made at one of his questions isn't applied to the next, which ano
   tab.store(:local, "hearing", newer, is_heard: false)
   tab.click(each("Let it go", "Leading"))
   expect tab.stored(:local, "hearing") == newer
-  expect tab.has_text(css("body"), "The record changed in another tab")
+  expect tells_of_change(tab)
 }
 
 test "a hearing can be begun over such a save, even when the browser can't save it" {
   tab = open_with(each(lost_saves).0)
   tab.set_storage_full(true)
-  for step in ["Begin the hearing", "Call Mr. Osei", "Mark it"] { tab.click(step) }
-  expect tab.count(css(".line")) == 2
+  press(tab, ["Begin the hearing", "Call Mr. Osei", "Mark it"])
+  expect line_count(tab) == 2
   tab.set_storage_full(false)
   tab.click("Call Mr. Dudek")
   expect tab.stored(:local, "hearing")
@@ -273,19 +272,17 @@ test "a hearing can be begun over such a save, even when the browser can't save 
 
 test "a very long hearing still answers" {
   set_time_limit(120s)
-  tab = open_tab("/")
   round: List<Move> = [:ask(:letter_who), :ask(:letter_by_hand), :ask(:books_how_known)]
   var saved = copy letter_foundation
   for _ in 0..100 { saved += round }
-  tab.store(:local, "hearing", saved_hearing(saved))
+  tab = resume_hearing(saved)
   ask(tab, "When", "was Exhibit 1 delivered?")
   expect heard(tab)[1] == "October 12, on my lunch break."
-  expect tab.count(css(".line")) == 818
+  expect line_count(tab) == 818
 }
 
 test "pressing things at random never breaks the page" {
   set_time_limit(120s)
-  tab = open_tab("/")
-  tab.store(:local, "hearing", saved_hearing(letter_foundation))
+  tab = resume_hearing(letter_foundation)
   expect tab.run_random_steps(120) succeeds
 }

@@ -1,6 +1,9 @@
 import test_tabs { css }
 import ../court/scripts { at_line, letter_crossed, letter_explained }
-import ../driving { admit_letter, ask, heard, introduce_exhibit, open_hearing, resume_hearing }
+import ../driving {
+  admit_letter, ask, heard, in_line, introduce_exhibit, open_hearing, resume_hearing,
+  why_the_office,
+}
 
 with test_tabs
 
@@ -50,13 +53,13 @@ test "the checklist and the record show answers as shaken, until they're explain
   expect tab.texts(css(".checklist li:not(.proved)")) == ["How it was delivered line 31 shaken"]
   expect tab.texts(css(".unfounded"))
     == ["Shaken. This won’t count until the witness explains line 23."]
-  ask(tab, "What", "was your reason for delivering Exhibit 1 the way you did?")
+  ask(tab, "What", why_the_office)
   expect tab.texts(css(".fact"))[2] == "How it was delivered line 31"
   expect tab.count(css(".shaken, .unfounded")) == 0
 }
 
 test "an explanation is flagged too, while its witness hasn't said how they know" {
   tab = resume_hearing(letter_explained + [:strike(at_line(9))])
-  expect tab.texts(css("#line-34 .unfounded"))
+  expect tab.texts(in_line(35, ".unfounded"))
     == ["This won’t count until the witness says again how they know."]
 }

@@ -1,5 +1,5 @@
 import test_tabs { css }
-import ../driving { admit_letter, ask, heard, open_hearing }
+import ../driving { admit_letter, ask, heard, open_hearing, press }
 
 with test_tabs
 
@@ -29,8 +29,7 @@ test "each witness has to be shown the exhibit" {
   tab = open_hearing()
   tab.click("Mark it")
   expect tab.is_disabled("Show the witness")
-  tab.click("Call Ms. Tavares")
-  tab.click("Show the witness")
+  press(tab, ["Call Ms. Tavares", "Show the witness"])
   expect tab.texts(css(".steps .done")) == ["Mark it", "Show the witness"]
   tab.click("Call Mr. Osei")
   expect tab.texts(css(".steps .done")) == ["Mark it"]
@@ -38,8 +37,7 @@ test "each witness has to be shown the exhibit" {
 
 test "an exhibit can be looked at closely" {
   tab = open_hearing()
-  tab.click("Note")
-  tab.click("Look closer")
+  press(tab, ["Note", "Look closer"])
   expect tab.attribute(css("dialog img"), "src") == "/exhibits/note.svg"
   tab.press("escape")
   expect tab.count(css("dialog")) == 0

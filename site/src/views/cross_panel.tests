@@ -2,8 +2,8 @@ import test_tabs { css }
 import ../court/hearing { Move }
 import ../court/scripts { at_line, letter_before_cross, letter_challenged, letter_sidestepped }
 import ../driving {
-  admit_letter, ask, heard, line_count, open_hearing, open_with_cross, press, resume_hearing,
-  said_at,
+  admit_letter, ask, heard, is_held, line_count, open_hearing, open_with_cross, press,
+  resume_hearing, said_at,
 }
 
 with test_tabs
@@ -12,20 +12,17 @@ test "the judge announces cross-examination at line 1, and it lasts until Start 
   tab = open_with_cross()
   announcement = "Cross-examination is allowed under Rule 11. Counsel, call your first witness."
   expect heard(tab) == [announcement] and said_at(tab, 1) == "Judge Amari: {announcement}"
-  for step in ["Rest your case", "Reopen the hearing", "Call Mr. Osei"] { tab.click(step) }
+  press(tab, ["Rest your case", "Reopen the hearing", "Call Mr. Osei"])
   tab.reload()
   expect tab.texts(css(".pass p")) == ["Mr. Pruitt has nothing to ask Mr. Osei for now."]
   expect tab.is_disabled("Pass the witness")
-  for step in ["Start over", "Erase the record", "Begin the hearing", "Call Mr. Osei"] {
-    tab.click(step)
-  }
-
-  expect tab.count(css(".line")) == 1 and not tab.is_visible("Pass the witness")
+  press(tab, ["Start over", "Erase the record", "Begin the hearing", "Call Mr. Osei"])
+  expect line_count(tab) == 1 and not tab.is_visible("Pass the witness")
 }
 
 test "in any other hearing, a witness needn't be passed" {
   tab = open_hearing()
-  for step in ["Story", "Call Mr. Osei"] { tab.click(step) }
+  press(tab, ["Story", "Call Mr. Osei"])
   ask(tab, "How", "do you know the bedroom in 3B?")
   tab.click("Call Mr. Dudek")
   expect heard(tab) == ["The tenant calls Ray Dudek."]
@@ -37,10 +34,10 @@ test "while a question is due, the page says why you can't call another witness 
   tab = resume_hearing(letter_before_cross)
   expect tab.texts(css(".pass p")) == [reason]
   control = each("Call Mr. Osei", "Rest your case")
-  expect tab.attribute(control, "aria-disabled") == "true"
+  expect is_held(tab, control)
   tab.focus(control)
   tab.press("enter")
-  expect tab.count(css(".line")) == 19 and tab.has_text(css("[data-kind]"), reason)
+  expect line_count(tab) == 19 and tab.has_text(css("[data-kind]"), reason)
 }
 
 test "when a reinstated answer's witness has left, the page and the hints say whom to recall" {
@@ -50,12 +47,12 @@ test "when a reinstated answer's witness has left, the page and the hints say wh
   expect tab.texts(css(".hint"))
     == ["Recall Ms. Tavares. Mr. Pruitt may ask about the answer that you reinstated."]
   control = each("Call Mr. Dudek", "Rest your case")
-  expect tab.attribute(control, "aria-disabled") == "true"
+  expect is_held(tab, control)
   tab.focus(control)
   tab.press("enter")
-  expect tab.count(css(".line")) == 33 and tab.has_text(css("[data-kind]"), reason)
+  expect line_count(tab) == 33 and tab.has_text(css("[data-kind]"), reason)
   expect tab.attribute("Call Ms. Tavares", "aria-disabled") == "false"
-  for step in ["Call Ms. Tavares", "Pass the witness"] { tab.click(step) }
+  press(tab, ["Call Ms. Tavares", "Pass the witness"])
   expect tab.texts(css(".floor q")) == ["You never handed the letter to Mr. Crane, did you?"]
 }
 
@@ -74,7 +71,7 @@ test "when two such witnesses have left, the page names both" {
 
 test "at his question, nothing but the four choices can be used, and no step is ticked off" {
   tab = resume_hearing(letter_before_cross)
-  for step in ["Photo", "Pass the witness"] { tab.click(step) }
+  press(tab, ["Photo", "Pass the witness"])
   expect tab.texts(css(".floor q")) == ["You never handed the letter to Mr. Crane, did you?"]
   expect tab.texts(css(".floor button"))
     == ["Let it go", "Leading", "Guess or hearsay", "Beyond the direct"]
@@ -82,7 +79,7 @@ test "at his question, nothing but the four choices can be used, and no step is 
   expect not tab.is_visible("Ask") and not tab.is_visible("Pass the witness")
   expect tab.count(css(".steps .done")) == 0 and tab.is_disabled("Strike line 15")
   for control in ["Mark it", "Offer it", "Call Mr. Osei", "Rest your case"] {
-    expect tab.attribute(control, "aria-disabled") == "true"
+    expect is_held(tab, control)
   }
 }
 

@@ -1,7 +1,8 @@
 import test_tabs { css }
 import ../court/scripts { letter_admitted, note_foundation }
 import ../driving {
-  admit_letter, admit_photograph, ask, open_hearing, resume_hearing, saved_hearing,
+  admit_letter, admit_photograph, ask, corroborate_letter, line_count, open_hearing, press,
+  resume_hearing, saved_hearing,
 }
 
 with test_tabs
@@ -41,10 +42,7 @@ test "the debrief says why each claim is or isn't supported" {
   tab.click("Story")
   ask(tab, "How", "do you know the bedroom in 3B?")
   ask(tab, "What", "happened to the bed?")
-  for step in ["Receipt", "Mark it", "Offer it", "Note", "Mark it", "Rest your case"] {
-    tab.click(step)
-  }
-
+  press(tab, ["Receipt", "Mark it", "Offer it", "Note", "Mark it", "Rest your case"])
   expect tab.texts(css(".score")) == ["Admitted evidence supports 2 of 5 claims"]
   expect tab.texts(css(".outcome"))
     == ["Not supported", "Supported", "Supported", "Not supported", "Not supported"]
@@ -64,10 +62,7 @@ test "the debrief says why each claim is or isn't supported" {
 test "supposing an answer struck shows what would fall, and leaves the record alone" {
   tab = open_hearing()
   admit_letter(tab)
-  tab.click("Call Mr. Osei")
-  tab.click("Show the witness")
-  ask(tab, "How", "do you recognize Exhibit 1?")
-  ask(tab, "Who", "wrote Exhibit 1?")
+  corroborate_letter(tab)
   tab.click("Rest your case")
 
   tab.click("Suppose line 12 were struck")
@@ -83,8 +78,7 @@ test "supposing an answer struck shows what would fall, and leaves the record al
   tab.click("Back to the real record")
   expect tab.count(css(".fallen")) == 0
 
-  tab.click("Suppose line 8 were struck")
-  tab.click("Reopen the hearing")
+  press(tab, ["Suppose line 8 were struck", "Reopen the hearing"])
   expect tab.texts(css(".stamp")) == ["Admitted"] and tab.count(css("del")) == 0
 }
 
@@ -97,13 +91,10 @@ test "a line that was supposed struck in one hearing isn't in the next" {
 
 test "starting over asks first, and then leaves a clean record" {
   tab = open_hearing()
-  for step in ["Note", "Mark it", "Start over"] { tab.click(step) }
+  press(tab, ["Note", "Mark it", "Start over"])
   tab.press("escape")
-  expect tab.count(css(".line")) == 1
-  for step in ["Rest your case", "Start over", "Erase the record", "Begin the hearing"] {
-    tab.click(step)
-  }
-
-  expect tab.count(css(".line")) == 0
+  expect line_count(tab) == 1
+  press(tab, ["Rest your case", "Start over", "Erase the record", "Begin the hearing"])
+  expect line_count(tab) == 0
   expect tab.texts(css(`[aria-selected="true"]`)) == ["Letter"]
 }

@@ -1,8 +1,8 @@
 import test_tabs { css }
 import ../court/scripts { at_line, letter_admitted, letter_before_cross, letter_foundation }
 import ../driving {
-  admit_every_exhibit, admit_letter, ask, introduce_exhibit, open_hearing, resume_hearing,
-  tell_story,
+  admit_every_exhibit, admit_letter, ask, introduce_exhibit, open_hearing, press, resume_hearing,
+  tell_story, why_the_office,
 }
 
 with test_tabs
@@ -13,8 +13,7 @@ test "hints follow the record, and stay off once they're turned off" {
   expect tab.texts(css(".hint")) == ["Mark the letter, so that the record has a name for it."]
   introduce_exhibit(tab, "Mr. Dudek")
   expect tab.has_text(css(".hint"), "Call Ms. Tavares")
-  tab.click("Call Ms. Tavares")
-  tab.click("Show the witness")
+  press(tab, ["Call Ms. Tavares", "Show the witness"])
   expect tab.has_text(css(".hint"), "Establish how the witness knows the letter. Open with “How”")
   tab.click("Hints from your supervisor")
   tab.reload()
@@ -28,8 +27,7 @@ test "hints stop after the first exhibit, and can be asked for again" {
   tab.click("Note")
   expect tab.count(css(".hint")) == 0
   tab.click(css(`[role="tab"]:first-child`))
-  tab.click("Hints from your supervisor")
-  tab.click("Turn to the photograph.")
+  press(tab, ["Hints from your supervisor", "Turn to the photograph."])
   expect tab.has_text(css(".hint"), "Mark the photograph")
 }
 
@@ -77,6 +75,6 @@ test "hints go on until the first exhibit has come through cross-examination and
   expect tab.texts(css(".hint")) == [
     "On redirect, have the witness explain why the letter went to the office. Open with “What”, and don’t lead.",
   ]
-  ask(tab, "What", "was your reason for delivering Exhibit 1 the way you did?")
+  ask(tab, "What", why_the_office)
   expect tab.has_text(css(".hint"), "try it without me")
 }

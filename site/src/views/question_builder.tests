@@ -1,6 +1,8 @@
 import test_tabs { css }
 import ../court/scripts { letter_crossed }
-import ../driving { admit_letter, ask, heard, introduce_exhibit, open_hearing, resume_hearing }
+import ../driving {
+  admit_letter, ask, heard, introduce_exhibit, open_hearing, press, resume_hearing, why_the_office,
+}
 
 with test_tabs
 
@@ -26,9 +28,7 @@ test "a leading question is stopped, and can be rephrased" {
 test "a half-built question outlasts a new witness, but not a new opening or subject" {
   tab = open_hearing()
   introduce_exhibit(tab, "Ms. Tavares")
-  tab.click("Isn’t it true that")
-  tab.click("you wrote Exhibit 1?")
-  tab.click("Call Mr. Osei")
+  press(tab, ["Isn’t it true that", "you wrote Exhibit 1?", "Call Mr. Osei"])
   expect tab.texts(css(".sentence p")) == ["Isn’t it true that Ms. Tavares wrote Exhibit 1?"]
   expect not tab.is_disabled("Ask")
   tab.click(each("Who", "Photo"))
@@ -37,10 +37,8 @@ test "a half-built question outlasts a new witness, but not a new opening or sub
 
 test "a concession adds two questions for its witness, on any subject, and none for the next" {
   tab = resume_hearing(letter_crossed)
-  tab.click("Story")
-  tab.click("What")
-  expect tab.texts(css("#endings button"))[3..]
-    == ["was your reason for delivering Exhibit 1 the way you did?"]
+  press(tab, ["Story", "What"])
+  expect tab.texts(css("#endings button"))[3..] == [why_the_office]
   tab.click("Did")
   leading = "you take Exhibit 1 to the office because the lease says to?"
   expect tab.texts(css("#endings button")) == ["the leak soak the mattress?", leading]

@@ -1,12 +1,12 @@
 import test_tabs { css, open_tab }
 import ../case/rules { Rule, wording }
-import ../driving { open_hearing }
+import ../driving { open_hearing, press }
 
 with test_tabs
 
 test "a ruling's citation opens the printed rule" {
   tab = open_hearing()
-  for step in ["Receipt", "Mark it", "Show Mr. Pruitt", "Offer it"] { tab.click(step) }
+  press(tab, ["Receipt", "Mark it", "Show Mr. Pruitt", "Offer it"])
   expect tab.attribute(css(".exchange .rule"), "data-tip") == wording(:receipts)
   tab.click(css(".exchange .rule"))
   expect tab.texts(css("dialog .rules p")) == Rule.all.map(it => "{wording(it)}")

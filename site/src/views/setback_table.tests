@@ -1,5 +1,5 @@
 import test_tabs { BrowserTab, css }
-import ../driving { ask, introduce_exhibit, open_hearing }
+import ../driving { ask, introduce_exhibit, open_hearing, strike }
 
 with test_tabs
 
@@ -11,7 +11,8 @@ test "the table has the opponent's wins, and not his losses or your own strikes"
   ask(tab, "How", "do you know the bedroom in 3B?")
   ask(tab, "When", "was Exhibit 1 taken?")
   ask(tab, "Does", "Exhibit 1 fairly and accurately show what you saw?")
-  for step in ["Strike line 15", "Move to strike", "Rest your case"] { tab.click(step) }
+  strike(tab, 15)
+  tab.click("Rest your case")
   expect tab.texts(css(".setbacks tbody td")) == [
     "7",
     "Who took Exhibit 1?",

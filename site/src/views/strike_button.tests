@@ -4,8 +4,8 @@ import ../court/scripts {
   receipt_restored_by_notes,
 }
 import ../driving {
-  admit_every_exhibit, admit_letter, ask, heard, open_hearing, resume_hearing, saved_hearing,
-  tell_story,
+  admit_every_exhibit, admit_letter, ask, corroborate_letter, heard, in_line, line_count,
+  open_hearing, resume_hearing, saved_hearing, strike, tell_story,
 }
 
 with test_tabs
@@ -31,11 +31,11 @@ test "an exhibit's return shows in the exchange, the record and the transcript, 
   ruling = "Restored under Rule 9. With line 22, Exhibit 1 is back in evidence."
   ask(tab, "When", "was Exhibit 1 delivered?")
   expect heard(tab) == ["When was Exhibit 1 delivered?", "October 12, on my lunch break.", ruling]
-  expect tab.texts(css("#line-22 p")) == ["Judge Amari: {ruling}"]
+  expect tab.texts(in_line(23, "p")) == ["Judge Amari: {ruling}"]
   expect tab.texts(css(".placard")) == ["Restored"] and tab.count(css(".placard.won")) == 1
   expect tab.attribute(css(".exchange .rule"), "data-tip")?.contains("restores it") == true
   ask(tab, "When", "was Exhibit 1 delivered?")
-  expect heard(tab).last() == "October 12, on my lunch break." and tab.count(css(".line")) == 25
+  expect heard(tab).last() == "October 12, on my lunch break." and line_count(tab) == 25
   tab.click("Rest your case")
   expect tab.texts(css(".score")) == ["Admitted evidence supports 2 of 5 claims"]
   expect tab.count(css(".setbacks .rule")) == 0
@@ -46,12 +46,8 @@ test "an exhibit's return shows in the exchange, the record and the transcript, 
 test "an exhibit survives when a second witness has proved the same fact" {
   tab = open_hearing()
   admit_letter(tab)
-  tab.click("Call Mr. Osei")
-  tab.click("Show the witness")
-  ask(tab, "How", "do you recognize Exhibit 1?")
-  ask(tab, "Who", "wrote Exhibit 1?")
-  tab.click("Strike line 12")
-  tab.click("Move to strike")
+  corroborate_letter(tab)
+  strike(tab, 12)
   expect heard(tab)[1].ends_with("withdrawn. Other testimony still shows who wrote the letter.")
   expect tab.texts(css(".stamp")) == ["Admitted"]
   expect tab.texts(css(".fact .citation")) == ["line 10", "line 25", "line 14", "line 16"]
@@ -60,8 +56,7 @@ test "an exhibit survives when a second witness has proved the same fact" {
 test "striking how a witness knows flags the answers that rested on it" {
   tab = open_hearing()
   admit_letter(tab)
-  tab.click("Strike line 8")
-  tab.click("Move to strike")
+  strike(tab, 8)
   expect tab.count(css(".unfounded")) == 4
   ask(tab, "How", "do you recognize Exhibit 1?")
   expect tab.count(css(".unfounded")) == 0
@@ -104,7 +99,7 @@ test "backing out strikes nothing" {
   admit_letter(tab)
   tab.click("Strike line 12")
   tab.press("escape")
-  expect tab.count(css(".line")) == 18
+  expect line_count(tab) == 18
 }
 
 test "nothing is struck if another tab has changed the record meanwhile" {
@@ -114,7 +109,7 @@ test "nothing is struck if another tab has changed the record meanwhile" {
   open_tab("/").click("Call Mr. Osei")
   tab.click("Move to strike")
   expect tab.is_visible("The record changed in another tab, so nothing was struck.")
-  expect tab.count(css(".line")) == 19
+  expect line_count(tab) == 19
 }
 
 test "nothing is struck from a newer hearing that this tab hasn't heard of" {
