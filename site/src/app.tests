@@ -1,7 +1,8 @@
 import test_tabs { css, open_tab, wait }
+import ./court/hearing { Move }
 import ./court/scripts { letter_foundation }
-import ./driving {
-  admit_letter, admit_note, admit_photograph, admit_receipt, heard, open_hearing, press,
+import ./page_tests/driving {
+  admit_letter, admit_note, admit_photograph, admit_receipt, ask, heard, line_count, open_hearing,
   resume_hearing, tell_story,
 }
 
@@ -18,22 +19,6 @@ test "the first screen prints the rules, and what each claim needs" {
     "Needs the note, and testimony to show that no repair was made.",
     "Needs the receipt, and testimony to show what the leak ruined.",
   ]
-}
-
-test "a witness who is called takes the stand, and is still there after a reload" {
-  tab = open_hearing()
-  expect tab.count(css(".scene .witness")) == 0
-  press(tab, ["Call Ms. Tavares", "Call Mr. Osei"])
-  tab.reload()
-  expect heard(tab) == ["The tenant calls Walter Osei."]
-  expect tab.attribute(css(".scene .witness"), "href") == "/people/osei.svg"
-}
-
-test "the hearing goes on when the browser can't save it" {
-  tab = open_hearing()
-  tab.set_storage_full(true)
-  tab.click("Call Mr. Osei")
-  expect heard(tab) == ["The tenant calls Walter Osei."]
 }
 
 test "a whole hearing can be won on a phone, and nothing runs off its screen" {
@@ -81,4 +66,21 @@ test "everything that has a tooltip is a stop for the Tab key, in the room and i
   stops = css(`button[data-tip]:not([disabled]):not([tabindex]), [data-tip][tabindex="0"]`)
   expect tab.count(stops) > 0
   expect tab.count(stops) == tab.count(css("[data-tip], [title]"))
+}
+
+test "a very long hearing still answers" {
+  set_time_limit(120s)
+  round: List<Move> = [:ask(:letter_who), :ask(:letter_by_hand), :ask(:books_how_known)]
+  var saved = copy letter_foundation
+  for _ in 0..100 { saved += round }
+  tab = resume_hearing(saved)
+  ask(tab, "When", "was Exhibit 1 delivered?")
+  expect heard(tab)[1] == "October 12, on my lunch break."
+  expect line_count(tab) == 818
+}
+
+test "pressing things at random never breaks the page" {
+  set_time_limit(120s)
+  tab = resume_hearing(letter_foundation)
+  expect tab.run_random_steps(120) succeeds
 }

@@ -4,6 +4,7 @@ import codec
 import json
 import random
 import sha256 { Sha256 }
+import test_tabs { css, open_tab }
 import ./case/challenges { Challenge, Ground }
 import ./case/claims { Claim }
 import ./case/exhibits { Exhibit, exhibit_for, required_facts }
@@ -68,6 +69,60 @@ test "so do the same moves in a hearing where answers are reinstated" {
 
   expect reinstatement_fingerprints.size == current_edition
   expect codec.hex(hash.digest()[..8]) == reinstatement_fingerprints[current_edition - 1]
+}
+
+// A saved strike names its answer by line. If a later version gave any move more or fewer lines,
+// hearings that people have saved would quietly strike something else.
+test "a hearing that was saved by an earlier version of this edition still strikes the same answer"
+    with test_tabs {
+  saved = [
+    `{"show_opponent":"photograph"},{"call":"osei"},{"mark":"photograph"}`,
+    `{"show_opponent":"photograph"},{"show_witness":"photograph"},{"ask":"room_how_known"}`,
+    `{"ask":"photo_besides"},{"ask":"photo_fair"},{"ask":"sale_how_known"}`,
+    `{"ask":"books_how_known"},{"ask":"photo_when"},{"offer":"photograph"},"rest","reopen"`,
+    `{"ask":"photo_what"},{"ask":"photo_when"},{"ask":"photo_who"},{"offer":"photograph"}`,
+    `{"ask":"bed_what"},{"strike":38}`,
+  ]
+  tab = open_tab("/")
+  tab.store(:local, "hearing", `{"edition":1,"has_begun":true,"moves":[` + saved.join(",") + "]}")
+  expect tab.texts(css("del")) == [
+    "I didn’t go along, but Noemi told me all about it.",
+    "One moment, I have it on a card. Here we are: ‘October 9.’",
+    "The mattress and bedding were soaked through from the leak. I helped carry them to the curb.",
+  ]
+}
+
+// Relabeling one answer would shift the lines too. Most questions take two, and these take more.
+table long_exchanges(called: Witness) -> Str {
+  :tavares  => "photo_who 4, photo_when 4, photo_recall_when 4, photo_fair 3, books_how_known 4, hand_how_known 4"
+  :osei     => "letter_how_sent 4, letter_when 4, photo_fair 3, sale_how_known 4, note_when 4, hand_how_known 4"
+  :halloran => "room_how_known 4, routine_regular 3"
+  :dudek    => "photo_who 4, photo_when 4, photo_recall_when 4, photo_fair 3, repairs_what 4, bed_what 4"
+}
+
+test "each question, to each witness, takes as many lines as it does in saved hearings" {
+  called = each(Witness.all)
+  var hearing = replay([:call(called)]), long = List<Text>()
+  for exhibit in Exhibit.all {
+    hearing.play(:mark(exhibit))
+    hearing.play(:show_witness(exhibit))
+  }
+
+  for question in Question.all {
+    start = hearing.record.size
+    hearing.play(:ask(question))
+    if question.is_redirect() {
+      expect hearing.record.size == start
+      continue
+    }
+
+    count = hearing.record.size - start
+    if count != 2 { long.push("{question.name} {count}") }
+    hearing.play(:ask(question))
+    expect hearing.record.size == start + 2 * count
+  }
+
+  expect long.join(", ") == long_exchanges(called)
 }
 
 // The order in which the page lists things is no part of an edition.

@@ -1,7 +1,7 @@
 // What is said on striking an answer that doesn't count at present.
 import test_tabs { BrowserTab }
 import ./court/scripts { letter_admitted, letter_before_cross, photo_foundation }
-import ./driving { ask, line_count, press, resume_hearing, said_at, strike }
+import ./page_tests/driving { ask, line_count, press, resume_hearing, said_at, strike }
 
 with test_tabs
 

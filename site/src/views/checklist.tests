@@ -1,6 +1,6 @@
 import test_tabs { css }
 import ../court/scripts { at_line, letter_crossed, letter_explained }
-import ../driving {
+import ../page_tests/driving {
   admit_letter, ask, heard, in_line, introduce_exhibit, open_hearing, resume_hearing,
   why_the_office,
 }

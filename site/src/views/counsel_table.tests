@@ -1,5 +1,5 @@
 import test_tabs { css }
-import ../driving { admit_letter, ask, heard, open_hearing, press }
+import ../page_tests/driving { admit_letter, ask, heard, open_hearing, press }
 
 with test_tabs
 

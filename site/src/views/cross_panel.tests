@@ -1,7 +1,7 @@
 import test_tabs { css }
 import ../court/hearing { Move }
 import ../court/scripts { at_line, letter_before_cross, letter_challenged, letter_sidestepped }
-import ../driving {
+import ../page_tests/driving {
   admit_letter, ask, heard, is_held, line_count, open_hearing, open_with_cross, press,
   resume_hearing, said_at,
 }

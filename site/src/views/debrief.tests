@@ -1,8 +1,6 @@
 import test_tabs { css }
-import ../court/scripts { letter_admitted, note_foundation }
-import ../driving {
+import ../page_tests/driving {
   admit_letter, admit_photograph, ask, corroborate_letter, line_count, open_hearing, press,
-  resume_hearing, saved_hearing,
 }
 
 with test_tabs
@@ -80,13 +78,6 @@ test "supposing an answer struck shows what would fall, and leaves the record al
 
   press(tab, ["Suppose line 8 were struck", "Reopen the hearing"])
   expect tab.texts(css(".stamp")) == ["Admitted"] and tab.count(css("del")) == 0
-}
-
-test "a line that was supposed struck in one hearing isn't in the next" {
-  tab = resume_hearing(letter_admitted + [:rest])
-  tab.click("Suppose line 12 were struck")
-  tab.store(:local, "hearing", saved_hearing(note_foundation + [:offer(:note), :rest]))
-  expect tab.texts(css(".claim.supported h3")) == ["The landlord knew about the leak"]
 }
 
 test "starting over asks first, and then leaves a clean record" {

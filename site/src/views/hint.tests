@@ -1,6 +1,6 @@
 import test_tabs { css }
 import ../court/scripts { at_line, letter_admitted, letter_before_cross, letter_foundation }
-import ../driving {
+import ../page_tests/driving {
   admit_every_exhibit, admit_letter, ask, introduce_exhibit, open_hearing, press, resume_hearing,
   tell_story, why_the_office,
 }

@@ -1,7 +1,7 @@
 import test_tabs { css }
 import ../court/scripts { letter_crossed }
 import ../court/wandering { beginnings }
-import ../driving { resume_hearing }
+import ../page_tests/driving { resume_hearing }
 
 with test_tabs
 

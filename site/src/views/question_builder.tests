@@ -1,6 +1,6 @@
 import test_tabs { css }
 import ../court/scripts { letter_crossed }
-import ../driving {
+import ../page_tests/driving {
   admit_letter, ask, heard, introduce_exhibit, open_hearing, press, resume_hearing, why_the_office,
 }
 

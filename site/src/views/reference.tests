@@ -1,6 +1,6 @@
 import test_tabs { css, open_tab }
 import ../case/rules { Rule, wording }
-import ../driving { open_hearing, press }
+import ../page_tests/driving { open_hearing, press }
 
 with test_tabs
 

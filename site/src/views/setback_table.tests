@@ -1,5 +1,5 @@
 import test_tabs { BrowserTab, css }
-import ../driving { ask, introduce_exhibit, open_hearing, strike }
+import ../page_tests/driving { ask, introduce_exhibit, open_hearing, strike }
 
 with test_tabs
 

@@ -1,11 +1,10 @@
-import test_tabs { css, open_tab }
+import test_tabs { css }
 import ../court/scripts {
-  at_line, letter_admitted, letter_foundation, note_foundation, photo_foundation,
-  receipt_restored_by_notes,
+  at_line, letter_admitted, letter_foundation, note_foundation, receipt_restored_by_notes,
 }
-import ../driving {
+import ../page_tests/driving {
   admit_every_exhibit, admit_letter, ask, corroborate_letter, heard, in_line, line_count,
-  open_hearing, resume_hearing, saved_hearing, strike, tell_story,
+  open_hearing, resume_hearing, strike, tell_story,
 }
 
 with test_tabs
@@ -100,23 +99,4 @@ test "backing out strikes nothing" {
   tab.click("Strike line 12")
   tab.press("escape")
   expect line_count(tab) == 18
-}
-
-test "nothing is struck if another tab has changed the record meanwhile" {
-  tab = open_hearing()
-  admit_letter(tab)
-  tab.click("Strike line 12")
-  open_tab("/").click("Call Mr. Osei")
-  tab.click("Move to strike")
-  expect tab.is_visible("The record changed in another tab, so nothing was struck.")
-  expect line_count(tab) == 19
-}
-
-test "nothing is struck from a newer hearing that this tab hasn't heard of" {
-  tab = resume_hearing(letter_foundation)
-  tab.click("Strike line 12")
-  tab.store(:local, "hearing", saved_hearing(photo_foundation), is_heard: false)
-  tab.click("Move to strike")
-  expect tab.texts(css("del")) == []
-  expect tab.is_visible("The record changed in another tab, so nothing was struck.")
 }

@@ -1,9 +1,9 @@
 // Steps that the page tests share. They number lines from 1, as the page does.
 import json
-import test_tabs { BrowserTab, css, open_tab }
-import ./court/hearing { Move }
-import ./court/scripts { at_line }
-import ./saves { current_edition }
+import test_tabs { BrowserTab, css, open_blank_tab, open_tab }
+import ../court/hearing { Move }
+import ../court/scripts { at_line }
+import ../saves { current_edition }
 
 pub fn open_hearing() -> BrowserTab {
   tab = open_tab("/")
@@ -27,6 +27,26 @@ pub fn resume_hearing(moves: List<Move>) -> BrowserTab {
 pub fn saved_hearing(moves: List<Move>) -> Text {
   "\{\"edition\":{current_edition}," + `"has_begun":true,"moves":` + json.encode(moves) + "}"
 }
+
+const edition_notice = "Your saved hearing is from another edition of this exercise, and can't be reopened. Beginning will replace it."
+const unreadable_notice = "Your saved hearing can't be read. Beginning will replace it."
+
+// Saves that can't be reopened, each with the notice that it gets.
+pub const lost_saves: List<(Text, Text)> = [
+  (`{"has_begun":true,"moves":[{"call":"osei"},{"mark":"letter"}]}`, edition_notice),
+  (`{"edition":900,"has_begun":true,"moves":[{"call":"crane"}]}`, edition_notice),
+  ("not a hearing", unreadable_notice),
+]
+
+// Opens the page for the first time, with this text already in storage.
+pub fn open_with_save(save: Str?) -> BrowserTab {
+  tab = open_blank_tab()
+  tab.store(:local, "hearing", save)
+  tab.visit("/")
+  tab
+}
+
+pub fn notices(tab: BrowserTab) -> List<Text> { tab.texts(css(".notice")) }
 
 pub fn press(tab: BrowserTab, controls: [Str]) {
   for control in controls { tab.click(control) }

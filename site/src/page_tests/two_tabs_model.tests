@@ -1,64 +1,11 @@
-// What becomes of a hearing when a save fails, and another tab may be saving too.
-import test_tabs { BrowserTab, css, open_tab, wait }
-import ./case/witnesses { Witness }
-import ./court/hearing { Move }
-import ./court/scripts { letter_admitted }
-import ./driving {
-  line_count, open_hearing, press, resume_hearing, said_at, saved_hearing, strike, tells_of_change,
-}
-import ./saves { current_edition }
+// Generated mixes of failed saves and another tab's saves, compared with a plain model.
+import test_tabs { BrowserTab, css }
+import ../case/witnesses { Witness }
+import ../court/hearing { Move }
+import ../saves { current_edition }
+import ./driving { open_hearing, press, saved_hearing, tells_of_change }
 
 with test_tabs
-
-fn call_osei_without_room(tab: BrowserTab) {
-  tab.set_storage_full(true)
-  tab.click("Call Mr. Osei")
-  expect tab.has_text(css("body"), "Your changes couldn't be saved on this device.")
-  tab.set_storage_full(false)
-}
-
-test "after a failed save, the hearing that another tab has changed wins" {
-  set_time_limit(120s)
-  first = resume_hearing(letter_admitted)
-  second = open_tab("/")
-  call_osei_without_room(first)
-  second.click("Call Mr. Dudek")
-  steps = each(["Strike line 14", "Move to strike"], ["Start over", "Erase the record"])
-  if said_at(first, 19) == "You: The tenant calls Walter Osei." { press(first, steps) }
-  expect tells_of_change(first)
-  for tab in [first, second, open_tab("/")] {
-    expect line_count(tab) == 19 and said_at(tab, 19) == "You: The tenant calls Ray Dudek."
-  }
-
-  first.click("Call Ms. Halloran")
-  expect first.stored(:local, "hearing")
-    == saved_hearing(letter_admitted + [:call(:dudek), :call(:halloran)])
-}
-
-test "a strike or Start over that was chosen on the unsaved record is called off" {
-  set_time_limit(120s)
-  (control, yes) = each(("Strike line 14", "Move to strike"), ("Start over", "Erase the record"))
-  tab = resume_hearing(letter_admitted)
-  call_osei_without_room(tab)
-  tab.click(control)
-  newer = saved_hearing(letter_admitted + [:call(:dudek)])
-  tab.store(:local, "hearing", newer, is_heard: each(true, false))
-  tab.click(yes)
-  expect tab.stored(:local, "hearing") == newer and tells_of_change(tab)
-  expect line_count(tab) == 19 and said_at(tab, 19) == "You: The tenant calls Ray Dudek."
-}
-
-test "if the other tab has changed nothing, the unsaved move is saved with the next" {
-  set_time_limit(120s)
-  first = resume_hearing(letter_admitted)
-  second = open_tab("/")
-  call_osei_without_room(first)
-  strike(first, 14)
-  expect not tells_of_change(first)
-  for tab in [first, second, open_tab("/")] {
-    expect line_count(tab) == 21 and said_at(tab, 19) == "You: The tenant calls Walter Osei."
-  }
-}
 
 // What can be in storage. A hearing here has nothing in it but calls.
 type Save = not_begun | hearing(List<Witness>) | other_edition(Int)
@@ -156,22 +103,4 @@ fn compare_with_model(rounds: [Round]) {
     expect tab.stored(:local, "hearing") == saved.text() and shown.is_shown_in(tab)
     for _ in 0..tab.count(css(".toast button")) { tab.click(css(".toast:first-child button")) }
   }
-}
-
-test "the notice of what was dropped waits for a lawyer who is in the other tab" {
-  first = open_hearing()
-  call_osei_without_room(first)
-  open_tab("/").click("Call Mr. Dudek")
-  wait(1m)
-  expect first.texts(css(".toast"))
-    == ["The record changed in another tab, so what this tab couldn’t save was dropped. ×"]
-}
-
-test "clearing storage to make room doesn't cost the unsaved moves" {
-  tab = resume_hearing(letter_admitted)
-  call_osei_without_room(tab)
-  tab.store(:local, "hearing", none, is_heard: each(true, false))
-  tab.click("Call Mr. Dudek")
-  expect tab.stored(:local, "hearing")
-    == saved_hearing(letter_admitted + [:call(:osei), :call(:dudek)])
 }

@@ -1,6 +1,6 @@
 // A double click makes at most one move.
 import test_tabs { css, open_tab }
-import ./court/scripts { letter_foundation, photo_foundation }
+import ../court/scripts { letter_foundation, photo_foundation }
 import ./driving { line_count, open_hearing, press, resume_hearing, saved_hearing }
 
 with test_tabs

@@ -1,6 +1,6 @@
 // Whole examinations under Rule 11, made by pressing the page's controls.
 import test_tabs { BrowserTab, css, open_tab }
-import ./court/scripts { letter_before_cross, letter_challenged, letter_crossed, letter_explained }
+import ../court/scripts { letter_before_cross, letter_challenged, letter_crossed, letter_explained }
 import ./driving {
   admit_letter, ask, introduce_exhibit, is_held, line_count, open_with_cross, press, resume_hearing,
   said_at, saved_hearing, strike, why_the_office,
@@ -178,17 +178,6 @@ test "his question outlasts a reload, and a concession shakes an answer that's g
   expect tab.texts(css(".fact.proved")) == ["Who wrote it line 14"] and line_count(tab) == 16
   tab.click("Rest your case")
   expect lapses_listed(tab) == ["9 Missed objection, Rule 11"]
-}
-
-test "asking for cross-examination doesn't add it to a hearing that another tab has begun" {
-  first = open_tab("/")
-  first.store(:local, "hearing", saved_hearing([:call(:osei)]), is_heard: false)
-  second = open_tab("/")
-  first.click("Begin with cross-examination")
-  for tab in [first, second] {
-    expect tab.texts(css(".line p")) == ["You: The tenant calls Walter Osei."]
-    expect not tab.is_visible("Pass the witness")
-  }
 }
 
 test "cross-examination and its debrief fit a phone" {

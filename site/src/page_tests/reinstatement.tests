@@ -1,9 +1,9 @@
 // Striking answers and having them back under Rule 9, by pressing the page's controls.
 import test_tabs { BrowserTab, css }
-import ./court/scripts { at_line, letter_foundation, letter_nearly_sidestepped, photo_foundation }
+import ../court/scripts { at_line, letter_foundation, letter_nearly_sidestepped, photo_foundation }
 import ./driving {
   admit_letter, ask, heard, in_line, line_count, open_hearing, open_with_cross, press,
-  resume_hearing, said_at, saved_hearing, strike, tells_of_change, why_the_office,
+  resume_hearing, said_at, strike, why_the_office,
 }
 
 with test_tabs
@@ -140,15 +140,6 @@ test "a double click reinstates one answer, and doesn't go on to strike it" {
   tab = resume_hearing(letter_foundation + [:strike(at_line(12)), :strike(at_line(14))])
   tab.double_click("Reinstate line 14")
   expect line_count(tab) == 22 and tab.count(css("dialog")) == 0
-}
-
-test "nothing is reinstated in a newer hearing that this tab hasn't heard of" {
-  tab = resume_hearing(letter_foundation + [:strike(at_line(14))])
-  newer = saved_hearing(photo_foundation + [:strike(at_line(14))])
-  tab.store(:local, "hearing", newer, is_heard: false)
-  tab.click("Reinstate line 14")
-  expect tab.stored(:local, "hearing") == newer
-  expect tells_of_change(tab)
 }
 
 test "a reinstated reading that Mr. Pruitt strikes as you rest is a point lost under Rule 8" {
