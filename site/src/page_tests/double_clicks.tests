@@ -1,7 +1,7 @@
 // A double click makes at most one move.
 import test_tabs { css, open_tab }
-import ../court/scripts { letter_foundation, photo_foundation }
-import ./driving { line_count, open_hearing, press, resume_hearing, saved_hearing }
+import ../court/scripts { at_line, letter_challenged, letter_foundation, photo_foundation }
+import ./driving { heard, line_count, open_hearing, press, resume_hearing, saved_hearing }
 
 with test_tabs
 
@@ -26,6 +26,25 @@ test "an unmarked exhibit is shown to the witness once for a double click, and f
   expect line_count(tab) == 3
   for _ in 0..2 { tab.press_in("Show the witness", "enter") }
   expect line_count(tab) == 7
+}
+
+test "a double click marks an exhibit once" {
+  tab = open_hearing()
+  tab.click("Receipt")
+  tab.double_click("Mark it")
+  expect heard(tab) == ["The receipt is marked as Exhibit 1."] and line_count(tab) == 1
+}
+
+test "a double click meets one question, and not the next as well" {
+  tab = resume_hearing(letter_challenged)
+  tab.double_click(each("Let it go", "Leading"))
+  expect tab.texts(css(".floor q")) == ["The receptionist probably lost it, didn’t she?"]
+}
+
+test "a double click reinstates one answer, and doesn't go on to strike it" {
+  tab = resume_hearing(letter_foundation + [:strike(at_line(12)), :strike(at_line(14))])
+  tab.double_click("Reinstate line 14")
+  expect line_count(tab) == 22 and tab.count(css("dialog")) == 0
 }
 
 test "the second half of a double click doesn't make the move that was called off for the first" {

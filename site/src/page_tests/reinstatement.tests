@@ -1,10 +1,7 @@
 // Striking answers and having them back under Rule 9, by pressing the page's controls.
 import test_tabs { BrowserTab, css }
 import ../court/scripts { at_line, letter_foundation, letter_nearly_sidestepped, photo_foundation }
-import ./driving {
-  admit_letter, ask, heard, in_line, line_count, open_hearing, open_with_cross, press,
-  resume_hearing, said_at, strike, why_the_office,
-}
+import ./driving { admit_letter, ask, heard, in_line, line_count, open_hearing, open_with_cross, press, resume_hearing, said_at, strike, why_the_office }
 
 with test_tabs
 
@@ -134,12 +131,6 @@ test "the button waits while a question of his does, and is gone while you have 
   expect tab.count(css(".reinstate")) == 0
   press(tab, ["Reopen the hearing", "Reinstate line 15"])
   expect tab.texts(css(".stamp")) == ["Admitted"] and not tab.is_disabled("Pass the witness")
-}
-
-test "a double click reinstates one answer, and doesn't go on to strike it" {
-  tab = resume_hearing(letter_foundation + [:strike(at_line(12)), :strike(at_line(14))])
-  tab.double_click("Reinstate line 14")
-  expect line_count(tab) == 22 and tab.count(css("dialog")) == 0
 }
 
 test "a reinstated reading that Mr. Pruitt strikes as you rest is a point lost under Rule 8" {

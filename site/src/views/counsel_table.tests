@@ -5,8 +5,7 @@ with test_tabs
 
 test "exhibits are numbered in the order in which they're marked, and only once" {
   tab = open_hearing()
-  tab.click("Receipt")
-  tab.double_click("Mark it")
+  press(tab, ["Receipt", "Mark it", "Mark it"])
   expect heard(tab) == ["The receipt is marked as Exhibit 1."]
   tab.click("Letter")
   expect tab.count(css(".sticker")) == 0

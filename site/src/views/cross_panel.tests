@@ -1,10 +1,7 @@
 import test_tabs { css }
 import ../court/hearing { Move }
 import ../court/scripts { at_line, letter_before_cross, letter_challenged, letter_sidestepped }
-import ../page_tests/driving {
-  admit_letter, ask, heard, is_held, line_count, open_hearing, open_with_cross, press,
-  resume_hearing, said_at,
-}
+import ../page_tests/driving { admit_letter, ask, heard, is_held, line_count, open_hearing, open_with_cross, press, resume_hearing, said_at }
 
 with test_tabs
 
@@ -97,10 +94,4 @@ test "the scene shows whether your objection was won" {
   expect tab.texts(css(".placard.lost")) == ["Shaken"]
   tab.click("Guess or hearsay")
   expect tab.texts(css(".placard")) == ["Sustained"] and tab.count(css(".placard.won")) == 1
-}
-
-test "a double click meets one question, and not the next as well" {
-  tab = resume_hearing(letter_challenged)
-  tab.double_click(each("Let it go", "Leading"))
-  expect tab.texts(css(".floor q")) == ["The receptionist probably lost it, didn’t she?"]
 }
