@@ -1,10 +1,12 @@
-import test_tabs { css }
+// Striking an answer under Rule 9: the warning that comes first, and what the strike then does.
+import test_tabs { BrowserTab, css }
 import ../court/scripts {
-  at_line, letter_admitted, letter_foundation, note_foundation, receipt_restored_by_notes,
+  at_line, letter_admitted, letter_before_cross, letter_foundation, note_foundation,
+  photo_foundation, receipt_restored_by_notes,
 }
-import ../page_tests/driving {
+import ./driving {
   admit_every_exhibit, admit_letter, ask, corroborate_letter, heard, in_line, line_count,
-  open_hearing, resume_hearing, strike, tell_story,
+  open_hearing, press, resume_hearing, said_at, strike, tell_story,
 }
 
 with test_tabs
@@ -23,6 +25,14 @@ test "striking the only proof of a fact sets the exhibit aside until it's proved
   expect not tab.is_visible("Strike line 12")
   ask(tab, "Who", "wrote Exhibit 1?")
   expect tab.texts(css(".stamp")) == ["Admitted"]
+}
+
+test "backing out strikes nothing" {
+  tab = open_hearing()
+  admit_letter(tab)
+  tab.click("Strike line 12")
+  tab.press("escape")
+  expect line_count(tab) == 18
 }
 
 test "an exhibit's return shows in the exchange, the record and the transcript, and costs no point" {
@@ -66,6 +76,8 @@ test "an answer of “I don't know” isn't flagged as waiting for its basis" {
   expect tab.is_visible("Strike line 3") and tab.count(css(".unfounded")) == 0
 }
 
+// The claims that a warning counts, and what it keeps to itself.
+
 test "the warning leaves out a claim that another exhibit carries, and so does the strike" {
   tab = resume_hearing(letter_foundation + note_foundation + [:offer(:letter), :offer(:note)])
   tab.click("Strike line 12")
@@ -93,10 +105,46 @@ test "the warning doesn't give away that the other testimony was read from notes
   expect tab.is_visible("Other testimony still shows that the receipt was made at the sale.")
 }
 
-test "backing out strikes nothing" {
-  tab = open_hearing()
-  admit_letter(tab)
-  tab.click("Strike line 12")
-  tab.press("escape")
-  expect line_count(tab) == 18
+// What is said on striking an answer that doesn't count at present.
+
+const only_on_delivery =
+  "It doesn't count at present, but no other answer says how the letter was delivered."
+
+// Her answer on the delivery, at line 15, is shaken.
+fn concede_delivery() -> BrowserTab {
+  tab = resume_hearing(letter_before_cross)
+  press(tab, ["Pass the witness", "Let it go", "Let it go", "Let it go"])
+  tab
+}
+
+test "the warning and the judge name the fact that only a shaken answer gives" {
+  tab = concede_delivery()
+  tab.click("Strike line 15")
+  expect tab.is_visible(only_on_delivery)
+  tab.click("Move to strike")
+  expect said_at(tab, 31)
+    == "Judge Amari: Struck under Rule 9. Line 15 is withdrawn. {only_on_delivery}"
+}
+
+test "of two shaken answers on a fact, just the second to be struck is the only one" {
+  tab = concede_delivery()
+  ask(tab, "How", "was Exhibit 1 delivered?")
+  expect line_count(tab) == 31
+  for number in [15, 31] { strike(tab, number) }
+  expect said_at(tab, 33).ends_with("withdrawn. No required fact depends on it.")
+  expect said_at(tab, 35).ends_with("withdrawn. {only_on_delivery}")
+}
+
+test "the same is said of an answer whose witness's account of how they know is struck" {
+  tab = resume_hearing(letter_admitted)
+  for number in [8, 14] { strike(tab, number) }
+  expect said_at(tab, 22).ends_with("withdrawn. {only_on_delivery}")
+}
+
+test "the judge says it on Mr. Pruitt's motion too" {
+  tab = resume_hearing(photo_foundation)
+  strike(tab, 8)
+  press(tab, ["Photo", "Offer it"])
+  expect said_at(tab, 20)
+    == "Judge Amari: Struck under Rule 8. Line 14 was read from notes. It doesn't count at present, but no other answer says when the photograph was taken."
 }
