@@ -1,9 +1,10 @@
+// The page as a whole. A rule that several views take part in has its own file in page_tests/.
 import test_tabs { css, open_tab, wait }
 import ./court/hearing { Move }
-import ./court/scripts { letter_foundation }
+import ./court/scripts { letter_before_cross, letter_challenged, letter_foundation }
 import ./page_tests/driving {
   admit_letter, admit_note, admit_photograph, admit_receipt, ask, heard, line_count, open_hearing,
-  resume_hearing, tell_story,
+  resume_hearing, saved_hearing, tell_story,
 }
 
 with test_tabs
@@ -39,6 +40,20 @@ test "a whole hearing can be won on a phone, and nothing runs off its screen" {
   expect tab.has_text(css(".remark"), "call a roofer")
   expect tab.texts(css(".setbacks .rule")) == ["Rule 8", "Rule 6", "Rule 8"]
   expect not tab.overflows_horizontally(css("html"))
+}
+
+test "cross-examination and its debrief fit a phone" {
+  set_time_limit(120s)
+  tab = open_tab("/")
+  tab.resize(360, 740)
+  expect not tab.overflows_horizontally(css("html"))
+  tab.store(:local, "hearing", saved_hearing(letter_before_cross))
+  for control in [
+    "Pass the witness", "Leading", "Let it go", "Let it go", "What", "Rest your case",
+  ] {
+    tab.click(control)
+    expect not tab.overflows_horizontally(css("html"))
+  }
 }
 
 test "the top bar counts the claims that are supported so far" {
@@ -83,4 +98,10 @@ test "pressing things at random never breaks the page" {
   set_time_limit(120s)
   tab = resume_hearing(letter_foundation)
   expect tab.run_random_steps(120) succeeds
+}
+
+test "with cross-examination too, pressing things at random never breaks the page" {
+  set_time_limit(120s)
+  tab = resume_hearing(letter_challenged)
+  expect tab.run_random_steps(80) succeeds
 }

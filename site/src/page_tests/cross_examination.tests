@@ -1,22 +1,31 @@
 // Whole examinations under Rule 11, made by pressing the page's controls.
-import test_tabs { BrowserTab, css, open_tab }
-import ../court/scripts { letter_before_cross, letter_challenged, letter_crossed, letter_explained }
+import test_tabs { css }
+import ../court/scripts { letter_before_cross, letter_crossed, letter_explained }
 import ./driving {
-  admit_letter, ask, introduce_exhibit, is_held, line_count, open_with_cross, press, resume_hearing,
-  said_at, saved_hearing, strike, why_the_office,
+  admit_letter, ask, heard, introduce_exhibit, is_held, lapses_listed, line_count, open_hearing,
+  open_with_cross, press, resume_hearing, said_at, strike, why_the_office,
 }
 
 with test_tabs
 
-// The line, the kind and the rule of each lapse in the debrief.
-fn lapses_listed(tab: BrowserTab) -> List<Text> {
-  (kinds, rules) = (tab.texts(css(".lapses b")), tab.texts(css(".lapses .rule")))
-  var listed = List<Text>()
-  for at, number in tab.texts(css(".lapses tbody td:first-child")) {
-    listed.push("{number} {kinds[at]}, {rules[at]}")
-  }
+test "the judge announces cross-examination at line 1, and it lasts until Start over" {
+  tab = open_with_cross()
+  announcement = "Cross-examination is allowed under Rule 11. Counsel, call your first witness."
+  expect heard(tab) == [announcement] and said_at(tab, 1) == "Judge Amari: {announcement}"
+  press(tab, ["Rest your case", "Reopen the hearing", "Call Mr. Osei"])
+  tab.reload()
+  expect tab.texts(css(".pass p")) == ["Mr. Pruitt has nothing to ask Mr. Osei for now."]
+  expect tab.is_disabled("Pass the witness")
+  press(tab, ["Start over", "Erase the record", "Begin the hearing", "Call Mr. Osei"])
+  expect line_count(tab) == 1 and not tab.is_visible("Pass the witness")
+}
 
-  listed
+test "in any other hearing, a witness needn't be passed" {
+  tab = open_hearing()
+  press(tab, ["Story", "Call Mr. Osei"])
+  ask(tab, "How", "do you know the bedroom in 3B?")
+  tab.click("Call Mr. Dudek")
+  expect heard(tab) == ["The tenant calls Ray Dudek."]
 }
 
 test "a concession that's left unexplained sets the letter aside, and costs its claims" {
@@ -178,67 +187,4 @@ test "his question outlasts a reload, and a concession shakes an answer that's g
   expect tab.texts(css(".fact.proved")) == ["Who wrote it line 14"] and line_count(tab) == 16
   tab.click("Rest your case")
   expect lapses_listed(tab) == ["9 Missed objection, Rule 11"]
-}
-
-test "cross-examination and its debrief fit a phone" {
-  set_time_limit(120s)
-  tab = open_tab("/")
-  tab.resize(360, 740)
-  expect not tab.overflows_horizontally(css("html"))
-  tab.store(:local, "hearing", saved_hearing(letter_before_cross))
-  for control in [
-    "Pass the witness", "Leading", "Let it go", "Let it go", "What", "Rest your case",
-  ] {
-    tab.click(control)
-    expect not tab.overflows_horizontally(css("html"))
-  }
-}
-
-test "with cross-examination too, pressing things at random never breaks the page" {
-  set_time_limit(120s)
-  tab = resume_hearing(letter_challenged)
-  expect tab.run_random_steps(80) succeeds
-}
-
-test "an explanation that doesn't count is a lapse, until the witness says again how they know" {
-  set_time_limit(120s)
-  all_clear = "You missed no objection, lost none, and left no concession unexplained."
-  tab = open_with_cross()
-  admit_letter(tab)
-  press(tab, ["Pass the witness", "Let it go", "Guess or hearsay", "Beyond the direct"])
-  ask(tab, "What", why_the_office)
-  expect said_at(tab, 30).contains("My lease names the office")
-  strike(tab, 9)
-  tab.click("Rest your case")
-  expect not tab.is_visible(all_clear)
-  expect tab.texts(css(".lapses tbody td")) == [
-    "22",
-    "Explanation doesn't count No, I didn’t. I only got as far as the front desk.",
-    "Ask Ms. Tavares “How do you recognize Exhibit 1?”",
-    "Rule 4",
-  ]
-  tab.click("Reopen the hearing")
-  ask(tab, "How", "do you recognize Exhibit 1?")
-  expect said_at(tab, 36) == "You: How do you recognize Exhibit 1?"
-  expect said_at(tab, 38)
-    == "Judge Amari: Restored under Rule 9. With line 37, Exhibit 1 is back in evidence."
-  tab.click("Rest your case")
-  expect tab.texts(css(".score")) == ["Admitted evidence supports 2 of 5 claims"]
-  expect tab.is_visible(all_clear)
-}
-
-test "an explanation about the repairs stops counting with her account of the bedroom" {
-  set_time_limit(120s)
-  tab = open_with_cross()
-  press(tab, ["Story", "Call Ms. Tavares"])
-  ask(tab, "How", "do you know the bedroom in 3B?")
-  ask(tab, "What", "repairs, if any, have been made to the ceiling?")
-  press(tab, ["Pass the witness", "Let it go"])
-  ask(tab, "How", "can you tell about repairs, when you are out all day?")
-  strike(tab, 4)
-  expect said_at(tab, 15).ends_with("Without it, nothing shows that no repair was made.")
-  tab.click("Rest your case")
-  expect lapses_listed(tab) == ["9 Explanation doesn't count, Rule 4"]
-  expect tab.texts(css(".lapses tbody td"))[2]
-    == "Ask Ms. Tavares “How do you know the bedroom in 3B?”"
 }

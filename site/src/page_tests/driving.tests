@@ -78,6 +78,17 @@ pub fn tells_of_change(tab: BrowserTab) -> Bool {
   tab.has_text(css("body"), "The record changed in another tab")
 }
 
+// The line, the kind and the rule of each lapse in the debrief.
+pub fn lapses_listed(tab: BrowserTab) -> List<Text> {
+  (kinds, rules) = (tab.texts(css(".lapses b")), tab.texts(css(".lapses .rule")))
+  var listed = List<Text>()
+  for at, number in tab.texts(css(".lapses tbody td:first-child")) {
+    listed.push("{number} {kinds[at]}, {rules[at]}")
+  }
+
+  listed
+}
+
 // Calls a witness, marks the exhibit in hand and shows it round. That takes six lines.
 pub fn introduce_exhibit(tab: BrowserTab, witness: Str) {
   tab.click("Call {witness}")

@@ -1,7 +1,10 @@
 // Striking answers and having them back under Rule 9, by pressing the page's controls.
 import test_tabs { BrowserTab, css }
 import ../court/scripts { at_line, letter_foundation, letter_nearly_sidestepped, photo_foundation }
-import ./driving { admit_letter, ask, heard, in_line, line_count, open_hearing, open_with_cross, press, resume_hearing, said_at, strike, why_the_office }
+import ./driving {
+  admit_letter, ask, heard, in_line, line_count, open_hearing, open_with_cross, press,
+  resume_hearing, said_at, strike, why_the_office,
+}
 
 with test_tabs
 
@@ -131,16 +134,4 @@ test "the button waits while a question of his does, and is gone while you have 
   expect tab.count(css(".reinstate")) == 0
   press(tab, ["Reopen the hearing", "Reinstate line 15"])
   expect tab.texts(css(".stamp")) == ["Admitted"] and not tab.is_disabled("Pass the witness")
-}
-
-test "a reinstated reading that Mr. Pruitt strikes as you rest is a point lost under Rule 8" {
-  tab = resume_hearing(photo_foundation)
-  strike(tab, 14)
-  press(tab, ["Reinstate line 14", "Rest your case"])
-  expect tab.texts(css(".setbacks tbody td")) == [
-    "14",
-    "One moment, I have it on a card. Here we are: ‘October 9.’",
-    "Line 14 was read from notes. Without it, nothing shows when the photograph was taken.",
-    "Rule 8",
-  ]
 }

@@ -1,29 +1,11 @@
 import test_tabs { css }
 import ../court/hearing { Move }
 import ../court/scripts { at_line, letter_before_cross, letter_challenged, letter_sidestepped }
-import ../page_tests/driving { admit_letter, ask, heard, is_held, line_count, open_hearing, open_with_cross, press, resume_hearing, said_at }
+import ../page_tests/driving {
+  admit_letter, is_held, line_count, open_with_cross, press, resume_hearing,
+}
 
 with test_tabs
-
-test "the judge announces cross-examination at line 1, and it lasts until Start over" {
-  tab = open_with_cross()
-  announcement = "Cross-examination is allowed under Rule 11. Counsel, call your first witness."
-  expect heard(tab) == [announcement] and said_at(tab, 1) == "Judge Amari: {announcement}"
-  press(tab, ["Rest your case", "Reopen the hearing", "Call Mr. Osei"])
-  tab.reload()
-  expect tab.texts(css(".pass p")) == ["Mr. Pruitt has nothing to ask Mr. Osei for now."]
-  expect tab.is_disabled("Pass the witness")
-  press(tab, ["Start over", "Erase the record", "Begin the hearing", "Call Mr. Osei"])
-  expect line_count(tab) == 1 and not tab.is_visible("Pass the witness")
-}
-
-test "in any other hearing, a witness needn't be passed" {
-  tab = open_hearing()
-  press(tab, ["Story", "Call Mr. Osei"])
-  ask(tab, "How", "do you know the bedroom in 3B?")
-  tab.click("Call Mr. Dudek")
-  expect heard(tab) == ["The tenant calls Ray Dudek."]
-}
 
 test "while a question is due, the page says why you can't call another witness or rest" {
   reason =

@@ -1,5 +1,6 @@
 import test_tabs { BrowserTab, css }
-import ../page_tests/driving { ask, introduce_exhibit, open_hearing, strike }
+import ../court/scripts { photo_foundation }
+import ../page_tests/driving { ask, introduce_exhibit, open_hearing, press, resume_hearing, strike }
 
 with test_tabs
 
@@ -25,6 +26,18 @@ test "the table has the opponent's wins, and not his losses or your own strikes"
   ]
   tab.click("Download the transcript")
   expect tab.downloads()[0].text().contains("   7  You: Who took Exhibit 1?")
+}
+
+test "a reinstated reading that Mr. Pruitt strikes as you rest is a point lost under Rule 8" {
+  tab = resume_hearing(photo_foundation)
+  strike(tab, 14)
+  press(tab, ["Reinstate line 14", "Rest your case"])
+  expect tab.texts(css(".setbacks tbody td")) == [
+    "14",
+    "One moment, I have it on a card. Here we are: ‘October 9.’",
+    "Line 14 was read from notes. Without it, nothing shows when the photograph was taken.",
+    "Rule 8",
+  ]
 }
 
 // Each offer of the unmarked letter loses a point.
