@@ -22,16 +22,25 @@ import ./court/scripts {
 import ./court/support { has_attested, is_in_evidence, is_proved }
 import ./saves { current_edition }
 
-// One for each edition, in order. If the test fails, add one and raise `current_edition`.
-// Replace one only for a change to this file, to the scripts that it plays, or to a name in the
-// code.
-const fingerprints = ["0c37d5366ec91823"]
+// An edition has a hash for each of three sets of hearings.
+data Fingerprints { direct: Text, cross: Text, reinstating: Text }
 
-// Cross-examination came partway through edition 1, and left the other hearings as they were.
-const cross_fingerprints = ["5bb35926982b9b2a"]
+// One row for each edition, in order. If a hash comes out differently, add a row and raise
+// `current_edition`. Replace a hash only for a change to this file, to the scripts that it plays,
+// or to a name in the code.
+const editions = [
+  Fingerprints {
+    direct: "0c37d5366ec91823",
+    cross: "5bb35926982b9b2a",
+    reinstating: "01c7f3850cd9a539",
+  },
+]
 
-// So did reinstating.
-const reinstatement_fingerprints = ["01c7f3850cd9a539"]
+const expected = editions[current_edition - 1]
+
+expect editions.size == current_edition
+
+fn fingerprint(take hash: Sha256) -> Text { codec.hex(hash.digest()[..8]) }
 
 test "the same moves give the same lines, kinds of answer and rulings, until the edition changes" {
   set_time_limit(120s)
@@ -39,8 +48,7 @@ test "the same moves give the same lines, kinds of answer and rulings, until the
   add_tables(edit hash)
   for script in [all_admitted, receipt_restored_by_notes] { add_every_next_move(edit hash, script) }
   add_random_hearings(edit hash, [], 40)
-  expect fingerprints.size == current_edition
-  expect codec.hex(hash.digest()[..8]) == fingerprints[current_edition - 1]
+  expect fingerprint(hash) == expected.direct
 }
 
 test "so do the same moves in a hearing with cross-examination" {
@@ -54,8 +62,7 @@ test "so do the same moves in a hearing with cross-examination" {
 
   add_every_next_move(edit hash, letter_explained)
   add_random_hearings(edit hash, [:allow_cross], 20)
-  expect cross_fingerprints.size == current_edition
-  expect codec.hex(hash.digest()[..8]) == cross_fingerprints[current_edition - 1]
+  expect fingerprint(hash) == expected.cross
 }
 
 test "so do the same moves in a hearing where answers are reinstated" {
@@ -67,8 +74,7 @@ test "so do the same moves in a hearing where answers are reinstated" {
     add_every_reinstatement(edit hash, replay(script))
   }
 
-  expect reinstatement_fingerprints.size == current_edition
-  expect codec.hex(hash.digest()[..8]) == reinstatement_fingerprints[current_edition - 1]
+  expect fingerprint(hash) == expected.reinstating
 }
 
 // A saved strike names its answer by line. If a later version gave any move more or fewer lines,
