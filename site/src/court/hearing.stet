@@ -10,8 +10,8 @@ import ./cross {
   is_due, is_on_offer, is_sound, may_call, motions_make_nothing_due, next_challenge,
   pending_challenge, witnesses_due,
 }
-import ./motions { extends, is_target, shakes_as_due, strikes_as_due }
-import ./procedure { does_no_more, is_asking, is_carried_out, is_in_order }
+import ./proofs/motions { extends, is_target, shakes_as_due, strikes_as_due }
+import ./proofs/procedure { does_no_more, is_asking, is_carried_out, is_in_order }
 import ./record {
   Answer, Audience, Entry, Request, Ruling, answer_at, has_rested, is_marked, is_struck,
   is_withdrawn, on_stand, was_admitted, was_shaken, was_shown,

@@ -5,7 +5,7 @@ import ../case/facts { Fact, basis_of, explanation_of }
 import ../case/witnesses { Witness }
 import ./findings { is_supported }
 import ./record { Entry, answer_at, is_struck, was_admitted, was_shaken }
-import ./support { attests, has_attested, is_in_evidence, is_proved, supports }
+import ./support { attests, is_in_evidence, is_proved, supports }
 
 // The record as it would be with one more answer struck.
 fn without(record: [Entry], line: Int) -> List<Entry> {

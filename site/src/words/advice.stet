@@ -1,6 +1,4 @@
 // What the supervising attorney says.
-import ../case/facts { basis_of }
-import ../case/questions { Question }
 import ../court/cross { witnesses_due }
 import ../court/hearing { Move }
 import ../court/record { Entry }

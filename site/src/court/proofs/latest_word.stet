@@ -1,13 +1,12 @@
-// Someone who reads only the judge's rulings knows which exhibits are in evidence. None of this
-// runs.
-import ../case/exhibits { Exhibit, required_facts }
-import ../case/facts { Fact }
-import ./hearing { Hearing }
-import ./record { Entry, Ruling, answer_at, is_struck, was_admitted }
-import ./rulings { ruling_due }
-import ./shaking { survives_shaking, takes_exactly_its_support }
-import ./striking { leaves_what_is_independent, secondhand_costs_nothing, stays_in_evidence }
-import ./support { is_in_evidence, is_proved }
+// Someone who reads only the judge's rulings knows which exhibits are in evidence.
+import ../../case/exhibits { Exhibit, required_facts }
+import ../../case/facts { Fact }
+import ../hearing { Hearing }
+import ../record { Entry, answer_at, is_struck, was_admitted }
+import ../rulings { ruling_due }
+import ../shaking { survives_shaking, takes_exactly_its_support }
+import ../striking { leaves_what_is_independent, secondhand_costs_nothing, stays_in_evidence }
+import ../support { is_in_evidence, is_proved }
 
 // Whether the judge's latest word on an exhibit admitted or restored it. A strike sets aside what
 // `fallout` lists, except that one under Rule 3 says nothing about any exhibit. A Shaken ruling

@@ -1,15 +1,14 @@
-// What reinstating an answer does (Rule 9), with the proof that it does no more and no less. None
-// of this runs.
-import ../case/claims { Claim }
-import ../case/exhibits { Exhibit }
-import ../case/facts { Fact }
-import ./findings { is_supported }
-import ./hearing { Hearing, is_possible }
+// What reinstating an answer does (Rule 9), with the proof that it does no more and no less.
+import ../../case/claims { Claim }
+import ../../case/exhibits { Exhibit }
+import ../../case/facts { Fact }
+import ../findings { is_supported }
+import ../hearing { Hearing, is_possible }
+import ../record { Entry, answer_at, is_struck }
+import ../rulings { ruling_due }
+import ../striking { is_independent, is_strike_of, leaves_what_is_independent }
+import ../support { is_in_evidence, supports }
 import ./procedure { is_carried_out, is_in_order }
-import ./record { Entry, answer_at, is_struck }
-import ./rulings { ruling_due }
-import ./striking { is_independent, is_strike_of, leaves_what_is_independent }
-import ./support { is_in_evidence, supports }
 
 // Whether `after` is `before` with a request to reinstate `line`, its ruling, and at most a ruling
 // that restores an exhibit with that line.

@@ -1,11 +1,11 @@
-// What can never happen in a hearing, whatever moves are made. These are proofs, and never run.
-import ../case/exhibits { Exhibit, required_facts }
-import ../case/facts { Fact }
-import ../case/testimony { personally_knows }
-import ./hearing { Hearing }
-import ./record { answer_at, has_rested, is_marked, was_shown }
-import ./rulings { governs }
-import ./support { has_attested, is_in_evidence, is_proved, supports }
+// What can never happen in a hearing, whatever moves are made.
+import ../../case/exhibits { Exhibit, required_facts }
+import ../../case/facts { Fact }
+import ../../case/testimony { personally_knows }
+import ../hearing { Hearing }
+import ../record { answer_at, has_rested, is_marked, was_shown }
+import ../rulings { governs }
+import ../support { has_attested, is_in_evidence, is_proved, supports }
 
 pub proof fn support_is_personal_knowledge(hearing: Hearing, line: Int, fact: Fact) {
   claim if supports(hearing.record, line, fact) {

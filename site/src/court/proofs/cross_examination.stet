@@ -1,14 +1,13 @@
-// In a hearing with cross-examination, no answer reaches the findings without facing it. None of
-// this runs.
-import ../case/challenges { Challenge }
-import ../case/exhibits { exhibit_for }
-import ../case/facts { explanation_of }
-import ./cross { has_cross, is_due, is_sound }
-import ./hearing { Hearing }
+// In a hearing with cross-examination, no answer reaches the findings without facing it.
+import ../../case/challenges { Challenge }
+import ../../case/exhibits { exhibit_for }
+import ../../case/facts { explanation_of }
+import ../cross { has_cross, is_due }
+import ../hearing { Hearing }
+import ../record { Entry, answer_at, has_rested, on_stand, was_shown }
+import ../rulings { ruling_due }
+import ../support { attests, has_attested, supports }
 import ./procedure { is_in_order }
-import ./record { Entry, Ruling, answer_at, has_rested, on_stand, was_shown }
-import ./rulings { ruling_due }
-import ./support { attests, has_attested, supports }
 
 pub proof fn what_counts_has_faced_him(hearing: Hearing, line: Int, challenge: Challenge) {
   spec entries = hearing.record

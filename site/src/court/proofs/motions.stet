@@ -1,14 +1,14 @@
 // Which answers each move has to get struck (Rules 3, 8 and 9) or shaken (Rule 11), and what
-// follows from that. `Hearing.play` is proved to keep to it, and none of it runs.
-import ../case/claims { Claim }
-import ../case/exhibits { Exhibit, exhibit_for }
-import ../case/facts { Fact, basis_of, explained_by }
-import ../case/witnesses { Witness }
-import ./cross { is_sound, pending_challenge }
-import ./findings { is_supported }
-import ./hearing { Hearing, Move }
-import ./record { Entry, answer_at, is_struck, was_shaken }
-import ./support { has_attested, is_in_evidence, supports }
+// follows from that. `Hearing.play` is proved to keep to it.
+import ../../case/claims { Claim }
+import ../../case/exhibits { Exhibit, exhibit_for }
+import ../../case/facts { Fact, basis_of, explained_by }
+import ../../case/witnesses { Witness }
+import ../cross { is_sound, pending_challenge }
+import ../findings { is_supported }
+import ../hearing { Hearing, Move }
+import ../record { Entry, answer_at, is_struck, was_shaken }
+import ../support { has_attested, is_in_evidence, supports }
 
 pub spec fn extends(before: [Entry], after: [Entry]) -> Bool {
   after.size >= before.size and after[..before.size] == before

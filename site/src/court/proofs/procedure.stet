@@ -1,17 +1,19 @@
 // The order in which things may happen, and what each move has to achieve. `Hearing` is proved to
-// keep to this, and none of it runs.
-import ../case/challenges { Challenge, Ground }
-import ../case/exhibits { Exhibit }
-import ../case/questions { Question }
-import ../case/testimony { personally_knows }
-import ../case/witnesses { Witness }
-import ./cross { is_on_offer, is_sound, next_challenge, pending_challenge, witnesses_due }
-import ./hearing { Move }
+// keep to this.
+import ../../case/challenges { Challenge, Ground }
+import ../../case/exhibits { Exhibit }
+import ../../case/questions { Question }
+import ../../case/testimony { personally_knows }
+import ../../case/witnesses { Witness }
+import ../cross { is_on_offer, is_sound, next_challenge, pending_challenge, witnesses_due }
+import ../hearing { Move }
+import ../record {
+  Answer, Audience, Entry, answer_at, is_marked, is_struck, is_withdrawn, on_stand,
+}
+import ../rulings { is_proper }
+import ../support { attests }
 import ./motions { is_target }
-import ./record { Answer, Audience, Entry, answer_at, is_marked, is_struck, is_withdrawn, on_stand }
 import ./reinstating { is_reinstatement_of }
-import ./rulings { is_proper }
-import ./support { attests }
 
 // Whether an entry may come next. Rulings are left to `ruling_due`.
 pub spec fn is_in_order(before: [Entry], entry: Entry) -> Bool {
