@@ -12,12 +12,12 @@ import ./cross {
 }
 import ./proofs/motions { extends, is_target, shakes_as_due, strikes_as_due }
 import ./proofs/procedure { does_no_more, is_asking, is_carried_out, is_in_order }
+import ./proofs/strikes { is_strike_of }
 import ./record {
   Answer, Audience, Entry, Request, Ruling, answer_at, has_rested, is_marked, is_struck,
   is_withdrawn, on_stand, was_admitted, was_shaken, was_shown,
 }
 import ./rulings { a_request_proves_nothing, is_proper, ruling_due }
-import ./striking { is_strike_of }
 import ./support { attests, has_attested }
 
 pub type Move =

@@ -1,11 +1,11 @@
 import ./hearing { Move, is_possible, replay }
 import ./scripts { at_line, letter_before_cross, letter_crossed, letter_explained }
-import ./striking { fallout }
+import ./striking { fallout_of_striking }
 import ./support { is_in_evidence, supporting_lines }
 
 test "a concession takes its fact, and the exhibit and the claims that needed it" {
   before_ruling = replay(letter_crossed).record[..at_line(24)].list()
-  expect cost_of_shaking(before_ruling, :tavares, :letter_delivery)
+  expect fallout_of_shaking(before_ruling, :tavares, :letter_delivery)
     == Fallout { facts: [:letter_delivery], exhibits: [:letter], claims: [:asked, :knew], kept: [] }
 }
 
@@ -31,7 +31,7 @@ test "redirect is open only to the witness who conceded, and only on what they c
 test "Rule 4 applies to an explanation, when it's asked for and afterward" {
   unfounded = replay(letter_crossed + [:strike(at_line(9)), :ask(:office_reason)]).record
   expect unfounded.last() == Entry.ruled(:sustained(:no_basis(:tavares, :saw_letter)))
-  expect fallout(replay(letter_explained).record, at_line(9)).facts.has(:why_the_office)
+  expect fallout_of_striking(replay(letter_explained).record, at_line(9)).facts.has(:why_the_office)
   again = replay(letter_explained + [:strike(at_line(9)), :ask(:letter_how_known)]).record
   expect is_in_evidence(again, :letter)
 }

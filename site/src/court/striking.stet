@@ -1,11 +1,15 @@
-// What striking an answer does (Rule 9), with the proof that it does no more and no less.
+// What striking an answer would do (Rule 9).
 import ../case/claims { Claim }
 import ../case/exhibits { Exhibit, required_facts }
-import ../case/facts { Fact, basis_of, explanation_of }
-import ../case/witnesses { Witness }
+import ../case/facts { Fact }
+import ./fallout { Fallout, compare }
 import ./findings { is_supported }
-import ./record { Entry, answer_at, is_struck, was_admitted, was_shaken }
-import ./support { attests, is_in_evidence, is_proved, supports }
+import ./proofs/strikes {
+  is_left_by, is_strike_of, leans_on, leaves_what_is_independent, stays_in_evidence, stays_proved,
+  stays_supported,
+}
+import ./record { Entry }
+import ./support { is_in_evidence, is_proved }
 
 // The record as it would be with one more answer struck.
 fn without(record: [Entry], line: Int) -> List<Entry> {
@@ -22,15 +26,8 @@ pub fn without_all(record: [Entry], lines: [Int]) -> List<Entry> {
   remaining
 }
 
-// `kept` has the facts that lose some of their support, and are proved all the same.
-pub data Fallout {
-  facts: List<Fact>,
-  exhibits: List<Exhibit>,
-  claims: List<Claim>,
-  kept: List<Fact>,
-}
-
-pub fn fallout(before: [Entry], line: Int) -> Fallout {
+// What is lost when the answer at a line is struck.
+pub fn fallout_of_striking(before: [Entry], line: Int) -> Fallout {
   claim result.exhibits == Exhibit.all.filter(
     it => is_in_evidence(before, it) and not stays_in_evidence(before, it, [line])
   )
@@ -52,211 +49,4 @@ pub fn fallout(before: [Entry], line: Int) -> Fallout {
   after = without(before, line)
   proof leaves_what_is_independent(before, after, [line])
   compare(before, after)
-}
-
-// What was lost between two states of a record.
-pub fn compare(before: [Entry], after: [Entry]) -> Fallout {
-  claim result.exhibits
-    == Exhibit.all.filter(it => is_in_evidence(before, it) and not is_in_evidence(after, it))
-  claim result.claims
-    == Claim.all.filter(it => is_supported(before, it) and not is_supported(after, it))
-  claim every fact: Fact {
-    result.facts.has(fact) == (is_proved(before, fact) and not is_proved(after, fact))
-  }
-
-  claim every fact: Fact {
-    result.kept.has(fact) == (is_proved(after, fact) and loses_support(before, after, fact))
-  }
-
-  prove every fact: Fact {
-    if is_proved(before, fact) and not is_proved(after, fact) { loses_support(before, after, fact) }
-  }
-
-  prove every fact: Fact {
-    if loses_support(before, after, fact) { is_proved(before, fact) }
-  }
-
-  weakened = Fact.all.filter(it => loses_support(before, after, it))
-  Fallout {
-    facts: weakened.filter(it => not is_proved(after, it)),
-    exhibits: Exhibit.all.filter(
-      it => is_in_evidence(before, it) and not is_in_evidence(after, it)
-    ),
-    claims: Claim.all.filter(it => is_supported(before, it) and not is_supported(after, it)),
-    kept: weakened.filter(it => is_proved(after, it)),
-  }
-}
-
-fn loses_support(before: [Entry], after: [Entry], fact: Fact) -> Bool {
-  claim result == any line in 0..before.size {
-    supports(before, line, fact) and not supports(after, line, fact)
-  }
-
-  for line in 0..before.size {
-    if supports(before, line, fact) and not supports(after, line, fact) { return true }
-  }
-
-  false
-}
-
-// Whether `after` is `before` with a motion to strike `line`, by either side, and its ruling.
-pub spec fn is_strike_of(before: [Entry], after: [Entry], line: Int) -> Bool {
-  after.size == before.size + 2
-    and after[..before.size] == before
-    and after[before.size] is :requested(_)
-    and after[before.size + 1] is :ruled(:struck(struck, _))
-    and struck == line
-}
-
-// Whether a line supports a fact with no help from the `struck` lines: it is another answer, and
-// its witness has said how they know, and explained any concession, in other answers too.
-pub spec fn is_independent(record: [Entry], line: Int, fact: Fact, struck: [Int]) -> Bool {
-  answer = answer_at(record, line) else return false
-  not struck.has(line)
-    and attests(record, line, answer.witness, fact)
-    and (if basis_of(fact) is some(basis) { stays_attested(record, answer.witness, basis, struck) })
-    and if was_shaken(record, answer.witness, fact) and explanation_of(fact) is some(explanation) {
-      stays_attested(record, answer.witness, explanation, struck)
-    }
-}
-
-spec fn stays_attested(record: [Entry], witness: Witness, fact: Fact, struck: [Int]) -> Bool {
-  any line in 0..record.size {
-    not struck.has(line) and attests(record, line, witness, fact)
-  }
-}
-
-spec fn stays_proved(record: [Entry], fact: Fact, struck: [Int]) -> Bool {
-  any line in 0..record.size { is_independent(record, line, fact, struck) }
-}
-
-// Whether any of a fact's support depends on the `struck` lines.
-spec fn leans_on(record: [Entry], fact: Fact, struck: [Int]) -> Bool {
-  any line in 0..record.size {
-    supports(record, line, fact) and not is_independent(record, line, fact, struck)
-  }
-}
-
-pub spec fn stays_in_evidence(record: [Entry], exhibit: Exhibit, struck: [Int]) -> Bool {
-  was_admitted(record, exhibit)
-    and every fact in required_facts(exhibit) { stays_proved(record, fact, struck) }
-}
-
-spec fn stays_supported(record: [Entry], pleaded: Claim, struck: [Int]) -> Bool {
-  (any exhibit in pleaded.exhibits { stays_in_evidence(record, exhibit, struck) })
-    and if pleaded.testimony is some(fact) { stays_proved(record, fact, struck) }
-}
-
-// Whether `after` has the answers, admissions and concessions of `before`, with just these lines
-// struck too.
-spec fn is_left_by(before: [Entry], after: [Entry], struck: [Int]) -> Bool {
-  (every line: Int { answer_at(after, line) == answer_at(before, line) })
-    and (every line: Int {
-      is_struck(after, line) == (is_struck(before, line) or struck.has(line))
-    })
-    and (every witness: Witness {
-      every fact: Fact {
-        was_shaken(after, witness, fact) == was_shaken(before, witness, fact)
-      }
-    })
-    and every exhibit: Exhibit {
-      was_admitted(after, exhibit) == was_admitted(before, exhibit)
-    }
-}
-
-pub proof fn leaves_what_is_independent(before: [Entry], after: [Entry], struck: [Int]) {
-  require is_left_by(before, after, struck)
-  claim every fact: Fact {
-    every line: Int {
-      supports(after, line, fact) == is_independent(before, line, fact, struck)
-    }
-  }
-
-  claim every fact: Fact { is_proved(after, fact) == stays_proved(before, fact, struck) }
-  claim every exhibit: Exhibit {
-    is_in_evidence(after, exhibit) == stays_in_evidence(before, exhibit, struck)
-  }
-
-  claim every pleaded: Claim {
-    is_supported(after, pleaded) == stays_supported(before, pleaded, struck)
-  }
-}
-
-// A real strike has the effect that `fallout` and `without_all` foretold.
-pub proof fn happens_as_foretold(before: [Entry], after: [Entry], struck: Int) {
-  require is_strike_of(before, after, struck)
-  claim is_left_by(before, after, [struck])
-}
-
-pub proof fn removes_exactly_its_support(before: [Entry], after: [Entry], struck: Int, fact: Fact) {
-  require is_strike_of(before, after, struck)
-  claim every line: Int {
-    supports(after, line, fact) == is_independent(before, line, fact, [struck])
-  }
-
-  claim is_proved(after, fact)
-    == any line in 0..before.size { is_independent(before, line, fact, [struck]) }
-}
-
-// One witness's struck answer never costs another witness's testimony anything.
-pub proof fn spares_other_witnesses(
-  before: [Entry],
-  after: [Entry],
-  struck: Int,
-  line: Int,
-  fact: Fact,
-) {
-  require is_strike_of(before, after, struck)
-  require answer_at(before, line)?.witness != answer_at(before, struck)?.witness
-  claim supports(after, line, fact) == supports(before, line, fact)
-}
-
-// Nobody can improve a case by striking part of it.
-pub proof fn never_helps(before: [Entry], after: [Entry], struck: Int, pleaded: Claim) {
-  require is_strike_of(before, after, struck)
-  claim if is_supported(after, pleaded) { is_supported(before, pleaded) }
-
-  happens_as_foretold(before, after, struck)
-  leaves_what_is_independent(before, after, [struck])
-  prove every fact: Fact {
-    if is_proved(after, fact) { is_proved(before, fact) }
-  }
-
-  prove every exhibit: Exhibit {
-    if is_in_evidence(after, exhibit) { is_in_evidence(before, exhibit) }
-  }
-}
-
-pub proof fn keeps_independent_exhibits(
-  before: [Entry],
-  after: [Entry],
-  struck: Int,
-  exhibit: Exhibit,
-) {
-  require is_strike_of(before, after, struck)
-  claim is_in_evidence(after, exhibit)
-    == (is_in_evidence(before, exhibit) and every fact in required_facts(exhibit) {
-      any line in 0..before.size { is_independent(before, line, fact, [struck]) }
-    })
-
-  happens_as_foretold(before, after, struck)
-  leaves_what_is_independent(before, after, [struck])
-  prove every fact: Fact {
-    if stays_proved(before, fact, [struck]) { is_proved(before, fact) }
-  }
-}
-
-// Hearsay and guesses support nothing, so no exhibit falls with one.
-pub proof fn secondhand_costs_nothing(record: [Entry], struck: Int, exhibit: Exhibit) {
-  claim if answer_at(record, struck)?.source is some(:hearsay | :guess) {
-    stays_in_evidence(record, exhibit, [struck]) == is_in_evidence(record, exhibit)
-  }
-
-  if answer_at(record, struck)?.source is not some(:hearsay | :guess) { return }
-
-  prove every fact: Fact {
-    every line: Int {
-      is_independent(record, line, fact, [struck]) == supports(record, line, fact)
-    }
-  }
 }

@@ -2,15 +2,15 @@ import ./hearing { replay }
 import ./scripts { at_line, letter_admitted, osei_on_letter }
 
 test "striking the only proof of a fact takes the exhibit and its claims along" {
-  expect fallout(replay(letter_admitted).record, at_line(12))
+  expect fallout_of_striking(replay(letter_admitted).record, at_line(12))
     == Fallout { facts: [:letter_author], exhibits: [:letter], claims: [:asked, :knew], kept: [] }
 }
 
 test "a fact that a second witness gave is kept" {
   record = replay(letter_admitted + osei_on_letter).record
-  expect fallout(record, at_line(12))
+  expect fallout_of_striking(record, at_line(12))
     == Fallout { facts: [], exhibits: [], claims: [], kept: [:letter_author] }
-  expect fallout(record, at_line(8)) == Fallout {
+  expect fallout_of_striking(record, at_line(8)) == Fallout {
     facts: [:letter_identity, :letter_delivery, :letter_date],
     exhibits: [:letter],
     claims: [:asked, :knew],
@@ -20,6 +20,6 @@ test "a fact that a second witness gave is kept" {
 
 test "a witness who twice said how she knows can lose one of those answers" {
   record = replay(letter_admitted + [:ask(:letter_how_known)]).record
-  expect fallout(record, at_line(8))
+  expect fallout_of_striking(record, at_line(8))
     == Fallout { facts: [], exhibits: [], claims: [], kept: [:saw_letter] }
 }

@@ -3,7 +3,7 @@
 import icons { Icon }
 import widgets/dialog
 import ../court/record { Entry }
-import ../court/striking { fallout }
+import ../court/striking { fallout_of_striking }
 import ../session
 import ../words/bench { consequences }
 import ../words/prose { line_number }
@@ -28,7 +28,7 @@ action move_to_strike(line: Int) {
 
 fn cost_of_striking(record: [Entry], line: Int) -> Text {
   effect = consequences(record, line)
-  lost = fallout(record, line).claims.size
+  lost = fallout_of_striking(record, line).claims.size
   if lost == 0 {
     effect
   } else {

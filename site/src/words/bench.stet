@@ -7,9 +7,10 @@ import ../case/questions { Question }
 import ../case/rules { Rule }
 import ../case/witnesses { Witness }
 import ../court/cross { next_challenge, pending_challenge, witnesses_due }
+import ../court/fallout { Fallout }
 import ../court/record { Audience, Entry, Objection, Ruling, answer_at, marked_exhibits, on_stand }
-import ../court/shaking { cost_of_shaking }
-import ../court/striking { Fallout, fallout }
+import ../court/shaking { fallout_of_shaking }
+import ../court/striking { fallout_of_striking }
 import ../court/support { attesting_lines, attests, supporting_lines, supports }
 import ./phrasing { Setting, name_of }
 import ./prose { line_number, line_numbers, listed }
@@ -95,7 +96,7 @@ fn why_struck(before: [Entry], line: Int, rule: Rule) -> Text {
 fn why_shaken(before: [Entry], witness: Witness, fact: Fact) -> Text {
   concession = line_number(before.size - 1)
   ruling = "What {witness.title} says to show {fact.clause} counts only once line {concession} is explained."
-  cost = losses(before, cost_of_shaking(before, witness, fact), "As it stands")
+  cost = losses(before, fallout_of_shaking(before, witness, fact), "As it stands")
   "{ruling} {cost else "Nothing that was shown is lost."}"
 }
 
@@ -121,7 +122,7 @@ pub fn consequences(before: [Entry], line: Int) -> Text {
     return "It doesn't count at present, but no other answer says {fact.clause}."
   }
 
-  effect = fallout(before, line)
+  effect = fallout_of_striking(before, line)
   prove if effect.exhibits is [exhibit, ..] {
     any lost in required_facts(exhibit) { effect.facts.has(lost) and is_worth_naming(lost) }
   }

@@ -4,13 +4,13 @@ import ../../case/facts { Fact }
 import ../hearing { Hearing }
 import ../record { Entry, answer_at, is_struck, was_admitted }
 import ../rulings { ruling_due }
-import ../shaking { survives_shaking, takes_exactly_its_support }
-import ../striking { leaves_what_is_independent, secondhand_costs_nothing, stays_in_evidence }
 import ../support { is_in_evidence, is_proved }
+import ./concessions { survives_shaking, takes_exactly_its_support }
+import ./strikes { leaves_what_is_independent, secondhand_costs_nothing, stays_in_evidence }
 
 // Whether the judge's latest word on an exhibit admitted or restored it. A strike sets aside what
-// `fallout` lists, except that one under Rule 3 says nothing about any exhibit. A Shaken ruling
-// sets aside what `cost_of_shaking` lists.
+// `fallout_of_striking` lists, except that one under Rule 3 says nothing about any exhibit. A
+// Shaken ruling sets aside what `fallout_of_shaking` lists.
 spec fn was_last_let_in(record: [Entry], exhibit: Exhibit) -> Bool {
   entry = record.last() else return false
   before = record[..record.size - 1]

@@ -6,9 +6,9 @@ import ../findings { is_supported }
 import ../hearing { Hearing, is_possible }
 import ../record { Entry, answer_at, is_struck }
 import ../rulings { ruling_due }
-import ../striking { is_independent, is_strike_of, leaves_what_is_independent }
 import ../support { is_in_evidence, supports }
 import ./procedure { is_carried_out, is_in_order }
+import ./strikes { is_independent, is_strike_of, leaves_what_is_independent }
 
 // Whether `after` is `before` with a request to reinstate `line`, its ruling, and at most a ruling
 // that restores an exhibit with that line.
