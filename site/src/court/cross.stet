@@ -96,17 +96,3 @@ pub fn redirect_questions(record: [Entry], witness: Witness) -> List<Question> {
 pub fn concession_line(record: [Entry], witness: Witness, fact: Fact) -> Int? {
   (try record.find(:ruled(:shaken(witness, fact)))) - 1
 }
-
-// So his motions, as the lawyer rests, can't give him more to ask.
-pub proof fn motions_make_nothing_due(before: [Entry], after: [Entry]) {
-  require after.size >= before.size and after[..before.size] == before
-  require every line in before.size..after.size {
-    after[line] is :requested(:strike(_, _)) | :ruled(:struck(_, _))
-  }
-
-  claim if witnesses_due(before).is_empty() { witnesses_due(after).is_empty() }
-
-  prove every challenge: Challenge {
-    if is_due(after, challenge) { is_due(before, challenge) }
-  }
-}

@@ -2,22 +2,25 @@
 import json { Json }
 import ../case/challenges { Challenge, Ground }
 import ../case/exhibits { Exhibit, exhibit_for }
-import ../case/facts { Fact, basis_of, explained_by }
+import ../case/facts { Fact }
 import ../case/questions { Question }
 import ../case/testimony { personally_knows, reply }
 import ../case/witnesses { Witness }
 import ./cross {
-  is_due, is_on_offer, is_sound, may_call, motions_make_nothing_due, next_challenge,
-  pending_challenge, witnesses_due,
+  is_due, is_on_offer, is_sound, may_call, next_challenge, pending_challenge, witnesses_due,
 }
-import ./proofs/motions { extends, is_target, shakes_as_due, strikes_as_due }
-import ./proofs/procedure { does_no_more, is_asking, is_carried_out, is_in_order }
+import ./proofs/answers { is_as_given, is_honest, is_open_to_attack }
+import ./proofs/motions {
+  extends, is_target, motions_make_nothing_due, shakes_as_due, strikes_as_due,
+}
+import ./proofs/procedure { does_no_more, is_asking, is_carried_out, is_in_order, is_played }
+import ./proofs/right_rulings { a_request_proves_nothing, as_ruling, is_proper }
 import ./proofs/strikes { is_strike_of }
 import ./record {
-  Answer, Audience, Entry, Request, Ruling, answer_at, has_rested, is_marked, is_struck,
-  is_withdrawn, on_stand, was_admitted, was_shaken, was_shown,
+  Answer, Audience, Entry, Request, answer_at, has_rested, is_marked, is_struck, is_withdrawn,
+  on_stand, was_admitted, was_shaken, was_shown,
 }
-import ./rulings { a_request_proves_nothing, is_proper, ruling_due }
+import ./rulings { ruling_due }
 import ./support { attests, has_attested }
 
 pub type Move =
@@ -52,36 +55,6 @@ pub type Hearing { pub readonly record: List<Entry> }
   claim every line: Int {
     if is_struck(@record, line) { answer_at(@record, line) is not none }
   }
-
-spec fn is_honest(entry: Entry) -> Bool {
-  if entry is :answered(answer) and answer.source.is_firsthand() {
-    personally_knows(answer.witness, answer.fact)
-  }
-}
-
-spec fn is_as_given(entry: Entry) -> Bool {
-  if entry is :answered(answer) {
-    any is_repeat: Bool {
-      given = reply(answer.witness, answer.fact, is_repeat)
-      answer.source == given.source and answer.words == given.words
-    }
-  }
-}
-
-// Notes are read only for an exhibit's own facts, and never for how a witness knows or for an
-// explanation. So the opponent finds every reading by going through the exhibits, and no other
-// answer falls with one.
-spec fn is_open_to_attack(entry: Entry) -> Bool {
-  if entry is :answered(answer) and answer.source == :notes {
-    exhibit_for(answer.fact) is not none
-      and basis_of(answer.fact) is not none
-      and explained_by(answer.fact) is none
-  }
-}
-
-spec fn as_ruling(entry: Entry) -> Ruling? {
-  if entry is :ruled(ruling) { ruling } else { none }
-}
 
 pub fn Hearing.new() -> Hearing { Hearing { record: [] } }
 
@@ -161,16 +134,6 @@ pub fn Hearing.play(edit self, move: Move) {
     :let_go => @let_go(@challenge())
     :object(ground) => @object(@challenge(), ground)
   }
-}
-
-// All that `play` claims of a move that can be made. Each kind of move proves it for itself, which
-// keeps the proofs short.
-spec fn is_played(before: [Entry], move: Move, after: [Entry]) -> Bool {
-  extends(before, after)
-    and is_carried_out(before, move, after)
-    and does_no_more(before, move, after)
-    and strikes_as_due(before, move, after)
-    and shakes_as_due(before, move, after)
 }
 
 fn Hearing.witness(self) -> Witness { on_stand(@record) else panic("nobody is on the stand") }

@@ -4,8 +4,8 @@ import ../../case/facts { Fact }
 import ../../case/testimony { personally_knows }
 import ../hearing { Hearing }
 import ../record { answer_at, has_rested, is_marked, was_shown }
-import ../rulings { governs }
 import ../support { has_attested, is_in_evidence, is_proved, supports }
+import ./right_rulings { governs }
 
 pub proof fn support_is_personal_knowledge(hearing: Hearing, line: Int, fact: Fact) {
   claim if supports(hearing.record, line, fact) {

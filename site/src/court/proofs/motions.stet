@@ -1,10 +1,11 @@
 // Which answers each move has to get struck (Rules 3, 8 and 9) or shaken (Rule 11), and what
 // follows from that. `Hearing.play` is proved to keep to it.
+import ../../case/challenges { Challenge }
 import ../../case/claims { Claim }
 import ../../case/exhibits { Exhibit, exhibit_for }
 import ../../case/facts { Fact, basis_of, explained_by }
 import ../../case/witnesses { Witness }
-import ../cross { is_sound, pending_challenge }
+import ../cross { is_due, is_sound, pending_challenge, witnesses_due }
 import ../findings { is_supported }
 import ../hearing { Hearing, Move }
 import ../record { Entry, answer_at, is_struck, was_shaken }
@@ -108,5 +109,19 @@ pub proof fn nothing_is_lost_without_a_strike(before: [Entry], move: Move, after
 
   claim every pleaded: Claim {
     if is_supported(before, pleaded) { is_supported(after, pleaded) }
+  }
+}
+
+// Mr. Pruitt's motions, as the lawyer rests, can't give him more to ask.
+pub proof fn motions_make_nothing_due(before: [Entry], after: [Entry]) {
+  require after.size >= before.size and after[..before.size] == before
+  require every line in before.size..after.size {
+    after[line] is :requested(:strike(_, _)) | :ruled(:struck(_, _))
+  }
+
+  claim if witnesses_due(before).is_empty() { witnesses_due(after).is_empty() }
+
+  prove every challenge: Challenge {
+    if is_due(after, challenge) { is_due(before, challenge) }
   }
 }

@@ -10,10 +10,10 @@ import ../hearing { Move }
 import ../record {
   Answer, Audience, Entry, answer_at, is_marked, is_struck, is_withdrawn, on_stand,
 }
-import ../rulings { is_proper }
 import ../support { attests }
-import ./motions { is_target }
+import ./motions { extends, is_target, shakes_as_due, strikes_as_due }
 import ./reinstating { is_reinstatement_of }
+import ./right_rulings { is_proper }
 
 // Whether an entry may come next. Rulings are left to `ruling_due`.
 pub spec fn is_in_order(before: [Entry], entry: Entry) -> Bool {
@@ -62,6 +62,16 @@ spec fn are_motions_done(record: [Entry], move: Move) -> Bool {
   every line: Int {
     if is_target(record, move, line) { is_struck(record, line) }
   }
+}
+
+// All that `Hearing.play` claims of a move that can be made. Each kind of move proves it for
+// itself, which keeps the proofs short.
+pub spec fn is_played(before: [Entry], move: Move, after: [Entry]) -> Bool {
+  extends(before, after)
+    and is_carried_out(before, move, after)
+    and does_no_more(before, move, after)
+    and strikes_as_due(before, move, after)
+    and shakes_as_due(before, move, after)
 }
 
 pub spec fn does_no_more(before: [Entry], move: Move, after: [Entry]) -> Bool {
