@@ -31,18 +31,10 @@ pub fn attesting_lines(record: [Entry], fact: Fact) -> List<Int> {
 
   claim every at in 1..result.size { result[at - 1] < result[at] }
 
-  var lines = List<Int>()
-  for line, entry in record {
-    invariant every other: Int {
-      lines.has(other) == (other < line and any who: Witness { attests(record, other, who, fact) })
-    }
-
-    if entry is :answered(answer) and attests(record, line, answer.witness, fact) {
-      lines.push(line)
-    }
-  }
-
-  lines
+  lines_where(
+    record,
+    line => record[line] is :answered(answer) and attests(record, line, answer.witness, fact),
+  )
 }
 
 // Whether a witness has made a concession about a fact, and has no explanation of it standing.
@@ -65,26 +57,23 @@ pub fn supporting_lines(record: [Entry], fact: Fact) -> List<Int> {
   claim every line: Int { result.has(line) == supports(record, line, fact) }
   claim every at in 1..result.size { result[at - 1] < result[at] }
 
-  var lines = List<Int>()
-  for line in 0..record.size {
-    invariant every other: Int {
-      lines.has(other) == (other < line and supports(record, other, fact))
-    }
-
-    if supports(record, line, fact) { lines.push(line) }
-  }
-
-  lines
+  lines_where(record, line => supports(record, line, fact))
 }
 
 // The answers on a fact that are waiting for an explanation.
 pub fn shaken_lines(record: [Entry], fact: Fact) -> List<Int> {
+  lines_where(record, line => {
+    :answered(answer) = record[line] else return false
+    attests(record, line, answer.witness, fact) and is_shaken(record, answer.witness, fact)
+  })
+}
+
+fn lines_where(record: [Entry], is_wanted: pure fn(Int) -> Bool) -> List<Int> {
   var lines = List<Int>()
-  for line, entry in record {
-    :answered(answer) = entry else continue
-    if attests(record, line, answer.witness, fact) and is_shaken(record, answer.witness, fact) {
-      lines.push(line)
-    }
+  for line in 0..record.size {
+    invariant every other: Int { lines.has(other) == (0 <= other < line and is_wanted(other)) }
+
+    if is_wanted(line) { lines.push(line) }
   }
 
   lines
