@@ -7,7 +7,7 @@ import ./court/cross { pending_challenge }
 import ./court/hearing { Move, is_possible, replay }
 import ./court/record { Entry, has_rested, marked_exhibits, on_stand }
 import ./saves { Progress, Step, fresh_start, read_save }
-import ./words/bench { holdup_in }
+import ./words/holdup { holdup_in }
 
 const hearing_key = "hearing"
 const first_subject = Subject.exhibit(:letter)

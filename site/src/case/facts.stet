@@ -88,3 +88,7 @@ claim every fact: Fact {
       and explanation_of(explanation) is none
   }
 }
+
+// Whether an exhibit or a claim needs a fact. How a witness knows, and an explanation, matter only
+// through the facts that rest on them.
+pub fn is_required(fact: Fact) -> Bool { basis_of(fact) is not none and explained_by(fact) is none }

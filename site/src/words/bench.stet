@@ -2,11 +2,10 @@
 import ../case/challenges { Challenge, Ground }
 import ../case/claims { Claim }
 import ../case/exhibits { Exhibit, required_facts }
-import ../case/facts { Fact, basis_of, explained_by }
+import ../case/facts { Fact, is_required }
 import ../case/questions { Question }
 import ../case/rules { Rule }
 import ../case/witnesses { Witness }
-import ../court/cross { next_challenge, pending_challenge, witnesses_due }
 import ../court/fallout { Fallout }
 import ../court/record { Audience, Entry, Objection, Ruling, answer_at, marked_exhibits, on_stand }
 import ../court/shaking { fallout_of_shaking }
@@ -37,22 +36,6 @@ pub fn reasons_on_cross(challenge: Challenge, ground: Ground, is_sustained: Bool
     (:beyond_direct, true) => "No answer stands in which {witness} says {clause}."
     (:beyond_direct, false) => "{witness} has said {clause}, and may be asked about it."
   }
-}
-
-// Why the lawyer can't call another witness or rest, if they can't.
-pub fn holdup_in(record: [Entry]) -> Text? {
-  if pending_challenge(record) is not none {
-    return "Mr. Pruitt has asked a question. Let it go or object, before you do anything else."
-  }
-
-  if next_challenge(record) is some(next) {
-    return "Mr. Pruitt has questions for {next.witness.title}. Pass the witness before you call another or rest."
-  }
-
-  absent = witnesses_due(record).map(it => "{it.title}")
-  if absent.is_empty() { return none }
-  whom = if absent.size == 1 { "that witness" } else { "each of them" }
-  "Mr. Pruitt has questions for {listed(absent, "and")}. Recall and pass {whom} before you call another or rest."
 }
 
 pub fn audience_name(audience: Audience) -> Text {
@@ -118,13 +101,13 @@ pub fn consequences(before: [Entry], line: Int) -> Text {
     lines.has(line) and lines[0] == line and lines[lines.size - 1] == line
   }
 
-  if is_worth_naming(fact) and lines == [line] and not supports(before, line, fact) {
+  if is_required(fact) and lines == [line] and not supports(before, line, fact) {
     return "It doesn't count at present, but no other answer says {fact.clause}."
   }
 
   effect = fallout_of_striking(before, line)
   prove if effect.exhibits is [exhibit, ..] {
-    any lost in required_facts(exhibit) { effect.facts.has(lost) and is_worth_naming(lost) }
+    any lost in required_facts(exhibit) { effect.facts.has(lost) and is_required(lost) }
   }
 
   losses(before, effect, "Without it") else harmless
@@ -143,20 +126,20 @@ spec fn is_irreplaceable(record: [Entry], line: Int) -> Bool {
 fn losses(before: [Entry], effect: Fallout, opening: Str) -> Text? {
   claim (result is none)
     == (effect.exhibits.is_empty()
-      and not effect.facts.any(is_worth_naming)
-      and not effect.kept.any(is_worth_naming))
+      and not effect.facts.any(is_required)
+      and not effect.kept.any(is_required))
 
   // How the words begin tells a loss from `harmless`.
   claim if result is some(words) {
-    if effect.facts.any(is_worth_naming) {
+    if effect.facts.any(is_required) {
       words.starts_with(opening)
-    } else if effect.kept.any(is_worth_naming) {
+    } else if effect.kept.any(is_required) {
       words.starts_with("Other testimony")
     }
   }
 
-  lost = effect.facts.filter(is_worth_naming)
-  kept = effect.kept.filter(is_worth_naming)
+  lost = effect.facts.filter(is_required)
+  kept = effect.kept.filter(is_required)
   var sentences = List<Text>()
   if not lost.is_empty() {
     sentences.push("{opening}, nothing shows {clauses(lost, "or")}.")
@@ -177,9 +160,6 @@ fn losses(before: [Entry], effect: Fallout, opening: Str) -> Text? {
   prove if not sentences.is_empty() { sentences.join(" ").starts_with(sentences[0]) }
   if sentences.is_empty() { none } else { sentences.join(" ") }
 }
-
-// How a witness knows, and an explanation, matter only through the facts that rest on them.
-fn is_worth_naming(fact: Fact) -> Bool { basis_of(fact) is not none and explained_by(fact) is none }
 
 pub fn clauses(facts: [Fact], conjunction: Str) -> Text {
   listed(facts.map(fact => "{fact.clause}"), conjunction)

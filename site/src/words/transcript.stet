@@ -129,12 +129,12 @@ fn opponents_remark(ruling: Ruling) -> Text? {
     :sustained(:secondhand(_)) => "Objection. That isn’t asking what the witness knows."
     :sustained(:no_basis(_, _)) => "Objection. How would this witness know?"
     :sustained(:no_foundation(_, _)) => "Objection. Lack of foundation."
-    :admitted(exhibit) => concession(exhibit)
+    :admitted(exhibit) => remark_on_admission(exhibit)
     :struck(_, _) | :reinstated(_) | :restored(_, _) | :shaken(_, _) => none
   }
 }
 
-table concession(exhibit: Exhibit) -> Str {
+table remark_on_admission(exhibit: Exhibit) -> Str {
   :letter     => "No objection to the letter, Your Honor. Only to its tone."
   :photograph => "It’s an unflattering angle, but I have no objection."
   :receipt    => "It seems a lot for a mattress. No objection."
