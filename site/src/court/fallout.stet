@@ -1,7 +1,7 @@
 // What is lost when a strike or a concession takes support away.
 import ../case/claims { Claim }
 import ../case/exhibits { Exhibit }
-import ../case/facts { Fact }
+import ../case/facts { Fact, is_required }
 import ./findings { is_supported }
 import ./record { Entry }
 import ./support { is_in_evidence, is_proved, supports }
@@ -12,6 +12,11 @@ pub data Fallout {
   exhibits: List<Exhibit>,
   claims: List<Claim>,
   kept: List<Fact>,
+}
+
+// Whether every exhibit stays in evidence, and every required fact keeps all of its support.
+pub fn Fallout.is_harmless(self) -> Bool {
+  @exhibits.is_empty() and not @facts.any(is_required) and not @kept.any(is_required)
 }
 
 // What was lost between two states of a record.

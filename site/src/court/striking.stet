@@ -1,15 +1,15 @@
 // What striking an answer would do (Rule 9).
 import ../case/claims { Claim }
 import ../case/exhibits { Exhibit, required_facts }
-import ../case/facts { Fact }
+import ../case/facts { Fact, is_required }
 import ./fallout { Fallout, compare }
 import ./findings { is_supported }
 import ./proofs/strikes {
-  is_left_by, is_strike_of, leans_on, leaves_what_is_independent, stays_in_evidence, stays_proved,
-  stays_supported,
+  is_irreplaceable, is_left_by, is_strike_of, leans_on, leaves_what_is_independent,
+  stays_in_evidence, stays_proved, stays_supported,
 }
-import ./record { Entry }
-import ./support { is_in_evidence, is_proved }
+import ./record { Entry, answer_at }
+import ./support { attesting_lines, is_in_evidence, is_proved, supports }
 
 // The record as it would be with one more answer struck.
 fn without(record: [Entry], line: Int) -> List<Entry> {
@@ -49,4 +49,30 @@ pub fn fallout_of_striking(before: [Entry], line: Int) -> Fallout {
   after = without(before, line)
   proof leaves_what_is_independent(before, after, [line])
   compare(before, after)
+}
+
+pub type Harm =
+  // The strike takes support from a required fact.
+  | loss(Fallout)
+  // The answer doesn't count at present, but it's the only one on a required fact.
+  | last_answer(Fact)
+  | nothing
+
+pub fn harm_of_striking(before: [Entry], line: Int) -> Harm {
+  claim if is_irreplaceable(before, line) and answer_at(before, line) is some(answer) {
+    if supports(before, line, answer.fact) {
+      result is :loss(effect) and effect.facts.has(answer.fact) and is_required(answer.fact)
+    } else {
+      result == :last_answer(answer.fact)
+    }
+  }
+
+  fact = answer_at(before, line)?.fact else panic("only an answer can be struck")
+  if supports(before, line, fact) or not is_required(fact) {
+    effect = fallout_of_striking(before, line)
+    if effect.is_harmless() { :nothing } else { :loss(effect) }
+  } else {
+    // Nothing falls with an answer that neither counts nor has others resting on it.
+    if attesting_lines(before, fact) == [line] { :last_answer(fact) } else { :nothing }
+  }
 }

@@ -2,10 +2,8 @@
 // and have it back.
 import icons { Icon }
 import widgets/dialog
-import ../court/record { Entry }
-import ../court/striking { fallout_of_striking }
 import ../session
-import ../words/bench { consequences }
+import ../words/costs { strike_warning }
 import ../words/prose { line_number }
 
 action move_to_strike(line: Int) {
@@ -13,10 +11,10 @@ action move_to_strike(line: Int) {
 
   seen = copy session.entries
   question = "Strike the answer at line {line_number(line)}?"
-  cost = cost_of_striking(seen, line)
+  warning = strike_warning(seen, line)
   if not await dialog.confirm(
     question,
-    detail: cost,
+    detail: warning,
     accept: "Move to strike",
     is_destructive: true,
   ) {
@@ -24,16 +22,6 @@ action move_to_strike(line: Int) {
   }
 
   session.play_on(seen, :strike(line))
-}
-
-fn cost_of_striking(record: [Entry], line: Int) -> Text {
-  effect = consequences(record, line)
-  lost = fallout_of_striking(record, line).claims.size
-  if lost == 0 {
-    effect
-  } else {
-    "{effect} That would cost you {lost.with_noun("claim", "claims")}."
-  }
 }
 
 pub view StrikeButton(line: Int) {

@@ -55,6 +55,16 @@ pub spec fn stays_supported(record: [Entry], pleaded: Claim, struck: [Int]) -> B
     and if pleaded.testimony is some(fact) { stays_proved(record, fact, struck) }
 }
 
+// Whether a line is the only unstruck first-hand answer on a fact that an exhibit or a claim needs.
+pub spec fn is_irreplaceable(record: [Entry], line: Int) -> Bool {
+  answer_at(record, line) is some(answer)
+    and (Exhibit.all.any(it => required_facts(it).has(answer.fact))
+      or Claim.all.any(it => it.testimony == answer.fact))
+    and every other in 0..record.size {
+      (any witness: Witness { attests(record, other, witness, answer.fact) }) == (other == line)
+    }
+}
+
 // Whether `after` has the answers, admissions and concessions of `before`, with just these lines
 // struck too.
 pub spec fn is_left_by(before: [Entry], after: [Entry], struck: [Int]) -> Bool {

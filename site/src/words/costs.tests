@@ -1,10 +1,10 @@
+import ../case/questions { subjects }
 import ../court/hearing { Move, replay }
 import ../court/record { is_struck }
 import ../court/scripts {
   all_admitted, at_line, letter_corroborated, letter_crossed, letter_explained, photo_foundation,
 }
 import ../court/wandering { Whim, wander }
-import ../case/questions { subjects }
 
 // The fact that a line gives, if it's an unstruck first-hand answer.
 fn fact_given(record: [Entry], line: Int) -> Fact? {
@@ -26,14 +26,14 @@ test "a strike is said not to count at present just when nothing else gives its 
     }
 
     is_needed = subjects.any(it => it.facts().has(answer.fact))
-    expect consequences(record, line).starts_with("It doesn't count")
+    expect cost_of_striking(record, line).starts_with("It doesn't count")
       == (is_needed and given == [line] and not supports(record, line, answer.fact))
   }
 }
 
 test "another witness's answer gives the fact, whether or not it counts" {
   struck = each<List<Move>>([:strike(at_line(8))], [:strike(at_line(8)), :strike(at_line(21))])
-  expect consequences(replay(letter_corroborated + struck).record, at_line(12)) == harmless
+  expect cost_of_striking(replay(letter_corroborated + struck).record, at_line(12)) == harmless
 }
 
 test "a witness who couldn't say gives no fact, and leaves another's answer the only one" {
@@ -41,12 +41,12 @@ test "a witness who couldn't say gives no fact, and leaves another's answer the 
     :call(:dudek), :show_witness(:photograph), :ask(:room_how_known), :ask(:photo_compare),
   ]
   record = replay(photo_foundation + dudek + [:strike(at_line(8))]).record
-  expect consequences(record, at_line(23)) == harmless
-  expect consequences(record, at_line(16))
+  expect cost_of_striking(record, at_line(23)) == harmless
+  expect cost_of_striking(record, at_line(16))
     == "It doesn't count at present, but no other answer says that the photograph is fair and accurate."
 }
 
 test "striking an explanation that doesn't count is harmless at that moment" {
-  expect consequences(replay(letter_explained + [:strike(at_line(9))]).record, at_line(35))
+  expect cost_of_striking(replay(letter_explained + [:strike(at_line(9))]).record, at_line(35))
     == harmless
 }
