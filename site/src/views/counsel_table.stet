@@ -5,6 +5,7 @@ import widgets/dialog
 import widgets/tabs
 import ../case/exhibits { Exhibit }
 import ../case/questions { Subject, subjects }
+import ../controls
 import ../court/hearing { Move }
 import ../court/support { is_in_evidence, is_proved }
 import ../session
@@ -98,7 +99,7 @@ view Step(move: StepMove, children: view()) {
     class.done={@is_done}
     class.brass={move is :offer(_) and @is_open}
     aria-disabled={not @is_open}
-    on.click={session.play(event, move)}
+    on.click={controls.play_on_click(event, move)}
   >
     if @is_done { <Icon name={icons.check}/> }
     children()

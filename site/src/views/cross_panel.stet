@@ -1,6 +1,7 @@
 // The lawyer's part in cross-examination: passing the witness, and meeting each question.
 import ../case/challenges { Challenge, Ground }
 import ../case/witnesses { Witness }
+import ../controls
 import ../court/hearing { is_possible }
 import ../session
 
@@ -11,7 +12,11 @@ pub view PassBar(witness: Witness) {
     <p role="status">
       {session.holdup else "Mr. Pruitt has nothing to ask {witness.title} for now."}
     </p>
-    <button class.brass={@can_pass} disabled={not @can_pass} on.click={session.play(event, :pass)}>
+    <button
+      class.brass={@can_pass}
+      disabled={not @can_pass}
+      on.click={controls.play_on_click(event, :pass)}
+    >
       "Pass the witness"
     </button>
   </div>
@@ -22,11 +27,11 @@ pub view ObjectionPanel(challenge: Challenge) {
     <p class="asked"><span class="eyebrow">"Mr. Pruitt asks "</span><q>{challenge.words}</q></p>
     <p class="muted">"Let it go or make one objection, before you do anything else."</p>
     <div class="choices">
-      <button class="primary" on.click={session.play(event, :let_go)}>"Let it go"</button>
+      <button class="primary" on.click={controls.play_on_click(event, :let_go)}>"Let it go"</button>
       <div class="grounds" role="group" aria-label="Objections">
         <span class="eyebrow">"Or object"</span>
         for ground in Ground.all {
-          <button on.click={session.play(event, :object(ground))}>{ground.label}</button>
+          <button on.click={controls.play_on_click(event, :object(ground))}>{ground.label}</button>
         }
       </div>
     </div>

@@ -2,6 +2,7 @@
 import browser
 import ../case/claims { Claim }
 import ../case/questions { subjects }
+import ../controls
 import ../court/cross { has_cross }
 import ../court/findings { supported_claims }
 import ../court/striking { without_all }
@@ -75,7 +76,9 @@ view Finding() {
       </p>
     </div>
     <div class="actions">
-      <button class="primary" on.click={session.play(event, :reopen)}>"Reopen the hearing"</button>
+      <button class="primary" on.click={controls.play_on_click(event, :reopen)}>
+        "Reopen the hearing"
+      </button>
       <button on.click={download_transcript()}>"Download the transcript"</button>
     </div>
   </header>

@@ -1,6 +1,7 @@
 // Puts a question together from an opening and an ending.
 import ../case/questions { Opening, Question, Subject }
 import ../case/witnesses { Witness }
+import ../controls
 import ../court/cross { redirect_questions }
 import ../session
 import ../words/phrasing { Setting }
@@ -27,7 +28,7 @@ pub view QuestionBuilder(subject: Subject, witness: Witness) {
     question = @draft else return
     (@opening, @draft) = (none, none)
     Window.focus("openings")
-    session.play(click, :ask(question))
+    controls.play_on_click(click, :ask(question))
   }
 
   <div class="builder">

@@ -2,6 +2,7 @@
 // and have it back.
 import icons { Icon }
 import widgets/dialog
+import ../controls
 import ../session
 import ../words/costs { strike_warning }
 import ../words/prose { line_number }
@@ -21,7 +22,7 @@ action move_to_strike(line: Int) {
     return
   }
 
-  session.play_on(seen, :strike(line))
+  controls.play_if_unchanged(seen, :strike(line))
 }
 
 pub view StrikeButton(line: Int) {
@@ -29,7 +30,7 @@ pub view StrikeButton(line: Int) {
     class="plain"
     aria-label="Strike line {line_number(line)}"
     disabled={session.challenge is not none}
-    on.click={if session.is_fresh(event) { move_to_strike(line) }}
+    on.click={if controls.is_fresh(event) { move_to_strike(line) }}
   >
     <Icon name={icons.strikethrough}/>
     "Strike"
@@ -41,7 +42,7 @@ pub view ReinstateButton(line: Int) {
     class="plain reinstate"
     aria-label="Reinstate line {line_number(line)}"
     disabled={session.challenge is not none}
-    on.click={session.play(event, :reinstate(line))}
+    on.click={controls.play_on_click(event, :reinstate(line))}
   >
     <Icon name={icons.undo_2}/>
     "Reinstate"

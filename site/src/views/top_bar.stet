@@ -1,5 +1,6 @@
 import widgets/dialog
 import ../case/claims { Claim }
+import ../controls
 import ../court/findings { supported_claims }
 import ../session
 import ./reference { look_up }
@@ -15,7 +16,7 @@ action start_over() {
     accept: "Erase the record",
     is_destructive: true,
   ) {
-    session.start_over(seen)
+    controls.start_over(seen)
   }
 }
 
@@ -41,7 +42,7 @@ pub view TopBar() {
             }
           }
           aria-disabled={session.holdup is not none}
-          on.click={session.play(event, :rest)}
+          on.click={controls.play_on_click(event, :rest)}
         >
           "Rest your case"
         </button>

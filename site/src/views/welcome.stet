@@ -2,8 +2,8 @@
 import icons { Icon }
 import ../case/exhibits { Exhibit }
 import ../case/rules { caveat }
+import ../controls
 import ../saves { Obstacle }
-import ../session
 import ./case_file { CaseFile, RuleBook }
 import ./pictures { ExhibitPicture }
 
@@ -19,10 +19,10 @@ pub view Welcome(obstacle: Obstacle?) {
         </p>
         if obstacle is some(found) { <p class="notice" role="alert">{notice(found)}</p> }
         <div class="ways">
-          <button class="brass" on.click={session.begin(event, wants_cross: false)}>
+          <button class="brass" on.click={controls.begin(event, wants_cross: false)}>
             "Begin the hearing"<Icon name={icons.arrow_right}/>
           </button>
-          <button class="ghost harder" on.click={session.begin(event, wants_cross: true)}>
+          <button class="ghost harder" on.click={controls.begin(event, wants_cross: true)}>
             "Begin with cross-examination"
           </button>
         </div>
@@ -49,7 +49,7 @@ pub view Welcome(obstacle: Obstacle?) {
         </p>
         <RuleBook/>
       </section>
-      <button class="primary" on.click={session.begin(event, wants_cross: false)}>
+      <button class="primary" on.click={controls.begin(event, wants_cross: false)}>
         "Go to the hearing room"
       </button>
     </div>

@@ -1,4 +1,5 @@
 import ../case/witnesses { Witness }
+import ../controls
 import ../court/hearing { is_possible }
 import ../session
 import ./pictures { Portrait }
@@ -11,7 +12,7 @@ pub view WitnessRow() {
         aria-label="Call {witness.title}"
         aria-pressed={is_on_stand}
         aria-disabled={not is_on_stand and not is_possible(session.entries, :call(witness))}
-        on.click={session.play(event, :call(witness))}
+        on.click={controls.play_on_click(event, :call(witness))}
       >
         <Portrait witness={witness}/>
         <span>
