@@ -7,13 +7,12 @@ import ../court/cross { has_cross }
 import ../court/findings { supported_claims }
 import ../court/striking { without_all }
 import ../session
+import ../words/printout { printed_transcript }
 import ../words/prose { line_numbers }
-import ../words/review { printed_transcript }
 import ./claim_card { ClaimCard }
 import ./foundation_card { FoundationCard }
-import ./lapse_table { LapseTable }
+import ./mistake_table { LapseTable, SetbackTable }
 import ./reference { RuleLink }
-import ./setback_table { SetbackTable }
 
 pub view Debrief() {
   // The lines that the lawyer is imagining struck. The real record is never changed from here.

@@ -1,5 +1,4 @@
 // What the lawyer should have done differently on cross-examination and redirect.
-import fields
 import ../case/challenges { Challenge, Ground, reply_to }
 import ../case/facts { basis_of, explanation_of }
 import ../case/questions { open_question }
@@ -7,13 +6,11 @@ import ../case/rules { Rule }
 import ../court/cross { best_objection, is_sound }
 import ../court/record { Entry, answer_at, marked_exhibits, was_shaken }
 import ../court/support { has_attested, is_shaken, supports }
+import ./mistake { Mistake }
 import ./phrasing { Setting }
 import ./prose { line_number, listed }
 
-pub data Lapse { line_number: Int, kind: Text, said: Text, remedy: Text, rule: Rule }
-pub Lapse is fields.Fields
-
-pub fn lapses(record: [Entry]) -> List<Lapse> {
+pub fn lapses(record: [Entry]) -> List<Mistake> {
   // A concession is listed just when it has no explanation that counts. So an empty list, which is
   // the debrief's all-clear, means that each of them has one.
   claim every line in 0..record.size {
@@ -22,7 +19,7 @@ pub fn lapses(record: [Entry]) -> List<Lapse> {
     }
   }
 
-  var found = List<Lapse>()
+  var found = List<Mistake>()
   for line in 0..record.size {
     if lapse_at(record, line) is some(lapse) { found.push(lapse) }
   }
@@ -41,7 +38,7 @@ spec fn is_explained(record: [Entry], challenge: Challenge) -> Bool {
 }
 
 // An objection is judged by the record as it stood then, and a concession as it stands now.
-fn lapse_at(record: [Entry], line: Int) -> Lapse? {
+fn lapse_at(record: [Entry], line: Int) -> Mistake? {
   before = record[..line]
   (kind, said, remedy, rule): (Text, Text, Text, Rule) = match record[line] {
     :challenged(challenge) if record.get(line + 1) is some(:replied(_)) => {
@@ -65,7 +62,7 @@ fn lapse_at(record: [Entry], line: Int) -> Lapse? {
     else => return none
   }
 
-  Lapse { line_number: line_number(line), kind, said, remedy, rule }
+  Mistake { line_number: line_number(line), kind, said, lesson: remedy, rule }
 }
 
 fn better_course(before: [Entry], challenge: Challenge) -> Text {

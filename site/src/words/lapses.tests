@@ -7,7 +7,7 @@ import ../court/wandering { follow_advice }
 
 fn listed_for(moves: [Move]) -> List<Text> {
   lapses(replay(moves).record)
-    .map(it => "{it.line_number} {it.kind}, {it.rule.citation()}. {it.remedy}")
+    .map(it => "{it.line_number} {it.kind else "unnamed"}, {it.rule.citation()}. {it.lesson}")
 }
 
 // He asks about the neighbors at line 6, before Mr. Osei has said anything about the bed.
