@@ -51,6 +51,7 @@ pub fn fallout_of_striking(before: [Entry], line: Int) -> Fallout {
   compare(before, after)
 }
 
+// What a strike does to the facts that an exhibit or a claim needs.
 pub type Harm =
   // The strike takes support from a required fact.
   | loss(Fallout)

@@ -12,6 +12,7 @@ import ./prose { clauses, paragraph }
 
 const harmless = "No required fact depends on it."
 
+// What striking a line costs, and what survives it.
 pub fn cost_of_striking(before: [Entry], line: Int) -> Text {
   // The lawyer is never told that they can do without an answer that nothing else replaces.
   claim if is_irreplaceable(before, line) { result != harmless }

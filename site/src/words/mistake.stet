@@ -3,6 +3,7 @@
 import fields
 import ../case/rules { Rule }
 
-// The `lesson` is why it failed, or what should have been done. Only a lapse is named by its `kind`.
+// The `lesson` is why it failed, or what should have been done. Only a lapse is named by its
+// `kind`.
 pub data Mistake { line_number: Int, kind: Text? = none, said: Text, lesson: Text, rule: Rule }
 pub Mistake is fields.Fields
